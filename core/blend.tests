@@ -1,0 +1,54 @@
+import random
+import ./timing { Rule }
+
+type Step = Int where 1 <= it <= 12
+
+fn mean_of(grids: [List<F64>], shares: [Int]) -> List<F64> {
+  var out = List.filled(grids[0].size, -1.0)
+  mean(grids.map(grid => Frozen.of(grid)), shares, edit out)
+  out
+}
+
+test "an average weighs each grid by its time in the window, with the initial one before the run" {
+  timing = Timing { rule: :average, publisher_step: 30, reader_step: 80, lag: 40, length: 240 }
+  expect weights(timing, 0) == [4, 3, 1]
+  expect weights(timing, 1) == [2, 3, 3]
+}
+
+test "a field that rises steadily is interpolated exactly" (
+  publisher_step: Step,
+  reader_step: Step,
+  lag: Step,
+) {
+  length = 2 * publisher_step * reader_step
+  timing = Timing { rule: :interpolate, publisher_step, reader_step, lag, length }
+  for turn in 0..timing.read_count() {
+    shares = weights(timing, turn)
+    first = timing.span(turn).first
+    grids = List.filled_by(shares.size, at => List.filled(1, F64((first + at) * publisher_step)))
+    expect mean_of(grids, shares) == [F64(max(0, (turn + 1) * reader_step - lag))]
+  }
+}
+
+test "full ice cover stays exactly full" {
+  count = each(1..30)
+  expect mean_of(List.filled(count, List.filled(1, 1.0)), List.filled_by(count, at => at + 1))
+    == [1.0]
+}
+
+test "a missing value stays in its own cell" {
+  out = mean_of([[1.0, 0.0 / 0.0], [3.0, 2.0]], [1, 1])
+  expect out[0] == 2.0 and out[1].is_nan()
+}
+
+test "blocks give the same bits as a plain loop" {
+  size = each(0, 1, block_size, block_size + 1, 2 * block_size + 7)
+  var rng = random.new(1)
+  grids = List.filled_by(each(2..=5), _ => List.filled_by(size, _ => rng.float() - 0.5))
+  shares = grids.map(_ => 1 + rng.below(9))
+  expect mean_of(grids, shares) == List.filled_by(size, cell => {
+    var sum = 0.0
+    for at, grid in grids { sum += grid[cell] * F64(shares[at]) }
+    sum / F64(shares.sum())
+  })
+}
