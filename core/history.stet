@@ -1,0 +1,122 @@
+// Keeps one field's grids for as long as a reader needs them, and then recycles them.
+
+import ./timing { Count, Timing }
+
+// `lead` is how far the publisher's clock may get ahead of this reader's, and `turn` is the number
+// of its next read.
+pub data Reader { timing: Timing, lead: Int, turn: Count = 0 }
+
+pub type History<Grid: Owned + Copy> {
+  pub readonly readers: List<Reader>,
+  pub readonly newest: Count = 0,
+  pub readonly kept: Map<Count, Grid> = Map(),
+  pub readonly spares: List<Grid> = [],
+  pub readonly is_closed: Bool = false,
+}
+  // A grid is kept while any reader could need it, and no longer.
+  claim every grid: Count {
+    @kept.has(grid) == (grid <= @newest and is_wanted(@readers, grid))
+  }
+
+// Whether a grid has a bearing on any read that's still to come.
+pub spec fn is_wanted(readers: [Reader], grid: Int) -> Bool {
+  any reader in readers { reader.wants(grid) }
+}
+
+pub spec fn Reader.wants(self, grid: Int) -> Bool {
+  any turn in @turn..@timing.read_count() { @timing.draws_on(turn, grid) }
+}
+
+pub fn Reader.is_done(self) -> Bool { @turn >= @timing.read_count() }
+
+pub fn History.new(take readers: List<Reader>, take initial: Grid) -> History<Grid> {
+  var kept = Map<Count, Grid>()
+  if is_needed(readers, 0) { kept[0] = initial }
+  History { readers, kept }
+}
+
+// Whether the next grid can be published without passing any reader's lead.
+pub fn History.has_room(self) -> Bool {
+  @readers.all(reader => {
+    ahead = (@newest + 1) * reader.timing.publisher_step - reader.turn * reader.timing.reader_step
+    ahead <= reader.lead
+  })
+}
+
+pub fn History.is_next_needed(self) -> Bool { is_needed(@readers, @newest + 1) }
+
+// Returns a grid that no reader needs any more, to be filled again.
+pub fn History.take_spare(edit self) -> Grid? { @spares.pop() }
+
+// Adds the next grid. One that nobody needs is never made, and is given as none.
+pub fn History.publish(edit self, take grid: Grid?) {
+  require grid is not none or not @is_next_needed()
+
+  is_kept = @is_next_needed()
+  @newest += 1
+  if is_kept and take grid is some(made) { @kept[@newest] = made }
+}
+
+// Whether all the grids for a reader's next read have been published.
+pub fn History.is_ready(self, reader: Size) -> Bool {
+  require reader < @readers.size, not @readers[reader].is_done()
+
+  // A reader waits for the steps that it needs, and for no others.
+  claim result == every grid: Int {
+    if @readers[reader].timing.draws_on(@readers[reader].turn, grid) { grid <= @newest }
+  }
+
+  @readers[reader].timing.span(@readers[reader].turn).last <= @newest
+}
+
+// Returns the grids for a reader's next read, oldest first.
+pub fn History.lend(self, reader: Size) -> List<Grid> {
+  require reader < @readers.size, not @readers[reader].is_done(), @is_ready(reader)
+
+  span = @readers[reader].timing.span(@readers[reader].turn)
+
+  // None of them has been recycled.
+  prove every grid: Count {
+    if span.has(grid) { @kept.has(grid) }
+  }
+
+  List.filled_by(span.last + 1 - span.first, at => @kept[span.first + at])
+}
+
+// Records that a reader has made its next read, and recycles what only that read needed.
+pub fn History.finish_read(edit self, reader: Size) {
+  require reader < @readers.size, not @readers[reader].is_done()
+
+  span = @readers[reader].timing.span(@readers[reader].turn)
+  @readers[reader].turn += 1
+  for grid in span.first..span.last + 1 {
+    invariant every other: Count {
+      @kept.has(other)
+        == ((old @kept).has(other)
+          and (is_wanted(@readers, other) or not span.first <= other < grid))
+    }
+
+    if is_needed(@readers, grid) { continue }
+    if take @kept.swap_remove(grid) is some(unused) and not @is_closed { @spares.push(unused) }
+  }
+}
+
+// Records that a reader will make no more reads, and frees what only it needed.
+pub fn History.retire(edit self, reader: Size) {
+  require reader < @readers.size
+
+  @readers[reader].turn = @readers[reader].timing.read_count()
+  @kept.retain((grid, _) => is_needed(@readers, grid))
+}
+
+// Records that nothing more will be published, so there's no use for spares.
+pub fn History.close(edit self) {
+  @is_closed = true
+  @spares.clear()
+}
+
+fn is_needed(readers: [Reader], grid: Count) -> Bool {
+  claim result == is_wanted(readers, grid)
+
+  readers.any(reader => reader.timing.still_needs(reader.turn, grid))
+}
