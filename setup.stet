@@ -1,0 +1,204 @@
+// Declares the models, what they publish and what they read, and checks that for deadlock.
+
+part of coupler
+
+import tasks { Notify }
+import ./core/rehearsal { Link, Stall }
+import ./core/timing { Rule, Timing }
+
+// The declarations for one run. Each method returns a handle, which any thread can use.
+pub unique type Setup {
+  length: Duration,
+  models: List<Model> = [],
+  outputs: List<Output> = [],
+  inputs: List<Input> = [],
+}
+
+// A model with a clock of its own. Its thread waits on `key`, which no other model has, even in
+// another setup.
+pub type Model {
+  pub readonly name: Text,
+  pub readonly step: Duration,
+  pub readonly step_count: Int,
+  position: Size,
+  key: Notify,
+}
+
+// A grid of real numbers that a model publishes, such as a temperature.
+pub type Field { output: Output }
+
+// A grid of whole amounts that a model publishes, such as the rain that fell in a step.
+pub type Amount { output: Output }
+
+// One model's view of a Field, averaged or interpolated to its own steps.
+pub type FieldInput { input: Input }
+
+// One model's view of an Amount, accumulated over its own steps.
+pub type AmountInput { input: Input }
+
+type Output { position: Size, publisher: Model, name: Text, cells: Size }
+type Input { source: Output, reader: Model, timing: Timing }
+
+// Each case that has a Text holds the name of the model or grid that's at fault.
+pub type SetupError =
+  | empty_run
+  | uneven_step(Text)
+  | name_in_use(Text)
+  | negative_lag(Text)
+  | from_another_setup(Text)
+
+SetupError is Shown {
+  fn text(self) -> Text {
+    match self {
+      :empty_run => "the length of the run has to be positive"
+      :uneven_step(name) => "{name}'s step has to be positive, and divide the length of the run"
+      :name_in_use(name) => "{name} is declared twice"
+      :negative_lag(name) => "{name} can't be read with a negative lag"
+      :from_another_setup(name) => "{name} was declared in another setup"
+    }
+  }
+}
+
+// Each wait's publisher is the next one's reader, and the last one's is the first one's.
+pub data Deadlock { circle: List<Wait> }
+
+// `reader` can't take its step that starts at `stuck_at` until `publisher` has published `grid`
+// for the time up to `needs_until`.
+pub data Wait {
+  reader: Text,
+  stuck_at: Duration,
+  publisher: Text,
+  grid: Text,
+  needs_until: Duration,
+}
+
+Deadlock is Shown {
+  fn text(self) -> Text {
+    var text = "these models would wait for each other forever:"
+    for wait in @circle {
+      text.add("\n  {wait.reader} at {wait.stuck_at} waits for ")
+      text.add("{wait.publisher}'s {wait.grid} up to {wait.needs_until}")
+    }
+
+    text
+  }
+}
+
+// Begins the declarations for a run that covers `length` of model time.
+pub fn Setup.new(length: Duration) -> Setup fails SetupError {
+  if length <= 0s { fail :empty_run }
+  Setup { length }
+}
+
+pub fn Setup.model(edit self, name: Str, step: Duration) -> Model fails SetupError uses tasks {
+  if step <= 0s or @length % step != 0s { fail :uneven_step(name) }
+  if @models.any(model => model.name == name) { fail :name_in_use(name) }
+
+  model = Model {
+    name,
+    step,
+    step_count: @length / step,
+    position: @models.size,
+    key: Notify.new(),
+  }
+
+  @models.push(model)
+  model
+}
+
+// Declares a field that a model publishes in every step. It has as many cells as `initial`, which
+// is its value at the start of the run and at any time before.
+pub fn Setup.field(edit self, publisher: Model, name: Str, take initial: List<F64>) -> Field
+    fails SetupError {
+  Field { output: @add_output(publisher, name, initial.size) }
+}
+
+// Declares an amount that a model publishes in every step. None of it falls before the run.
+pub fn Setup.amount(edit self, publisher: Model, name: Str, cells: Size) -> Amount
+    fails SetupError {
+  Amount { output: @add_output(publisher, name, cells) }
+}
+
+// Has `reader` get the field's mean over each of its steps, moved back by `lag`. A published grid
+// counts as the field's value throughout the publisher's step.
+pub fn Setup.average(edit self, reader: Model, field: Field, lag: Duration = 0s) -> FieldInput
+    fails SetupError {
+  FieldInput { input: @add_input(reader, field.output, :average, lag) }
+}
+
+// Has `reader` get the field's value at the end of each of its steps, moved back by `lag`. A
+// published grid counts as the value at the end of the publisher's step, with straight lines
+// between.
+pub fn Setup.interpolate(edit self, reader: Model, field: Field, lag: Duration = 0s) -> FieldInput
+    fails SetupError {
+  FieldInput { input: @add_input(reader, field.output, :interpolate, lag) }
+}
+
+// Has `reader` get all that fell during each of its steps, moved back by `lag`. A published grid
+// counts as falling evenly through the publisher's step.
+pub fn Setup.accumulate(edit self, reader: Model, amount: Amount, lag: Duration = 0s) -> AmountInput
+    fails SetupError {
+  AmountInput { input: @add_input(reader, amount.output, :accumulate, lag) }
+}
+
+// Fails if the models would ever wait for each other in a circle.
+pub fn Setup.check(self) fails Deadlock { _ = @rehearse() }
+
+fn Setup.add_output(edit self, publisher: Model, name: Str, cells: Size) -> Output
+    fails SetupError {
+  @check_is_mine(publisher)
+  if @outputs.any(output => output.publisher.key == publisher.key and output.name == name) {
+    fail :name_in_use(name)
+  }
+
+  output = Output { position: @outputs.size, publisher, name, cells }
+  @outputs.push(output)
+  output
+}
+
+fn Setup.add_input(edit self, reader: Model, source: Output, rule: Rule, lag: Duration) -> Input
+    fails SetupError {
+  @check_is_mine(reader)
+  @check_is_mine(source.publisher)
+  if lag < 0s { fail :negative_lag(source.name) }
+
+  timing = Timing {
+    rule,
+    publisher_step: source.publisher.step.micros(),
+    reader_step: reader.step.micros(),
+    lag: lag.micros(),
+    length: @length.micros(),
+  }
+
+  input = Input { source, reader, timing }
+  @inputs.push(input)
+  input
+}
+
+fn Setup.check_is_mine(self, model: Model) fails SetupError {
+  if @models.get(model.position)?.key != model.key { fail :from_another_setup(model.name) }
+}
+
+// Returns each input's lead.
+fn Setup.rehearse(self) -> List<Int> fails Deadlock {
+  links = @inputs.map(input => Link {
+    publisher: input.source.publisher.position,
+    reader: input.reader.position,
+    timing: input.timing,
+  })
+
+  rehearsal.rehearse(@models.map(model => model.step.micros()), links) catch circle {
+    fail Deadlock { circle: circle.stalls.map(stall => @describe(stall)) }
+  }
+}
+
+fn Setup.describe(self, stall: Stall) -> Wait {
+  input = @inputs[stall.link]
+  Wait {
+    reader: input.reader.name,
+    stuck_at: input.reader.step * stall.turn,
+    publisher: input.source.publisher.name,
+    grid: input.source.name,
+    needs_until: input.source.publisher.step * stall.grid,
+  }
+}

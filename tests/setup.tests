@@ -1,0 +1,72 @@
+import coupler { Deadlock, Setup }
+
+// The air needs the soil, the soil needs the sea, and the sea needs the air.
+fn ring(air_lag: Duration) -> Setup {
+  var setup = Setup.new(24h)
+  air = setup.model("air", 10m)
+  sea = setup.model("sea", 1h)
+  soil = setup.model("soil", 30m)
+  rain = setup.amount(air, "rain", 1)
+  level = setup.field(sea, "level", [0.0])
+  moisture = setup.field(soil, "moisture", [0.0])
+  _ = setup.accumulate(sea, rain)
+  _ = setup.interpolate(soil, level)
+  _ = setup.average(air, moisture, air_lag)
+  setup
+}
+
+test "a deadlock is refused with its circle of waits" {
+  var shown = ""
+  ring(50m).check() catch deadlock { shown = "{deadlock}" }
+  expect shown == """
+    these models would wait for each other forever:
+      air at 3000s waits for soil's moisture up to 1800s
+      soil at 0s waits for sea's level up to 3600s
+      sea at 0s waits for air's rain up to 3600s
+    """
+}
+
+test "the shortest lag that breaks the circle is accepted" {
+  expect ring(1h).check() succeeds
+  expect ring(1h - 1us).check() fails Deadlock { .. }
+}
+
+test "only one cycle is checked, however long the run is" {
+  var setup = Setup.new(24h * 365 * 1000)
+  _ = setup.model("air", 1ms)
+  expect setup.check() succeeds
+}
+
+test "the steps have to fill the run" {
+  expect Setup.new(each(0s, -1h)) fails :empty_run
+  var setup = Setup.new(1h)
+  expect setup.model("air", each(0s, -10m, 7m, 2h)) fails :uneven_step("air")
+}
+
+test "a name is used once among the models, and once among each model's grids" {
+  var setup = Setup.new(1h)
+  air = setup.model("air", 10m)
+  sea = setup.model("sea", 1h)
+  expect setup.model("air", 1h) fails :name_in_use("air")
+
+  _ = setup.field(air, "heat", [0.0])
+  expect setup.field(sea, "heat", [0.0]) succeeds
+  expect setup.amount(air, "heat", 1) fails :name_in_use("heat")
+}
+
+test "nobody reads the future" {
+  var setup = Setup.new(1h)
+  air = setup.model("air", 10m)
+  rain = setup.amount(air, "rain", 1)
+  expect setup.accumulate(air, rain, -1s) fails :negative_lag("rain")
+}
+
+test "a handle from another setup is refused" {
+  var setup = Setup.new(1h), other = Setup.new(1h)
+  sea = setup.model("sea", 1h)
+  air = other.model("air", 10m)
+  rain = other.amount(air, "rain", 1)
+  expect setup.amount(air, "snow", 1) fails :from_another_setup("air")
+  expect setup.accumulate(sea, rain) fails :from_another_setup("air")
+  expect other.accumulate(sea, rain) fails :from_another_setup("sea")
+}
