@@ -2,4 +2,4 @@
 
 pub module
 
-part setup
+part setup, running

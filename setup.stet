@@ -3,8 +3,10 @@
 part of coupler
 
 import tasks { Notify }
+import ./core/history { History, Reader }
 import ./core/rehearsal { Link, Stall }
 import ./core/timing { Rule, Timing }
+import ./hub { Feed, Tap }
 
 // The declarations for one run. Each method returns a handle, which any thread can use.
 pub unique type Setup {
@@ -12,6 +14,7 @@ pub unique type Setup {
   models: List<Model> = [],
   outputs: List<Output> = [],
   inputs: List<Input> = [],
+  initial_grids: List<Grid> = [],  // One for each output. An amount's is empty, and never read.
 }
 
 // A model with a clock of its own. Its thread waits on `key`, which no other model has, even in
@@ -37,7 +40,7 @@ pub type FieldInput { input: Input }
 pub type AmountInput { input: Input }
 
 type Output { position: Size, publisher: Model, name: Text, cells: Size }
-type Input { source: Output, reader: Model, timing: Timing }
+type Input { source: Output, reader: Model, timing: Timing, tap: Tap }
 
 // Each case that has a Text holds the name of the model or grid that's at fault.
 pub type SetupError =
@@ -110,13 +113,13 @@ pub fn Setup.model(edit self, name: Str, step: Duration) -> Model fails SetupErr
 // is its value at the start of the run and at any time before.
 pub fn Setup.field(edit self, publisher: Model, name: Str, take initial: List<F64>) -> Field
     fails SetupError {
-  Field { output: @add_output(publisher, name, initial.size) }
+  Field { output: @add_output(publisher, name, initial.size, :reals(Frozen.of(initial))) }
 }
 
 // Declares an amount that a model publishes in every step. None of it falls before the run.
 pub fn Setup.amount(edit self, publisher: Model, name: Str, cells: Size) -> Amount
     fails SetupError {
-  Amount { output: @add_output(publisher, name, cells) }
+  Amount { output: @add_output(publisher, name, cells, :amounts(Frozen.of([]))) }
 }
 
 // Has `reader` get the field's mean over each of its steps, moved back by `lag`. A published grid
@@ -144,8 +147,38 @@ pub fn Setup.accumulate(edit self, reader: Model, amount: Amount, lag: Duration 
 // Fails if the models would ever wait for each other in a circle.
 pub fn Setup.check(self) fails Deadlock { _ = @rehearse() }
 
-fn Setup.add_output(edit self, publisher: Model, name: Str, cells: Size) -> Output
-    fails SetupError {
+// Checks the setup, and returns the provider of `Exchange` for its run.
+//
+// A publisher may get `run_ahead` steps further ahead of a reader than the check found necessary.
+// More evens out steps that take different times to compute, and costs a grid for each.
+pub fn Setup.start(take self, run_ahead: Size = 2) -> Hub fails Deadlock {
+  leads = @rehearse()
+  Hub.new(
+    @models.map(model => model.key),
+    @outputs.map(output => @feed_for(output, leads, run_ahead)),
+  )
+}
+
+fn Setup.feed_for(self, output: Output, leads: [Int], run_ahead: Size) -> Feed {
+  extra_lead = (output.publisher.step * min(run_ahead, output.publisher.step_count)).micros()
+  var keys = List<Notify>(), readers = List<Reader>()
+  for at, input in @inputs {
+    if input.tap.feed != output.position { continue }
+    keys.push(input.reader.key)
+    readers.push(Reader { timing: input.timing, lead: leads[at] + extra_lead })
+  }
+
+  history = History.new(readers, @initial_grids[output.position])
+  Feed { name: output.name, publisher: output.publisher.key, readers: keys, history }
+}
+
+fn Setup.add_output(
+  edit self,
+  publisher: Model,
+  name: Str,
+  cells: Size,
+  take initial: Grid,
+) -> Output fails SetupError {
   @check_is_mine(publisher)
   if @outputs.any(output => output.publisher.key == publisher.key and output.name == name) {
     fail :name_in_use(name)
@@ -153,6 +186,7 @@ fn Setup.add_output(edit self, publisher: Model, name: Str, cells: Size) -> Outp
 
   output = Output { position: @outputs.size, publisher, name, cells }
   @outputs.push(output)
+  @initial_grids.push(initial)
   output
 }
 
@@ -170,7 +204,9 @@ fn Setup.add_input(edit self, reader: Model, source: Output, rule: Rule, lag: Du
     length: @length.micros(),
   }
 
-  input = Input { source, reader, timing }
+  feed = source.position
+  tap = Tap { feed, reader: @inputs.count(other => other.tap.feed == feed) }
+  input = Input { source, reader, timing, tap }
   @inputs.push(input)
   input
 }

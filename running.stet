@@ -1,0 +1,94 @@
+// What a model's thread calls: it runs its steps, and reads and publishes grids in each.
+
+part of coupler
+
+import ./core/blend
+import ./hub { Grid, Room }
+
+// Connects the models' threads. Provide it around the call that starts them, as in
+// `with coupler.Exchange = setup.start() { cores.each(…) }`.
+pub locked port Exchange = Hub
+
+pub type Hub = hub.Hub
+pub type RunError = hub.RunError
+
+// One step of one model's clock. Steps are numbered from 0.
+pub type Step {
+  pub readonly index: Int,
+  pub readonly start: Duration,
+  pub readonly end: Duration,
+  model: Notify,
+}
+
+// Calls `take_step` for each of the model's steps. In each, it has to read all of the model's
+// inputs and publish all of its grids, once each and in any order.
+pub fn Model.run<E>(self, take_step: fn(Step) fails E) fails E | RunError uses Exchange {
+  Exchange.begin_run(@key)
+  for index in 0..@step_count {
+    take_step(Step { index, start: @step * index, end: @step * (index + 1), model: @key })
+    Exchange.check_step(@key, index)
+  }
+}
+
+// Publishes a copy of `cells` as this step's grid. It waits if a reader is too far behind.
+pub fn Field.publish(self, step: Step, cells: [F64]) fails RunError uses Exchange, tasks {
+  @output.check_size(cells.size)
+  @output.publish(step, spare => {
+    var grid = if take spare is :reals(used) { used.into_owned() } else { List<F64>() }
+    grid.clear()
+    grid.extend(cells)
+    :reals(Frozen.of(grid))
+  })
+}
+
+// Waits until the publisher has taken the steps that this one needs, and then sets `cells`.
+pub fn FieldInput.read(self, step: Step, edit cells: [F64]) fails RunError uses Exchange, tasks {
+  @input.check_step(step)
+  @input.source.check_size(cells.size)
+  @input.read(step.index, grids => {
+    blend.mean(grids.map(reals_of), blend.weights(@input.timing, step.index), edit cells)
+  })
+}
+
+fn Output.check_size(self, cells: Size) fails RunError {
+  if cells != @cells { fail :wrong_size(@name) }
+}
+
+// `make` is given a spare grid to fill, if there is one.
+fn Output.publish(self, step: Step, make: fn(take Grid?) -> Grid) fails RunError {
+  model = @publisher.key
+  if step.model != model { fail :wrong_model(@name) }
+
+  room = wait_for(model, () => Exchange.find_room(model, @position, step.index))
+  grid: Grid? = match take room {
+    :not_needed => none
+    :new => make(none)
+    :spare(spare) => make(spare)
+  }
+
+  Exchange.publish(model, @position, step.index, grid)
+}
+
+fn Input.check_step(self, step: Step) fails RunError {
+  if step.model != @reader.key { fail :wrong_model(@source.name) }
+}
+
+fn Input.read(self, turn: Int, combine: fn([Grid]) fails RunError) fails RunError {
+  model = @reader.key
+
+  // The references have to be dropped before the read is finished. A publisher that reused a grid
+  // while it was still shared would have to copy it first.
+  combine(wait_for(model, () => Exchange.lend(model, @tap, turn)))
+  Exchange.finish_read(model, @tap, turn)
+}
+
+fn wait_for<T: Owned>(model: Notify, pick: nonblocking fn() -> T? fails RunError) -> T
+    fails RunError {
+  :ok(item) = take model.wait_for_item(pick) else fail :interrupted
+  item
+}
+
+fn reals_of(grid: Grid) -> Frozen<List<F64>> {
+  :reals(cells) = grid else panic("a Field only publishes real numbers")
+  cells
+}

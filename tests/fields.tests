@@ -1,0 +1,67 @@
+import coupler { Exchange, Setup }
+import sim
+import tasks
+
+test "the air and the sea exchange fields both ways" {
+  var setup = Setup.new(2h)
+  air = setup.model("air", 20m)
+  sea = setup.model("sea", 1h)
+  wind = setup.field(air, "wind", [0.0])
+  warmth = setup.field(sea, "warmth", [9.0])
+  mean_wind = setup.average(sea, wind, lag: 1h)
+  warmth_below = setup.interpolate(air, warmth)
+
+  (air_saw, sea_saw) = with Exchange = setup.start() {
+    tasks.all(
+      () => {
+        var seen = List<F64>(), cells = [0.0]
+        air.run(step => {
+          warmth_below.read(step, edit cells)
+          seen.push(cells[0])
+          wind.publish(step, [F64(step.index + 1)])
+        })
+
+        seen
+      },
+      () => {
+        var seen = List<F64>(), cells = [0.0]
+        sea.run(step => {
+          mean_wind.read(step, edit cells)
+          seen.push(cells[0])
+          warmth.publish(step, [if step.end == 1h { 12.0 } else { 6.0 }])
+        })
+
+        seen
+      },
+    )
+  }
+
+  expect air_saw == [10.0, 11.0, 12.0, 10.0, 8.0, 6.0]
+  expect sea_saw == [0.0, 2.0]
+}
+
+test "a reader goes on the moment that its last grid is published" {
+  sim.set_max_delay(0ms)
+  var setup = Setup.new(1h)
+  air = setup.model("air", 10m)
+  soil = setup.model("soil", 15m)
+  wind = setup.field(air, "wind", [0.0])
+  mean_wind = setup.average(soil, wind, lag: 15m)
+
+  began = Clock.monotonic()
+  var delays = List<Duration>(), cells = [0.0]
+  with Exchange = setup.start() {
+    _ = tasks.all(
+      () => soil.run(step => {
+        mean_wind.read(step, edit cells)
+        delays.push(Clock.monotonic() - began)
+      }),
+      () => air.run(step => {
+        _ = tasks.sleep(1s)
+        wind.publish(step, [1.0])
+      }),
+    )
+  }
+
+  expect delays == [0s, 2s, 3s, 5s]
+}
