@@ -22,9 +22,10 @@ internal data Feed { name: Text, publisher: Notify, readers: List<Notify>, histo
 // One reader of one feed, by their positions.
 internal data Tap { feed: Size, reader: Size }
 
-// Each case that has a Text holds the name of the grid.
+// Each case that has a Text holds the name of the grid, and `overflow` also has the cell.
 pub type RunError =
   | interrupted
+  | overflow(Text, Int)
   | wrong_size(Text)
   | wrong_model(Text)
   | out_of_turn(Text)
@@ -36,6 +37,7 @@ RunError is Shown {
   fn text(self) -> Text {
     match self {
       :interrupted => "the model was canceled, or passed its deadline"
+      :overflow(name, cell) => "the total of {name} in cell {cell} doesn't fit in an Int"
       :wrong_size(name) => "{name} was declared with another number of cells"
       :wrong_model(name) => "this handle for {name} belongs to another model"
       :out_of_turn(name) => "{name} was read or published twice, or before it was due"
@@ -46,16 +48,26 @@ RunError is Shown {
   }
 }
 
-pub port type Hub { has_begun: Map<Notify, Bool>, feeds: List<Feed> }
+type Phase = not_begun | running | ended
+
+pub port type Hub { phases: Map<Notify, Phase>, feeds: List<Feed> }
 
 internal fn Hub.new(models: [Notify], take feeds: List<Feed>) -> Hub {
-  Hub { has_begun: Map.of(models, model => (model, false)), feeds }
+  Hub { phases: Map.of(models, model => (model, Phase.not_begun)), feeds }
 }
 
 internal fn Hub.begin_run(edit self, model: Notify) fails RunError {
-  edit has_begun = @has_begun.get(model) else fail :wrong_exchange
-  if has_begun { fail :already_run }
-  has_begun = true
+  edit phase = @phases.get(model) else fail :wrong_exchange
+  if phase != :not_begun { fail :already_run }
+  phase = :running
+}
+
+internal fn Hub.end_run(edit self, model: Notify) { @phases[model] = :ended }
+
+// A model that waited for a remainder in its last step could hold up the very grids that it wants.
+internal fn Hub.check_ended(self, model: Notify, tap: Tap) fails RunError {
+  phase = @phases.get(model) else fail :wrong_exchange
+  if phase != :ended { fail :out_of_turn(@feeds[tap.feed].name) }
 }
 
 // Fails unless a model has read and published all of its grids for a step. The check for deadlock
@@ -110,13 +122,13 @@ internal fn Hub.finish_read(edit self, model: Notify, tap: Tap, turn: Int) fails
 }
 
 fn Hub.check_publish(self, model: Notify, feed: Size, turn: Int) fails RunError {
-  if not @has_begun.has(model) { fail :wrong_exchange }
+  if not @phases.has(model) { fail :wrong_exchange }
   history = @feeds[feed].history
   if history.newest != turn { fail :out_of_turn(@feeds[feed].name) }
 }
 
 fn Hub.check_read(self, model: Notify, tap: Tap, turn: Int) fails RunError {
-  if not @has_begun.has(model) { fail :wrong_exchange }
+  if not @phases.has(model) { fail :wrong_exchange }
   reader = @feeds[tap.feed].history.readers[tap.reader]
   if reader.turn != turn { fail :out_of_turn(@feeds[tap.feed].name) }
 }

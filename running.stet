@@ -3,6 +3,8 @@
 part of coupler
 
 import ./core/blend
+import ./core/portions
+import ./core/totals
 import ./hub { Grid, Room }
 
 // Connects the models' threads. Provide it around the call that starts them, as in
@@ -28,17 +30,20 @@ pub fn Model.run<E>(self, take_step: fn(Step) fails E) fails E | RunError uses E
     take_step(Step { index, start: @step * index, end: @step * (index + 1), model: @key })
     Exchange.check_step(@key, index)
   }
+
+  Exchange.end_run(@key)
 }
 
 // Publishes a copy of `cells` as this step's grid. It waits if a reader is too far behind.
 pub fn Field.publish(self, step: Step, cells: [F64]) fails RunError uses Exchange, tasks {
   @output.check_size(cells.size)
-  @output.publish(step, spare => {
-    var grid = if take spare is :reals(used) { used.into_owned() } else { List<F64>() }
-    grid.clear()
-    grid.extend(cells)
-    :reals(Frozen.of(grid))
-  })
+  @output.publish_reals(step, (edit grid) => grid.copy_from(cells))
+}
+
+// Publishes a copy of `cells` as what fell in this step. It waits if a reader is too far behind.
+pub fn Amount.publish(self, step: Step, cells: [Int]) fails RunError uses Exchange, tasks {
+  @output.check_size(cells.size)
+  @output.publish_amounts(step, (edit grid) => grid.copy_from(cells))
 }
 
 // Waits until the publisher has taken the steps that this one needs, and then sets `cells`.
@@ -50,8 +55,47 @@ pub fn FieldInput.read(self, step: Step, edit cells: [F64]) fails RunError uses 
   })
 }
 
+// Waits until the publisher has taken the steps that this one needs, and then sets `cells`.
+pub fn AmountInput.read(self, step: Step, edit cells: [Int]) fails RunError uses Exchange, tasks {
+  @input.check_step(step)
+  @read_turn(step.index, edit cells)
+}
+
+// Sets `cells` to what the lag kept from the reader's last steps, so that all of its reads add up
+// to all that was published. Call it once, after the reader's `run` has returned.
+pub fn AmountInput.read_remainder(self, edit cells: [Int]) fails RunError uses Exchange, tasks {
+  Exchange.check_ended(@input.reader.key, @input.tap)
+  @read_turn(@input.reader.step_count, edit cells)
+}
+
+fn AmountInput.read_turn(self, turn: Int, edit cells: [Int]) fails RunError {
+  @input.source.check_size(cells.size)
+  @input.read(turn, grids => {
+    pieces = portions.pieces(@input.timing, turn)
+    totals.add_up(grids.map(amounts_of), pieces, edit cells) catch overflow {
+      fail RunError.overflow(@input.source.name, overflow.cell)
+    }
+  })
+}
+
 fn Output.check_size(self, cells: Size) fails RunError {
   if cells != @cells { fail :wrong_size(@name) }
+}
+
+fn Output.publish_reals(self, step: Step, fill: fn(edit [F64])) fails RunError {
+  @publish(step, spare => {
+    var grid = if take spare is :reals(used) { used.into_owned() } else { List.filled(@cells, 0.0) }
+    fill(edit grid)
+    :reals(Frozen.of(grid))
+  })
+}
+
+fn Output.publish_amounts(self, step: Step, fill: fn(edit [Int])) fails RunError {
+  @publish(step, spare => {
+    var grid = if take spare is :amounts(used) { used.into_owned() } else { List.filled(@cells, 0) }
+    fill(edit grid)
+    :amounts(Frozen.of(grid))
+  })
 }
 
 // `make` is given a spare grid to fill, if there is one.
@@ -90,5 +134,10 @@ fn wait_for<T: Owned>(model: Notify, pick: nonblocking fn() -> T? fails RunError
 
 fn reals_of(grid: Grid) -> Frozen<List<F64>> {
   :reals(cells) = grid else panic("a Field only publishes real numbers")
+  cells
+}
+
+fn amounts_of(grid: Grid) -> Frozen<List<Int>> {
+  :amounts(cells) = grid else panic("an Amount only publishes whole numbers")
   cells
 }
