@@ -25,6 +25,7 @@ internal data Tap { feed: Size, reader: Size }
 // Each case that has a Text holds the name of the grid, and `overflow` also has the cell.
 pub type RunError =
   | interrupted
+  | publisher_stopped(Text)
   | overflow(Text, Int)
   | wrong_size(Text)
   | wrong_model(Text)
@@ -37,6 +38,7 @@ RunError is Shown {
   fn text(self) -> Text {
     match self {
       :interrupted => "the model was canceled, or passed its deadline"
+      :publisher_stopped(name) => "the model that publishes {name} has stopped"
       :overflow(name, cell) => "the total of {name} in cell {cell} doesn't fit in an Int"
       :wrong_size(name) => "{name} was declared with another number of cells"
       :wrong_model(name) => "this handle for {name} belongs to another model"
@@ -62,7 +64,19 @@ internal fn Hub.begin_run(edit self, model: Notify) fails RunError {
   phase = :running
 }
 
-internal fn Hub.end_run(edit self, model: Notify) { @phases[model] = :ended }
+// Releases everyone who's waiting for a model, whether or not it took all of its steps.
+internal fn Hub.end_run(edit self, model: Notify) uses tasks {
+  @phases[model] = :ended
+  for edit feed in @feeds {
+    if feed.publisher == model { feed.history.close() }
+    for at, key in feed.readers {
+      // A reader that has read in every step may still come for its remainder.
+      if key == model and feed.history.readers[at].has_steps_left() { feed.history.retire(at) }
+    }
+  }
+
+  for key, _ in @phases { key.wake_all() }
+}
 
 // A model that waited for a remainder in its last step could hold up the very grids that it wants.
 internal fn Hub.check_ended(self, model: Notify, tap: Tap) fails RunError {
@@ -109,6 +123,7 @@ internal fn Hub.lend(self, model: Notify, tap: Tap, turn: Int) -> List<Grid>? fa
   @check_read(model, tap, turn)
   feed = @feeds[tap.feed]
   if feed.history.is_ready(tap.reader) { return feed.history.lend(tap.reader) }
+  if feed.history.is_closed { fail :publisher_stopped(feed.name) }
   none
 }
 
@@ -124,7 +139,7 @@ internal fn Hub.finish_read(edit self, model: Notify, tap: Tap, turn: Int) fails
 fn Hub.check_publish(self, model: Notify, feed: Size, turn: Int) fails RunError {
   if not @phases.has(model) { fail :wrong_exchange }
   history = @feeds[feed].history
-  if history.newest != turn { fail :out_of_turn(@feeds[feed].name) }
+  if history.is_closed or history.newest != turn { fail :out_of_turn(@feeds[feed].name) }
 }
 
 fn Hub.check_read(self, model: Notify, tap: Tap, turn: Int) fails RunError {

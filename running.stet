@@ -22,16 +22,21 @@ pub type Step {
   model: Notify,
 }
 
+// Tells the other models when this one ends, even if that's by a failure or an isolated panic.
+unique type Running { model: Notify } cleanup Exchange.end_run(model)
+
 // Calls `take_step` for each of the model's steps. In each, it has to read all of the model's
 // inputs and publish all of its grids, once each and in any order.
+//
+// If a step fails, the model stops for good. Its readers still get what it had published, and fail
+// with `:publisher_stopped` when they need more.
 pub fn Model.run<E>(self, take_step: fn(Step) fails E) fails E | RunError uses Exchange {
   Exchange.begin_run(@key)
+  _running = Running { model: @key }
   for index in 0..@step_count {
     take_step(Step { index, start: @step * index, end: @step * (index + 1), model: @key })
     Exchange.check_step(@key, index)
   }
-
-  Exchange.end_run(@key)
 }
 
 // Publishes a copy of `cells` as this step's grid. It waits if a reader is too far behind.

@@ -29,6 +29,8 @@ pub spec fn Reader.wants(self, grid: Int) -> Bool {
 
 pub fn Reader.is_done(self) -> Bool { @turn >= @timing.read_count() }
 
+pub fn Reader.has_steps_left(self) -> Bool { @turn < @timing.length / @timing.reader_step }
+
 pub fn History.new(take readers: List<Reader>, take initial: Grid) -> History<Grid> {
   var kept = Map<Count, Grid>()
   if is_needed(readers, 0) { kept[0] = initial }

@@ -1,0 +1,172 @@
+// What happens when a model stops early, or uses its handles wrongly.
+
+import coupler { Amount, AmountInput, Exchange, Model, Setup, Step }
+import sim
+import tasks
+
+data Pair { air: Model, soil: Model, rain: Amount, rain_on_soil: AmountInput }
+data BlewUp {}
+
+fn declare(edit setup: Setup, lag: Duration = 0s) -> Pair {
+  air = setup.model("air", 10m)
+  soil = setup.model("soil", 20m)
+  rain = setup.amount(air, "rain", 1)
+  Pair { air, soil, rain, rain_on_soil: setup.accumulate(soil, rain, lag) }
+}
+
+fn Pair.soak(self, edit received: List<Int>) {
+  var cells = [0]
+  @soil.run(step => {
+    @rain_on_soil.read(step, edit cells)
+    received.push(cells[0])
+  })
+}
+
+test "a reader gets what a failed publisher left, and then hears that it stopped" {
+  var setup = Setup.new(2h), received = List<Int>()
+  pair = declare(edit setup)
+  with Exchange = setup.start() {
+    _ = simulate(
+      only: [],
+      () => tasks.all(
+        () => {
+          expect pair.soak(edit received) fails :publisher_stopped("rain")
+        },
+        () => pair.air.run(step => {
+          if step.index == 5 { fail BlewUp {} }
+          pair.rain.publish(step, [step.index])
+        }) catch BlewUp(_) {},
+      ),
+    )
+  }
+
+  expect received == [1, 5]
+}
+
+test "a publisher that panics doesn't leave its reader waiting" {
+  sim.allow_panics(1)
+  var setup = Setup.new(2h), received = List<Int>()
+  pair = declare(edit setup)
+  with Exchange = setup.start() {
+    _ = tasks.all(
+      () => {
+        expect pair.soak(edit received) fails :publisher_stopped("rain")
+      },
+      () => tasks.isolated(() => pair.air.run(_ => panic("a bug"))) catch tasks.StopReport(_) {},
+    )
+  }
+}
+
+test "a publisher that's waiting for a reader goes on when that reader fails" {
+  var setup = Setup.new(2h), published = 0
+  pair = declare(edit setup)
+  with Exchange = setup.start() {
+    _ = tasks.all(
+      () => pair.air.run(step => {
+        pair.rain.publish(step, [1])
+        published += 1
+      }),
+      () => pair.soil.run(_ => {
+        _ = tasks.sleep(1s)
+        fail BlewUp {}
+      }) catch BlewUp(_) {},
+    )
+  }
+
+  expect published == 12
+}
+
+test "a publisher gets only run_ahead steps past what its reader needs" {
+  run_ahead = each(0, 3, 1 << 56)
+  var setup = Setup.new(2h), published = 0
+  pair = declare(edit setup)
+  with Exchange = setup.start(run_ahead) {
+    tasks.limit_waits(1s, () => pair.air.run(step => {
+      pair.rain.publish(step, [1])
+      published += 1
+    })) catch :interrupted {}
+  }
+
+  expect published == min(2 + run_ahead, 12)
+}
+
+test "a read that was interrupted can be made again, and loses nothing" {
+  var setup = Setup.new(20m), cells = [0]
+  pair = declare(edit setup)
+  with Exchange = setup.start() {
+    _ = tasks.all(
+      () => pair.soil.run(step => {
+        expect tasks.limit_waits(
+          90s,
+          () => pair.rain_on_soil.read(step, edit cells),
+        ) fails :interrupted
+        pair.rain_on_soil.read(step, edit cells)
+      }),
+      () => pair.air.run(step => {
+        _ = tasks.sleep(1m)
+        pair.rain.publish(step, [4])
+      }),
+    )
+  }
+
+  expect cells == [8]
+}
+
+test "a step can't leave out a read or a publish" {
+  var setup = Setup.new(2h)
+  pair = declare(edit setup)
+  with Exchange = setup.start() {
+    model = each(pair.air, pair.soil)
+    expect model.run(_ => {}) fails :skipped("rain")
+    expect model.run(_ => {}) fails :already_run
+  }
+}
+
+test "nothing is read or published twice, and a refused call changes nothing" {
+  var setup = Setup.new(20m), cells = [0], two_cells = [0, 0]
+  Pair { air, soil, rain, rain_on_soil } = declare(edit setup, lag: 10m)
+  with Exchange = setup.start() {
+    air.run(step => {
+      expect rain.publish(step, two_cells) fails :wrong_size("rain")
+      expect rain_on_soil.read(step, edit cells) fails :wrong_model("rain")
+      rain.publish(step, [step.index + 1])
+      expect rain.publish(step, [100]) fails :out_of_turn("rain")
+    })
+
+    soil.run(step => {
+      expect rain_on_soil.read(step, edit two_cells) fails :wrong_size("rain")
+      expect rain.publish(step, [100]) fails :wrong_model("rain")
+      rain_on_soil.read(step, edit cells)
+      expect rain_on_soil.read(step, edit cells) fails :out_of_turn("rain")
+      expect rain_on_soil.read_remainder(edit cells) fails :out_of_turn("rain")
+      expect cells == [1]
+    })
+
+    rain_on_soil.read_remainder(edit cells)
+    expect cells == [2]
+    expect rain_on_soil.read_remainder(edit cells) fails :out_of_turn("rain")
+  }
+}
+
+test "a step is no use once its model has stopped" {
+  var setup = Setup.new(2h), steps = List<Step>(), cells = [0]
+  pair = declare(edit setup)
+  with Exchange = setup.start() {
+    for model in [pair.air, pair.soil] {
+      model.run(step => steps.push(step)) catch :skipped(_) {}
+    }
+
+    expect pair.rain.publish(steps[0], [1]) fails :out_of_turn("rain")
+    expect pair.rain_on_soil.read(steps[1], edit cells) fails :out_of_turn("rain")
+    expect pair.rain_on_soil.read_remainder(edit cells) fails :out_of_turn("rain")
+  }
+}
+
+test "a model can't run on another setup's exchange" {
+  var setup = Setup.new(2h), cells = [0]
+  pair = declare(edit setup)
+  with Exchange = Setup.new(2h).start() {
+    expect pair.air.run(_ => {}) fails :wrong_exchange
+    expect pair.rain_on_soil.read_remainder(edit cells) fails :wrong_exchange
+  }
+}
