@@ -1,0 +1,77 @@
+// A slow and obvious coupler, which shares no code with the real one. It keeps every value that's
+// ever published, for a single cell, and goes through time a second at a time.
+
+pub type Rule = average | interpolate | accumulate
+
+// Each model publishes one field and one amount. All times are in seconds.
+pub data Need { reader: Size, publisher: Size, rule: Rule, lag: Int }
+pub data World { steps: List<Int>, needs: List<Need>, length: Int }
+
+// What a model publishes in its nth step, or its initial value if n is 0.
+pub fn value(model: Int, n: Int) -> Int { (n * n * 37 + model * 11 + 5) % 101 - 20 }
+
+// Moves any model that can move, through the whole run, and returns where the clocks stop.
+pub fn World.final_clocks(self) -> List<Int> {
+  var clocks = List.filled(@steps.size, 0), has_moved = true
+  while has_moved {
+    has_moved = false
+    for model, step in @steps {
+      end = clocks[model] + step
+      is_free = @needs.all(need => need.reader != model or end - need.lag <= clocks[need.publisher])
+      if end <= @length and is_free {
+        clocks[model] = end
+        has_moved = true
+      }
+    }
+  }
+
+  clocks
+}
+
+// Returns what each of a reader's steps should get, and then its remainder if it accumulates.
+pub fn World.expected(self, need: Need) -> List<F64> {
+  step = @steps[need.reader]
+  var reads = List.filled_by(@length / step, index => {
+    from = index * step - need.lag
+    match need.rule {
+      :average => @mean(need.publisher, from, from + step)
+      :interpolate => @value_at(need.publisher, from + step)
+      :accumulate => F64(@fallen(need.publisher, from + step) - @fallen(need.publisher, from))
+    }
+  })
+
+  if need.rule == :accumulate {
+    reads.push(F64(@fallen(need.publisher, @length)) - reads.sum())
+  }
+
+  reads
+}
+
+fn World.mean(self, model: Size, from: Int, to: Int) -> F64 {
+  var sum = 0
+  for second in from..to {
+    sum += value(model, if second < 0 { 0 } else { second / @steps[model] + 1 })
+  }
+
+  F64(sum) / F64(to - from)
+}
+
+fn World.value_at(self, model: Size, time: Int) -> F64 {
+  step = @steps[model]
+  var scaled = value(model, 0) * step
+  for second in 0..time {
+    scaled += value(model, second / step + 1) - value(model, second / step)
+  }
+
+  F64(scaled) / F64(step)
+}
+
+fn World.fallen(self, model: Size, time: Int) -> Int {
+  step = @steps[model]
+  var total = 0
+  for start in 0..time by step {
+    total += value(model, start / step + 1) * min(step, time - start) / step
+  }
+
+  total
+}
