@@ -45,10 +45,26 @@ pub fn Field.publish(self, step: Step, cells: [F64]) fails RunError uses Exchang
   @output.publish_reals(step, (edit grid) => grid.copy_from(cells))
 }
 
+// Like `publish`, but computes each cell straight into a recycled grid, so that nothing is copied.
+pub fn Field.publish_by(self, step: Step, value_of: pure fn(Int) -> F64) fails RunError
+    uses Exchange, tasks {
+  @output.publish_reals(step, (edit grid) => {
+    for cell in 0..grid.size { grid[cell] = value_of(cell) }
+  })
+}
+
 // Publishes a copy of `cells` as what fell in this step. It waits if a reader is too far behind.
 pub fn Amount.publish(self, step: Step, cells: [Int]) fails RunError uses Exchange, tasks {
   @output.check_size(cells.size)
   @output.publish_amounts(step, (edit grid) => grid.copy_from(cells))
+}
+
+// Like `publish`, but computes each cell straight into a recycled grid, so that nothing is copied.
+pub fn Amount.publish_by(self, step: Step, amount_of: pure fn(Int) -> Int) fails RunError
+    uses Exchange, tasks {
+  @output.publish_amounts(step, (edit grid) => {
+    for cell in 0..grid.size { grid[cell] = amount_of(cell) }
+  })
 }
 
 // Waits until the publisher has taken the steps that this one needs, and then sets `cells`.

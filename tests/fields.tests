@@ -65,3 +65,24 @@ test "a reader goes on the moment that its last grid is published" {
 
   expect delays == [0s, 2s, 3s, 5s]
 }
+
+test "a grid that's computed in place keeps nothing from the one that it recycles" {
+  var setup = Setup.new(5h), warmth_before = [9.0, 9.0, 9.0], rain_before = [9, 9, 9]
+  air = setup.model("air", 1h)
+  warmth = setup.field(air, "warmth", [0.0, 0.0, 0.0])
+  rain = setup.amount(air, "rain", 3)
+  last_warmth = setup.average(air, warmth, lag: 1h)
+  last_rain = setup.accumulate(air, rain, lag: 1h)
+
+  with Exchange = setup.start() {
+    air.run(step => {
+      last_warmth.read(step, edit warmth_before)
+      last_rain.read(step, edit rain_before)
+      expect warmth_before == [0.0, F64(step.index), F64(2 * step.index)]
+      expect rain_before == [0, step.index, 2 * step.index]
+
+      warmth.publish_by(step, cell => F64(cell * (step.index + 1)))
+      rain.publish_by(step, cell => cell * (step.index + 1))
+    })
+  }
+}
