@@ -1,0 +1,83 @@
+// Runs three models on real threads. Small grids make them race for the lock, and grids of a
+// million cells show whether history is recycled.
+
+import cores
+import coupler { AmountInput, Exchange, Setup }
+import io
+
+// The large run publishes 288 grids of 8 MB, and its models hold 3 of their own.
+const max_peak_megabytes = 250
+
+data WrongRain { cell: Int, received: Int, published: Int }
+data WrongWarmth { step: Int }
+data TooMuchMemory { megabytes: Int }
+
+fn main() {
+  forecast(cells: 3, length: 24h * 1000)
+  forecast(cells: 1_000_000, length: 24h)
+
+  if peak_megabytes() is some(megabytes) {
+    Console.print("peak memory: {megabytes} MB")
+    if megabytes > max_peak_megabytes { fail TooMuchMemory { megabytes } }
+  }
+}
+
+// The air reads nothing, so only the coupler keeps it from running away.
+fn forecast(cells: Size, length: Duration) {
+  var setup = Setup.new(length)
+  air = setup.model("air", 10m)
+  sea = setup.model("sea", 1h)
+  soil = setup.model("soil", 16m)
+  rain = setup.amount(air, "rain", cells)
+  warmth = setup.field(air, "warmth", List.filled(cells, 0.0))
+  mean_warmth = setup.average(sea, warmth)
+  rain_on_soil = setup.accumulate(soil, rain, lag: 7m)
+
+  with Exchange = setup.start() {
+    cores.each(3, core => match core {
+      0 => air.run(step => {
+        rain.publish_by(step, cell => shower(step.index, cell))
+        warmth.publish_by(step, _ => F64(step.index))
+      })
+      1 => {
+        var mean = List.filled(cells, 0.0)
+        sea.run(step => {
+          mean_warmth.read(step, edit mean)
+          if mean.any(value => value != F64(6 * step.index) + 2.5) {
+            fail WrongWarmth { step: step.index }
+          }
+        })
+      }
+      else => {
+        for cell, received in soak(soil, rain_on_soil, cells) {
+          var published = 0
+          for index in 0..air.step_count { published += shower(index, cell) }
+          if received != published { fail WrongRain { cell, received, published } }
+        }
+      }
+    })
+  }
+}
+
+fn shower(step: Int, cell: Int) -> Int { (step * 31 + cell * 7) % 101 }
+
+// Returns all the rain that each cell received.
+fn soak(soil: coupler.Model, rain: AmountInput, cells: Size) -> List<Int> {
+  var fallen = List.filled(cells, 0), totals = List.filled(cells, 0)
+  soil.run(step => {
+    rain.read(step, edit fallen)
+    for cell, amount in fallen { totals[cell] += amount }
+  })
+
+  rain.read_remainder(edit fallen)
+  for cell, amount in fallen { totals[cell] += amount }
+  totals
+}
+
+// Returns none on a system that has no /proc.
+fn peak_megabytes() -> Int? {
+  status = io.read("/proc/self/status") catch io.Error { reason: :missing, .. } { return none }
+  (_, rest) = status.cut_bytes("VmHWM:")
+  kilobytes = rest?.words().first()?.to_int() else panic("Linux gives the peak as VmHWM")
+  kilobytes / 1024
+}
