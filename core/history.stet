@@ -52,11 +52,16 @@ pub fn History.take_spare(edit self) -> Grid? { @spares.pop() }
 
 // Adds the next grid. One that nobody needs is never made, and is given as none.
 pub fn History.publish(edit self, take grid: Grid?) {
-  require grid is not none or not @is_next_needed()
+  claim @newest == old @newest + 1
+  claim every number, cells in @kept {
+    identical(some(cells), if number == @newest { old grid } else { (old @kept).get(number) })
+  }
 
-  is_kept = @is_next_needed()
+  if @is_next_needed() {
+    @kept[@newest + 1] = take grid else panic("a grid that's needed is made")
+  }
+
   @newest += 1
-  if is_kept and take grid is some(made) { @kept[@newest] = made }
 }
 
 // Whether all the grids for a reader's next read have been published.
@@ -89,9 +94,13 @@ pub fn History.lend(self, reader: Size) -> List<Grid> {
 pub fn History.finish_read(edit self, reader: Size) {
   require reader < @readers.size, not @readers[reader].is_done()
 
+  claim every at, other in @readers { other.turn == (old @readers)[at].turn + Int(at == reader) }
+  claim every number, cells in @kept { identical(some(cells), (old @kept).get(number)) }
+
   span = @readers[reader].timing.span(@readers[reader].turn)
   @readers[reader].turn += 1
   for grid in span.first..span.last + 1 {
+    invariant every number, cells in @kept { identical(some(cells), (old @kept).get(number)) }
     invariant every other: Count {
       @kept.has(other)
         == ((old @kept).has(other)

@@ -43,6 +43,7 @@ pub fn total_delivered(timing: Timing, grid: Count, amount: Int) -> Int {
   require timing.rule == :accumulate, 1 <= grid, grid * timing.publisher_step <= timing.length
 
   claim result == amount
+  claim never panics
 
   spec step = timing.publisher_step
   var total = 0

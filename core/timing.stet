@@ -26,7 +26,15 @@ pub data Timing { rule: Rule, publisher_step: Period, reader_step: Period, lag: 
 
 // There's one read in each of the reader's steps, numbered from 0. An accumulation has one more
 // after the last step, for the remainder that its lag held back.
-pub fn Timing.read_count(self) -> Count { @length / @reader_step + Int(@rule == :accumulate) }
+pub fn Timing.read_count(self) -> Count {
+  claim every turn: Count {
+    start = turn * @reader_step
+    (turn < result)
+      == (start + @reader_step <= @length or (@rule == :accumulate and start <= @length))
+  }
+
+  @length / @reader_step + Int(@rule == :accumulate)
+}
 
 // Returns the publisher's time that a read is about, which is the reader's step less the lag.
 pub fn Timing.window(self, turn: Count) -> Window {

@@ -170,3 +170,18 @@ test "a model can't run on another setup's exchange" {
     expect pair.rain_on_soil.read_remainder(edit cells) fails :wrong_exchange
   }
 }
+
+test "a step can't read or publish through another setup's exchange" {
+  var setup = Setup.new(2h), steps = List<Step>(), cells = [0]
+  pair = declare(edit setup)
+  with Exchange = setup.start() {
+    for model in [pair.air, pair.soil] {
+      model.run(step => steps.push(step)) catch :skipped(_) {}
+    }
+  }
+
+  with Exchange = Setup.new(2h).start() {
+    expect pair.rain.publish(steps[0], [1]) fails :wrong_exchange
+    expect pair.rain_on_soil.read(steps[1], edit cells) fails :wrong_exchange
+  }
+}
