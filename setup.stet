@@ -75,15 +75,17 @@ pub data Wait {
   needs_until: Duration,
 }
 
+Wait is Shown {
+  fn text(self) -> Text {
+    "{@reader} at {@stuck_at} waits for {@publisher}'s {@grid} up to {@needs_until}"
+  }
+}
+
+// This is all one line, since a log would escape the line breaks.
 Deadlock is Shown {
   fn text(self) -> Text {
-    var text = "these models would wait for each other forever:"
-    for wait in @circle {
-      text.add("\n  {wait.reader} at {wait.stuck_at} waits for ")
-      text.add("{wait.publisher}'s {wait.grid} up to {wait.needs_until}")
-    }
-
-    text
+    waits = @circle.map(wait => "{wait}")
+    "these models would wait for each other forever: {waits.join("; ")}"
   }
 }
 

@@ -15,9 +15,12 @@ fn main() {
   // The air needs the sea's current hour, so the sea can't also wait for half of that hour's air.
   var hasty = Setup.new(24h)
   _ = declare(edit hasty, sea_lag: 30m)
-  hasty.check() catch deadlock { Console.print("With a lag of 30 minutes, {deadlock}\n") }
+  hasty.check() catch deadlock {
+    Console.print("With a lag of 30 minutes, the models would wait for each other forever:")
+    for wait in deadlock.circle { Console.print("  {wait}") }
+  }
 
-  Console.print("With a lag of an hour, they run:")
+  Console.print("\nWith a lag of an hour, they run:")
   var setup = Setup.new(24h)
   (air, sea, soil) = declare(edit setup, sea_lag: 1h)
   with Exchange = setup.start() {

@@ -18,12 +18,11 @@ fn ring(air_lag: Duration) -> Setup {
 test "a deadlock is refused with its circle of waits" {
   var shown = ""
   ring(50m).check() catch deadlock { shown = "{deadlock}" }
-  expect shown == """
-    these models would wait for each other forever:
-      air at 3000s waits for soil's moisture up to 1800s
-      soil at 0s waits for sea's level up to 3600s
-      sea at 0s waits for air's rain up to 3600s
-    """
+  expect shown
+    == "these models would wait for each other forever: "
+      + "air at 3000s waits for soil's moisture up to 1800s; "
+      + "soil at 0s waits for sea's level up to 3600s; "
+      + "sea at 0s waits for air's rain up to 3600s"
 }
 
 test "the shortest lag that breaks the circle is accepted" {
