@@ -20,3 +20,18 @@
    threads are scheduled.
 6. Nobody waits forever for a model that has stopped.
 7. Memory doesn't grow with the length of the run.
+
+## Other rules
+- Times are exact to a microsecond. A lag can't be negative, but may be longer than the run.
+- The deadlock check assumes that everything a step publishes depends on everything that it reads.
+  So a circle is refused even if its models would have published before reading.
+- If there are several circles, one is shown, without the models that only wait for it.
+- When a window cuts a step, the amount that has fallen so far is rounded toward zero, and a later
+  read gets the rest. Amounts may be negative, as evaporation is.
+- The grids for a remainder are kept until it's read, or the exchange ends. A reader that stops
+  before its last step's read gives up its remainder.
+- A call that fails doesn't use up its turn, so an interrupted one can be made again. After an
+  overflow, the reader's own cells are partly overwritten.
+- A NaN or an infinity is passed on like any number, and only affects its own cell.
+- A model may read its own grids, and may read one grid several times, by other rules or lags.
+- Models' names are unique, and so are the names of each model's grids.
