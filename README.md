@@ -105,7 +105,7 @@ refused.
 
     stet build bench/main.stet -o tmp/bench && tmp/bench
 
-On two cores of a Xeon, exchanging a million cells takes 2 to 3 ms for each step of the quicker
+On two cores of a Xeon, exchanging a million cells takes 2 to 4 ms for each step of the quicker
 model, and a hundred cells take 1 to 2 µs. Dividing an amount between two reads is about four times
 slower once it's over 2³¹ / n, where the windows cut the publisher's step into nths. The deadlock
 check takes time in proportion to the steps in one cycle, which ends when all the clocks next agree.
