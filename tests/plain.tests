@@ -47,6 +47,31 @@ pub fn World.expected(self, need: Need) -> List<F64> {
   reads
 }
 
+// Returns the grids that a read is made from. The read after the last step is the remainder.
+pub fn World.grids_for(self, need: Need, turn: Int) -> List<Int> {
+  (step, grid_step) = (@steps[need.reader], @steps[need.publisher])
+  from = turn * step - need.lag
+  to = if turn * step == @length { @length } else { from + step }
+  if need.rule == :interpolate {
+    return [max(0, to) / grid_step, (max(0, to) + grid_step - 1) / grid_step]
+  }
+
+  var grids = List<Int>()
+  for second in from..to {
+    if second >= 0 {
+      grids.push_unique(second / grid_step + 1)
+    } else if need.rule == :average {
+      grids.push_unique(0)
+    }
+  }
+
+  grids
+}
+
+pub fn World.read_count(self, need: Need) -> Int {
+  @length / @steps[need.reader] + Int(need.rule == :accumulate)
+}
+
 fn World.mean(self, model: Size, from: Int, to: Int) -> F64 {
   var sum = 0
   for second in from..to {

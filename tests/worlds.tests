@@ -3,8 +3,10 @@
 import cores
 import coupler { Amount, AmountInput, Exchange, Field, FieldInput, Model, Setup, Step, Wait }
 import random
+import sim
 import tasks
 import ./plain { Need, Rule, World, value }
+import ./waits { Act, Call, Diary }
 
 // Something that a model does in each step. A read has the position of its Need.
 type Duty =
@@ -14,7 +16,6 @@ type Duty =
   | read_amount(Size, AmountInput)
 
 data Member { position: Size, model: Model, duties: List<Duty> }
-data Reading { need: Size, value: F64 }
 
 fn random_world(seed: u32) -> World {
   var rng = random.new(seed)
@@ -58,48 +59,62 @@ fn declare(edit setup: Setup, world: World) -> List<Member> {
   members
 }
 
-fn Member.perform(self, duty: Duty, step: Step, edit readings: List<Reading>) {
+fn Member.perform(self, duty: Duty, step: Step, edit calls: List<Call>) {
   var reals = [0.0], amounts = [0]
+  published = value(@position, step.index + 1)
   match duty {
-    :publish_field(field) => field.publish(step, [F64(value(@position, step.index + 1))])
-    :publish_amount(amount) => amount.publish(step, [value(@position, step.index + 1)])
-    :read_field(need, input) => {
+    :publish_field(field) => record(edit calls, :publish_field(@position), () => {
+      field.publish(step, [F64(published)])
+      F64(published)
+    })
+    :publish_amount(amount) => record(edit calls, :publish_amount(@position), () => {
+      amount.publish(step, [published])
+      F64(published)
+    })
+    :read_field(need, input) => record(edit calls, :read(need), () => {
       input.read(step, edit reals)
-      readings.push(Reading { need, value: reals[0] })
-    }
-    :read_amount(need, input) => {
+      reals[0]
+    })
+    :read_amount(need, input) => record(edit calls, :read(need), () => {
       input.read(step, edit amounts)
-      readings.push(Reading { need, value: F64(amounts[0]) })
-    }
+      F64(amounts[0])
+    })
   }
 }
 
+fn record<E>(edit calls: List<Call>, act: Act, call: fn() -> F64 fails E) fails E {
+  began = Clock.now()
+  cell = call()
+  calls.push(Call { act, began, ended: Clock.now(), cell })
+}
+
 // Each step does its duties in a new order, and some models are far slower than others.
-fn Member.play(self, seed: u32) -> List<Reading> {
-  var rng = random.new(Int(seed) + @position), readings = List<Reading>(), duties = copy @duties
+fn Member.play(self, seed: u32) -> Diary {
+  var rng = random.new(Int(seed) + @position), calls = List<Call>(), duties = copy @duties
   longest_pause = [1, 10, 1000][rng.below(3)]
   @model.run(step => {
     rng.shuffle(edit duties)
     for duty in duties {
       _ = tasks.sleep(rng.below(longest_pause) * 1ms)
-      @perform(duty, step, edit readings)
+      @perform(duty, step, edit calls)
     }
   })
 
   var amounts = [0]
   for duty in duties {
     :read_amount(need, input) = duty else continue
-    input.read_remainder(edit amounts)
-    readings.push(Reading { need, value: F64(amounts[0]) })
+    record(edit calls, :read(need), () => {
+      input.read_remainder(edit amounts)
+      F64(amounts[0])
+    })
   }
 
-  readings
+  Diary { calls }
 }
 
-fn expect_plain_readings(world: World, readings: [Reading]) {
+fn expect_plain_readings(world: World, diaries: [Diary]) {
   for at, need in world.needs {
-    expect readings.filter(reading => reading.need == at).map(reading => reading.value)
-      == world.expected(need)
+    expect diaries[need.reader].calls_to(:read(at)).map(call => call.cell) == world.expected(need)
   }
 }
 
@@ -136,8 +151,8 @@ fn try_world(seed: u32) -> Bool {
   }
 
   expect world.final_clocks().all(clock => clock == world.length)
-  readings = with Exchange = hub { tasks.map(members, member => member.play(seed)) }
-  expect_plain_readings(world, readings.flatten())
+  diaries = with Exchange = hub { tasks.map(members, member => member.play(seed)) }
+  expect_plain_readings(world, diaries)
   true
 }
 
@@ -150,6 +165,35 @@ test "that holds for 500 worlds, with plenty of each kind" {
   var accepted = 0
   for seed in 0..500 { accepted += Int(try_world(u32(seed))) }
   expect 100 < accepted < 400
+}
+
+// Runs a world with no delays but the models' own, so that the length of every wait is known.
+// Returns the calls that were made, which are none if it was refused.
+fn time_world(seed: u32) -> List<Call> {
+  sim.set_max_delay(0ms)
+  world = random_world(seed)
+  var setup = Setup.new(world.length * 1s)
+  members = declare(edit setup, world)
+  run_ahead = [0, 0, 1, 2][seed % 4]
+  hub = setup.start(run_ahead) catch _ { return [] }
+
+  diaries = with Exchange = hub { tasks.map(members, member => member.play(seed)) }
+  waits.expect_no_needless_wait(world, run_ahead, diaries)
+  diaries.flat_map(diary => diary.calls)
+}
+
+test "each read and publish is let go at just the moment that it should be" (seed: u32) {
+  _ = time_world(seed)
+}
+
+test "that holds for 500 worlds, in which plenty of each have to wait" {
+  set_time_limit(120s)
+  var waited = List<Call>()
+  for seed in 0..500 {
+    waited += time_world(u32(seed)).filter(call => call.ended > call.began)
+  }
+
+  expect 100 < waited.count(call => call.act is :read(_)) < waited.size - 100
 }
 
 test "the answers are the same whichever thread gets the lock first" {
@@ -166,9 +210,9 @@ test "the answers are the same whichever thread gets the lock first" {
 
   var setup = Setup.new(12s)
   members = declare(edit setup, world)
-  readings = with Exchange = setup.start(run_ahead: 0) {
+  diaries = with Exchange = setup.start(run_ahead: 0) {
     simulate(only: [], () => cores.map(members, member => member.play(1)))
   }
 
-  expect_plain_readings(world, readings.flatten())
+  expect_plain_readings(world, diaries)
 }

@@ -1,0 +1,95 @@
+// Works out when each call of a run should have returned, from the times of all the other calls.
+
+import /core/rehearsal { Link }
+import /core/timing { Timing }
+import ./plain { Need, World }
+
+// A publish has the position of its model, and a read has that of its Need.
+pub type Act = publish_field(Size) | publish_amount(Size) | read(Size)
+
+// `cell` is what was published or read.
+pub data Call { act: Act, began: Moment, ended: Moment, cell: F64 }
+
+// What one model did, in order.
+pub data Diary { calls: List<Call> }
+
+pub fn Diary.calls_to(self, act: Act) -> List<Call> { @calls.filter(call => call.act == act) }
+
+// A Need, with its reads and the calls that published its grids.
+data Line { need: Need, lead: Int, reads: List<Call>, publishes: List<Call>, used: List<Int> }
+
+pub fn expect_no_needless_wait(world: World, run_ahead: Size, diaries: [Diary]) {
+  leads = rehearsed_leads(world)
+  lines = List.filled_by(world.needs.size, at => {
+    need = world.needs[at]
+    Line {
+      need,
+      lead: leads[at] + run_ahead * world.steps[need.publisher],
+      reads: diaries[need.reader].calls_to(:read(at)),
+      publishes: diaries[need.publisher].calls_to(source_of(need)),
+      used: List.filled_by(world.read_count(need), turn => world.grids_for(need, turn)).flatten(),
+    }
+  })
+
+  for line in lines { expect_prompt_reads(world, line) }
+  for model, diary in diaries {
+    for act in [Act.publish_field(model), :publish_amount(model)] {
+      readers = lines.filter(line => source_of(line.need) == act)
+      expect_prompt_publishes(world, diary.calls_to(act), readers)
+    }
+  }
+}
+
+// A read ends as soon as the last of its grids has been published.
+fn expect_prompt_reads(world: World, line: Line) {
+  for turn, call in line.reads {
+    last = world.grids_for(line.need, turn).max() else 0
+    ready_at = if last == 0 { call.began } else { line.publishes[last - 1].ended }
+    expect call.ended == max(call.began, ready_at)
+  }
+}
+
+// A publish ends as soon as it's within every reader's lead, or at once if nobody needs its grid.
+fn expect_prompt_publishes(world: World, publishes: [Call], readers: [Line]) {
+  for turn, call in publishes {
+    grid = turn + 1
+    var room_at = call.began
+    for line in readers {
+      behind = grid * world.steps[line.need.publisher] - line.lead
+      reads_due = behind.ceil_div(world.steps[line.need.reader])
+      if reads_due > 0 { room_at = max(room_at, line.reads[reads_due - 1].ended) }
+    }
+
+    is_needed = readers.any(line => line.used.has(grid))
+    expect call.ended == if is_needed { room_at } else { call.began }
+  }
+}
+
+fn source_of(need: Need) -> Act {
+  if need.rule == :accumulate {
+    :publish_amount(need.publisher)
+  } else {
+    :publish_field(need.publisher)
+  }
+}
+
+// The leads are whatever the deadlock check finds necessary, so these come from the real one.
+fn rehearsed_leads(world: World) -> List<Int> {
+  links = world.needs.map(need => Link {
+    publisher: need.publisher,
+    reader: need.reader,
+    timing: Timing {
+      rule: timing.Rule.from_name(need.rule.name) else panic("both couplers have the same rules"),
+      publisher_step: world.steps[need.publisher],
+      reader_step: world.steps[need.reader],
+      lag: need.lag,
+      length: world.length,
+    },
+  })
+
+  leads = rehearsal.rehearse(world.steps.map(step => timing.Period(step)), links)
+
+  // A lead that was far too long would waste memory. None needs more than a step of each model.
+  expect leads.all(lead => lead <= world.steps.sum())
+  leads
+}
