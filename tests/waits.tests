@@ -7,31 +7,49 @@ import ./plain { Need, World }
 // A publish has the position of its model, and a read has that of its Need.
 pub type Act = publish_field(Size) | publish_amount(Size) | read(Size)
 
-// `cell` is what was published or read.
-pub data Call { act: Act, began: Moment, ended: Moment, cell: F64 }
+// `cell` is what was published or read, or none if the call failed.
+pub data Call { act: Act, began: Moment, ended: Moment, cell: F64? }
 
-// What one model did, in order.
-pub data Diary { calls: List<Call> }
+// What one model did, in order, and when its `run` ended.
+pub data Diary { calls: List<Call>, stopped_at: Moment }
 
-pub fn Diary.calls_to(self, act: Act) -> List<Call> { @calls.filter(call => call.act == act) }
+fn Diary.calls_to(self, act: Act) -> List<Call> { @calls.filter(call => call.act == act) }
 
-// A Need, with its reads and the calls that published its grids.
-data Line { need: Need, lead: Int, reads: List<Call>, publishes: List<Call>, used: List<Int> }
+pub fn Diary.cells_read(self, need: Size) -> List<F64> {
+  @calls_to(:read(need)).filter_map(call => call.cell)
+}
+
+// A Need, with its reads and the calls that published its grids. `quit_at` is when the reader
+// stopped, if that was before its last step's read.
+data Line {
+  need: Need,
+  lead: Int,
+  reads: List<Call>,
+  publishes: List<Call>,
+  used: List<Int>,
+  quit_at: Moment?,
+}
 
 pub fn expect_no_needless_wait(world: World, run_ahead: Size, diaries: [Diary]) {
   leads = rehearsed_leads(world)
   lines = List.filled_by(world.needs.size, at => {
     need = world.needs[at]
+    reader = diaries[need.reader]
+    has_quit = reader.cells_read(at).size < world.length / world.steps[need.reader]
     Line {
       need,
       lead: leads[at] + run_ahead * world.steps[need.publisher],
-      reads: diaries[need.reader].calls_to(:read(at)),
+      reads: reader.calls_to(:read(at)),
       publishes: diaries[need.publisher].calls_to(source_of(need)),
       used: List.filled_by(world.read_count(need), turn => world.grids_for(need, turn)).flatten(),
+      quit_at: if has_quit { reader.stopped_at } else { none },
     }
   })
 
-  for line in lines { expect_prompt_reads(world, line) }
+  for line in lines {
+    expect_prompt_reads(world, line, diaries[line.need.publisher].stopped_at)
+  }
+
   for model, diary in diaries {
     for act in [Act.publish_field(model), :publish_amount(model)] {
       readers = lines.filter(line => source_of(line.need) == act)
@@ -40,28 +58,40 @@ pub fn expect_no_needless_wait(world: World, run_ahead: Size, diaries: [Diary]) 
   }
 }
 
-// A read ends as soon as the last of its grids has been published.
-fn expect_prompt_reads(world: World, line: Line) {
+// A read ends as soon as the last of its grids has been published. If that never is, it fails as
+// soon as the publisher has stopped.
+fn expect_prompt_reads(world: World, line: Line, publisher_stopped_at: Moment) {
   for turn, call in line.reads {
     last = world.grids_for(line.need, turn).max() else 0
-    ready_at = if last == 0 { call.began } else { line.publishes[last - 1].ended }
+    expect (call.cell is none) == (last > line.publishes.size)
+    ready_at = if last == 0 {
+      call.began
+    } else {
+      line.publishes.get(last - 1)?.ended else publisher_stopped_at
+    }
+
     expect call.ended == max(call.began, ready_at)
   }
 }
 
-// A publish ends as soon as it's within every reader's lead, or at once if nobody needs its grid.
+// A publish ends as soon as it's within the lead of every reader that's left, or none of them needs
+// its grid.
 fn expect_prompt_publishes(world: World, publishes: [Call], readers: [Line]) {
   for turn, call in publishes {
     grid = turn + 1
-    var room_at = call.began
+    var room_at = call.began, needed_until = call.began
     for line in readers {
+      gone_at = line.quit_at else call.began + forever
       behind = grid * world.steps[line.need.publisher] - line.lead
       reads_due = behind.ceil_div(world.steps[line.need.reader])
-      if reads_due > 0 { room_at = max(room_at, line.reads[reads_due - 1].ended) }
+      if reads_due > 0 {
+        room_at = max(room_at, line.reads.get(reads_due - 1)?.ended else gone_at)
+      }
+
+      if line.used.has(grid) { needed_until = max(needed_until, gone_at) }
     }
 
-    is_needed = readers.any(line => line.used.has(grid))
-    expect call.ended == if is_needed { room_at } else { call.began }
+    expect call.cell is not none and call.ended == min(room_at, needed_until)
   }
 }
 

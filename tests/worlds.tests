@@ -1,7 +1,9 @@
 // Runs random networks of models, and compares them with the plain coupler.
 
 import cores
-import coupler { Amount, AmountInput, Exchange, Field, FieldInput, Model, Setup, Step, Wait }
+import coupler {
+  Amount, AmountInput, Exchange, Field, FieldInput, Model, RunError, Setup, Step, Wait,
+}
 import random
 import sim
 import tasks
@@ -15,7 +17,10 @@ type Duty =
   | read_field(Size, FieldInput)
   | read_amount(Size, AmountInput)
 
-data Member { position: Size, model: Model, duties: List<Duty> }
+// A model with a `last_pause` blows up after that many pauses. There's one before each duty, and
+// one at the end of each step.
+data Member { position: Size, model: Model, duties: List<Duty>, last_pause: Int? = none }
+data BlewUp {}
 
 fn random_world(seed: u32) -> World {
   var rng = random.new(seed)
@@ -82,39 +87,76 @@ fn Member.perform(self, duty: Duty, step: Step, edit calls: List<Call>) {
   }
 }
 
-fn record<E>(edit calls: List<Call>, act: Act, call: fn() -> F64 fails E) fails E {
+fn record(edit calls: List<Call>, act: Act, call: fn() -> F64 fails RunError) {
   began = Clock.now()
-  cell = call()
+  cell = call() catch error {
+    calls.push(Call { act, began, ended: Clock.now(), cell: none })
+    fail error
+  }
+
   calls.push(Call { act, began, ended: Clock.now(), cell })
 }
 
 // Each step does its duties in a new order, and some models are far slower than others.
-fn Member.play(self, seed: u32) -> Diary {
-  var rng = random.new(Int(seed) + @position), calls = List<Call>(), duties = copy @duties
+fn Member.take_steps(self, seed: u32, edit calls: List<Call>) {
+  var rng = random.new(Int(seed) + @position), duties = copy @duties, pauses = 0
   longest_pause = [1, 10, 1000][rng.below(3)]
   @model.run(step => {
     rng.shuffle(edit duties)
-    for duty in duties {
+    for at in 0..=duties.size {
       _ = tasks.sleep(rng.below(longest_pause) * 1ms)
-      @perform(duty, step, edit calls)
+      pauses += 1
+      if pauses == @last_pause { fail BlewUp {} }
+      if duties.get(at) is some(duty) { @perform(duty, step, edit calls) }
     }
-  })
+  }) catch BlewUp(_) {}
+}
 
-  var amounts = [0]
-  for duty in duties {
+fn Member.play(self, seed: u32) -> Diary {
+  var calls = List<Call>()
+  @take_steps(seed, edit calls) catch :publisher_stopped(_) {}
+  stopped_at = Clock.now()
+  for duty in @duties {
     :read_amount(need, input) = duty else continue
-    record(edit calls, :read(need), () => {
-      input.read_remainder(edit amounts)
-      F64(amounts[0])
-    })
+    @read_remainder(need, input, edit calls)
   }
 
-  Diary { calls }
+  Diary { calls, stopped_at }
+}
+
+fn Member.read_remainder(self, need: Size, input: AmountInput, edit calls: List<Call>) {
+  var amounts = [0]
+  if calls.count(call => call.act == :read(need) and call.cell is not none) < @model.step_count {
+    expect input.read_remainder(edit amounts) fails :out_of_turn("amount")
+    return
+  }
+
+  record(edit calls, :read(need), () => {
+    input.read_remainder(edit amounts)
+    F64(amounts[0])
+  }) catch :publisher_stopped(_) {}
 }
 
 fn expect_plain_readings(world: World, diaries: [Diary]) {
+  expect diaries.all(diary => diary.calls.all(call => call.cell is not none))
   for at, need in world.needs {
-    expect diaries[need.reader].calls_to(:read(at)).map(call => call.cell) == world.expected(need)
+    expect diaries[need.reader].cells_read(at) == world.expected(need)
+  }
+}
+
+// A model gets the right answers for as long as it gets any.
+fn expect_plain_beginnings(world: World, diaries: [Diary]) {
+  for at, need in world.needs {
+    expect world.expected(need).starts_with(diaries[need.reader].cells_read(at))
+  }
+}
+
+// About half of the models blow up, anywhere from before their first duty to after their last.
+fn doom_some(edit members: List<Member>, seed: u32) {
+  var rng = random.new(~seed)
+  for edit member in members {
+    pauses = member.model.step_count * (member.duties.size + 1)
+    if rng.below(2) == 0 { member.last_pause = 1 + rng.below(pauses) }
   }
 }
 
@@ -169,15 +211,17 @@ test "that holds for 500 worlds, with plenty of each kind" {
 
 // Runs a world with no delays but the models' own, so that the length of every wait is known.
 // Returns the calls that were made, which are none if it was refused.
-fn time_world(seed: u32) -> List<Call> {
+fn time_world(seed: u32, has_stops: Bool = false) -> List<Call> {
   sim.set_max_delay(0ms)
   world = random_world(seed)
   var setup = Setup.new(world.length * 1s)
-  members = declare(edit setup, world)
+  var members = declare(edit setup, world)
+  if has_stops { doom_some(edit members, seed) }
   run_ahead = [0, 0, 1, 2][seed % 4]
   hub = setup.start(run_ahead) catch _ { return [] }
 
   diaries = with Exchange = hub { tasks.map(members, member => member.play(seed)) }
+  expect_plain_beginnings(world, diaries)
   waits.expect_no_needless_wait(world, run_ahead, diaries)
   diaries.flat_map(diary => diary.calls)
 }
@@ -196,23 +240,48 @@ test "that holds for 500 worlds, in which plenty of each have to wait" {
   expect 100 < waited.count(call => call.act is :read(_)) < waited.size - 100
 }
 
-test "the answers are the same whichever thread gets the lock first" {
-  world = World {
-    steps: [2, 6, 3],
-    needs: [
-      Need { reader: 1, publisher: 0, rule: :accumulate, lag: 6 },
-      Need { reader: 2, publisher: 0, rule: :accumulate, lag: 0 },
-      Need { reader: 0, publisher: 1, rule: :interpolate, lag: 0 },
-      Need { reader: 0, publisher: 2, rule: :average, lag: 4 },
-    ],
-    length: 12,
+test "when models stop, the others get what they left, and are let go at once" (seed: u32) {
+  _ = time_world(seed, has_stops: true)
+}
+
+test "that holds for 1,000 worlds, in which plenty of readers are waiting as their publisher stops" {
+  set_time_limit(120s)
+  var released = 0
+  for seed in 0..1000 {
+    calls = time_world(u32(seed), has_stops: true)
+    released += calls.count(call => call.cell is none and call.ended > call.began)
   }
 
-  var setup = Setup.new(12s)
-  members = declare(edit setup, world)
-  diaries = with Exchange = setup.start(run_ahead: 0) {
+  expect released > 50
+}
+
+// Three models, two of which read the first one's amount.
+const triangle = World {
+  steps: [2, 6, 3],
+  needs: [
+    Need { reader: 1, publisher: 0, rule: :accumulate, lag: 6 },
+    Need { reader: 2, publisher: 0, rule: :accumulate, lag: 0 },
+    Need { reader: 0, publisher: 1, rule: :interpolate, lag: 0 },
+    Need { reader: 0, publisher: 2, rule: :average, lag: 4 },
+  ],
+  length: 12,
+}
+
+fn race(members: [Member], take setup: Setup) -> List<Diary> {
+  with Exchange = setup.start(run_ahead: 0) {
     simulate(only: [], () => cores.map(members, member => member.play(1)))
   }
+}
 
-  expect_plain_readings(world, diaries)
+test "the answers are the same whichever thread gets the lock first" {
+  var setup = Setup.new(12s)
+  members = declare(edit setup, triangle)
+  expect_plain_readings(triangle, race(members, setup))
+}
+
+test "nobody is left waiting when a model stops, whichever thread gets the lock first" {
+  var setup = Setup.new(12s)
+  var members = declare(edit setup, triangle)
+  members[each(0..3)].last_pause = each(1, 4, 7)
+  expect_plain_beginnings(triangle, race(members, setup))
 }
