@@ -1,0 +1,53 @@
+// Counts all the memory that a run asks for, freed or not, to see that its grids are used again.
+
+import coupler { Exchange, Setup }
+import sim
+import tasks
+
+const cells = 100_000
+const grid_bytes = 8 * cells
+
+type Way = copied | computed
+
+// The air publishes 24 grids of each kind. The soil reads them all, two or three at a time.
+fn grids_made(way: Way, run_ahead: Size) -> Int {
+  var setup = Setup.new(4h)
+  air = setup.model("air", 10m)
+  soil = setup.model("soil", 20m)
+  (air_reals, air_amounts) = (List.filled(cells, 1.0), List.filled(cells, 1))
+  warmth = setup.field(air, "warmth", air_reals)
+  rain = setup.amount(air, "rain", cells)
+  mean_warmth = setup.average(soil, warmth, lag: 5m)
+  rain_on_soil = setup.accumulate(soil, rain)
+
+  var soil_reals = List.filled(cells, 0.0), soil_amounts = List.filled(cells, 0)
+  bytes = with Exchange = setup.start(run_ahead) {
+    sim.bytes_allocated(() => {
+      _ = tasks.all(
+        () => soil.run(step => {
+          _ = tasks.sleep(1s)  // This lets the air get as far ahead as it may.
+          mean_warmth.read(step, edit soil_reals)
+          rain_on_soil.read(step, edit soil_amounts)
+        }),
+        () => air.run(step => match way {
+          :copied => {
+            warmth.publish(step, air_reals)
+            rain.publish(step, air_amounts)
+          }
+          :computed => {
+            warmth.publish_by(step, _ => 1.0)
+            rain.publish_by(step, _ => 1)
+          }
+        }),
+      )
+    })
+  }
+
+  bytes / grid_bytes
+}
+
+// Each kind needs two grids for a read. The third that an average cuts starts as the initial one.
+test "a run only makes as many grids as are in use at once" {
+  run_ahead = each(0, 3)
+  expect grids_made(each(Way.all), run_ahead) == 2 * (2 + run_ahead)
+}
