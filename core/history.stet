@@ -18,6 +18,25 @@ pub type History<Grid: Owned + Copy> {
     @kept.has(grid) == (grid <= @newest and is_wanted(@readers, grid))
   }
 
+  // Nothing changes a grid that stays, or what a reader has asked for.
+  claim every method { @keeps_grids_of(old self) and @keeps_readers_of(old self) }
+
+  // Only `publish` adds a grid, and a reader only moves by its own read or by retiring.
+  claim every method except [publish] { @newest == old @newest }
+  claim every method except [finish_read, retire] { @readers == old @readers }
+
+pub spec fn History.keeps_grids_of(self, before: History<Grid>) -> Bool {
+  every number, cells in @kept {
+    number > before.newest or identical(some(cells), before.kept.get(number))
+  }
+}
+
+pub spec fn History.keeps_readers_of(self, before: History<Grid>) -> Bool {
+  @readers.size == before.readers.size and every at, reader in @readers {
+    reader.timing == before.readers[at].timing and reader.lead == before.readers[at].lead
+  }
+}
+
 // Whether a grid has a bearing on any read that's still to come.
 pub spec fn is_wanted(readers: [Reader], grid: Int) -> Bool {
   any reader in readers { reader.wants(grid) }
@@ -32,6 +51,9 @@ pub fn Reader.is_done(self) -> Bool { @turn >= @timing.read_count() }
 pub fn Reader.has_steps_left(self) -> Bool { @turn < @timing.length / @timing.reader_step }
 
 pub fn History.new(take readers: List<Reader>, take initial: Grid) -> History<Grid> {
+  claim result.readers == old readers and result.newest == 0 and not result.is_closed
+  claim every _, cells in result.kept { identical(cells, old initial) }
+
   var kept = Map<Count, Grid>()
   if is_needed(readers, 0) { kept[0] = initial }
   History { readers, kept }
@@ -45,7 +67,11 @@ pub fn History.has_room(self) -> Bool {
   })
 }
 
-pub fn History.is_next_needed(self) -> Bool { is_needed(@readers, @newest + 1) }
+pub fn History.is_next_needed(self) -> Bool {
+  claim result == is_wanted(@readers, @newest + 1)
+
+  is_needed(@readers, @newest + 1)
+}
 
 // Returns a grid that no reader needs any more, to be filled again.
 pub fn History.take_spare(edit self) -> Grid? { @spares.pop() }
@@ -80,9 +106,13 @@ pub fn History.is_ready(self, reader: Size) -> Bool {
 pub fn History.lend(self, reader: Size) -> List<Grid> {
   require reader < @readers.size, not @readers[reader].is_done(), @is_ready(reader)
 
-  span = @readers[reader].timing.span(@readers[reader].turn)
+  // They're the ones that the read draws on, and none has been recycled.
+  spec wanted = @readers[reader].timing.span(@readers[reader].turn)
+  claim result.size == wanted.last + 1 - wanted.first
+  claim every at, cells in result { identical(some(cells), @kept.get(wanted.first + at)) }
+  claim never panics
 
-  // None of them has been recycled.
+  span = @readers[reader].timing.span(@readers[reader].turn)
   prove every grid: Count {
     if span.has(grid) { @kept.has(grid) }
   }
@@ -95,7 +125,6 @@ pub fn History.finish_read(edit self, reader: Size) {
   require reader < @readers.size, not @readers[reader].is_done()
 
   claim every at, other in @readers { other.turn == (old @readers)[at].turn + Int(at == reader) }
-  claim every number, cells in @kept { identical(some(cells), (old @kept).get(number)) }
 
   span = @readers[reader].timing.span(@readers[reader].turn)
   @readers[reader].turn += 1
@@ -115,6 +144,9 @@ pub fn History.finish_read(edit self, reader: Size) {
 // Records that a reader will make no more reads, and frees what only it needed.
 pub fn History.retire(edit self, reader: Size) {
   require reader < @readers.size
+
+  claim @readers[reader].is_done()
+  claim every at, other in @readers { at == reader or other == (old @readers)[at] }
 
   @readers[reader].turn = @readers[reader].timing.read_count()
   @kept.retain((grid, _) => is_needed(@readers, grid))
