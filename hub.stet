@@ -101,7 +101,7 @@ internal fn Hub.find_room(edit self, model: Notify, feed: Size, turn: Int) -> Ro
   edit history = @feeds[feed].history
   if not history.is_next_needed() { return :not_needed }
   if not history.has_room() { return none }
-  if take history.take_spare() is some(spare) { :spare(spare) } else { :new }
+  if take history.reserve() is some(spare) { :spare(spare) } else { :new }
 }
 
 internal fn Hub.publish(edit self, model: Notify, feed: Size, turn: Int, take grid: Grid?)

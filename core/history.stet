@@ -1,22 +1,35 @@
 // Keeps one field's grids for as long as a reader needs them, and then recycles them.
 
+part proofs/history
+
 import ./timing { Count, Timing }
+
+pub type Lead = Int where it >= 0
 
 // `lead` is how far the publisher's clock may get ahead of this reader's, and `turn` is the number
 // of its next read.
-pub data Reader { timing: Timing, lead: Int, turn: Count = 0 }
+pub data Reader { timing: Timing, lead: Lead, turn: Count = 0 }
 
+// `is_filling` is true from when the publisher is given room for a grid until it publishes it.
 pub type History<Grid: Owned + Copy> {
   pub readonly readers: List<Reader>,
   pub readonly newest: Count = 0,
   pub readonly kept: Map<Count, Grid> = Map(),
   pub readonly spares: List<Grid> = [],
+  pub readonly is_filling: Bool = false,
   pub readonly is_closed: Bool = false,
 }
   // A grid is kept while any reader could need it, and no longer.
   claim every grid: Count {
     @kept.has(grid) == (grid <= @newest and is_wanted(@readers, grid))
   }
+
+  // The number of grids has a limit, which has nothing to do with the length of the run.
+  claim has_capacity(@readers, @kept.size + @spares.size + Int(@is_filling))
+
+  // That's because no grid is made that would pass a reader's lead.
+  claim every grid, _ in @kept { is_within_leads(@readers, grid) }
+  claim if @is_filling { is_within_leads(@readers, @newest + 1) }
 
   // Nothing changes a grid that stays, or what a reader has asked for.
   claim every method { @keeps_grids_of(old self) and @keeps_readers_of(old self) }
@@ -46,6 +59,23 @@ pub spec fn Reader.wants(self, grid: Int) -> Bool {
   any turn in @turn..@timing.read_count() { @timing.draws_on(turn, grid) }
 }
 
+// Whether some reader's lag and lead account for this many grids. The one more is for an
+// interpolation, which can reach back to the grid before its window.
+pub spec fn has_capacity(readers: [Reader], grids: Int) -> Bool {
+  grids == 0 or any reader in readers {
+    grids <= (reader.timing.lag + reader.lead).ceil_div(reader.timing.publisher_step) + 1
+  }
+}
+
+pub spec fn is_within_leads(readers: [Reader], grid: Int) -> Bool {
+  every reader in readers { reader.is_done() or reader.allows(grid) }
+}
+
+// Whether the publisher's clock can reach the end of a grid without passing this reader's lead.
+pub spec fn Reader.allows(self, grid: Int) -> Bool {
+  grid * @timing.publisher_step <= @turn * @timing.reader_step + @lead
+}
+
 pub fn Reader.is_done(self) -> Bool { @turn >= @timing.read_count() }
 
 pub fn Reader.has_steps_left(self) -> Bool { @turn < @timing.length / @timing.reader_step }
@@ -61,6 +91,8 @@ pub fn History.new(take readers: List<Reader>, take initial: Grid) -> History<Gr
 
 // Whether the next grid can be published without passing any reader's lead.
 pub fn History.has_room(self) -> Bool {
+  claim result == every reader in @readers { reader.allows(@newest + 1) }
+
   @readers.all(reader => {
     ahead = (@newest + 1) * reader.timing.publisher_step - reader.turn * reader.timing.reader_step
     ahead <= reader.lead
@@ -73,8 +105,17 @@ pub fn History.is_next_needed(self) -> Bool {
   is_needed(@readers, @newest + 1)
 }
 
-// Returns a grid that no reader needs any more, to be filled again.
-pub fn History.take_spare(edit self) -> Grid? { @spares.pop() }
+// Sets room aside for the next grid. Returns one that no reader needs any more, to be filled again.
+pub fn History.reserve(edit self) -> Grid? {
+  require @is_next_needed(), @has_room()
+
+  // A new grid is only made if there's no spare.
+  claim @is_filling and (result is none) == (old @spares).is_empty()
+
+  proof wanted_grids_fit(@readers, @kept.keys() + [@newest + 1])
+  @is_filling = true
+  @spares.pop()
+}
 
 // Adds the next grid. One that nobody needs is never made, and is given as none.
 pub fn History.publish(edit self, take grid: Grid?) {
@@ -84,9 +125,11 @@ pub fn History.publish(edit self, take grid: Grid?) {
   }
 
   if @is_next_needed() {
+    if not @is_filling { panic("room is reserved for a grid that's needed") }
     @kept[@newest + 1] = take grid else panic("a grid that's needed is made")
   }
 
+  @is_filling = false
   @newest += 1
 }
 
@@ -130,6 +173,7 @@ pub fn History.finish_read(edit self, reader: Size) {
   @readers[reader].turn += 1
   for grid in span.first..span.last + 1 {
     invariant every number, cells in @kept { identical(some(cells), (old @kept).get(number)) }
+    invariant @kept.size + @spares.size <= (old @kept).size + (old @spares).size
     invariant every other: Count {
       @kept.has(other)
         == ((old @kept).has(other)

@@ -1,13 +1,17 @@
 import ./timing { Period, Rule, Time }
 
 // The publisher takes steps of 1 in these tests, and each grid is just its own number.
-fn reader(rule: Rule, step: Period, lag: Time = 0, lead: Int = 12) -> Reader {
+fn reader(rule: Rule, step: Period, lag: Time = 0, lead: Lead = 12) -> Reader {
   Reader { timing: Timing { rule, publisher_step: 1, reader_step: step, lag, length: 12 }, lead }
 }
 
 fn published_up_to(newest: Count, take readers: List<Reader>) -> History<Int> {
   var history = History.new(readers, 0)
-  for grid in 1..=newest { history.publish(grid) }
+  for grid in 1..=newest {
+    if history.is_next_needed() { _ = history.reserve() }
+    history.publish(grid)
+  }
+
   history
 }
 
@@ -15,7 +19,7 @@ test "a grid becomes a spare when its last reader has had it" {
   var history = published_up_to(4, [reader(:average, 2), reader(:accumulate, 3)])
   expect history.lend(1) == [1, 2, 3]
   history.finish_read(1)
-  expect history.kept.size == 4 and history.take_spare() is none
+  expect history.kept.size == 4 and history.reserve() is none
 
   expect history.lend(0) == [1, 2]
   history.finish_read(0)
