@@ -7,7 +7,7 @@
 pub module
 
 import tasks { Notify }
-import ./core/history { History }
+import ./core/history { History, is_wanted }
 
 // A reader combines grids outside the lock, through references of its own.
 internal type Grid = reals(Frozen<List<F64>>) | amounts(Frozen<List<Int>>)
@@ -53,6 +53,17 @@ RunError is Shown {
 type Phase = not_begun | running | ended
 
 pub port type Hub { phases: Map<Notify, Phase>, feeds: List<Feed> }
+  // A model that has ended holds nobody up, from then on.
+  claim every model, phase in @phases {
+    phase != :ended or every feed in @feeds { feed.is_free_of(model) }
+  }
+
+// Whether a feed expects no more grids from a model, and no more reads in its steps.
+spec fn Feed.is_free_of(self, model: Notify) -> Bool {
+  (@publisher != model or @history.is_closed) and every at, reader in @history.readers {
+    @readers.get(at) != model or not reader.has_steps_left()
+  }
+}
 
 internal fn Hub.new(models: [Notify], take feeds: List<Feed>) -> Hub {
   Hub { phases: Map.of(models, model => (model, Phase.not_begun)), feeds }
@@ -66,16 +77,50 @@ internal fn Hub.begin_run(edit self, model: Notify) fails RunError {
 
 // Releases everyone who's waiting for a model, whether or not it took all of its steps.
 internal fn Hub.end_run(edit self, model: Notify) uses tasks {
+  claim @phases.get(model) == :ended
+  claim every key, _ in @phases { wake(key) called }
+
   @phases[model] = :ended
-  for edit feed in @feeds {
-    if feed.publisher == model { feed.history.close() }
-    for at, key in feed.readers {
-      // A reader that has read in every step may still come for its remainder.
-      if key == model and feed.history.readers[at].has_steps_left() { feed.history.retire(at) }
+  for at in 0..@feeds.size {
+    invariant @feeds.size == (old @feeds).size
+    invariant every done in 0..at { @feeds[done].is_free_of(model) }
+    invariant every other, phase in old @phases {
+      phase != :ended or every feed in @feeds { feed.is_free_of(other) }
     }
+
+    @feeds[at].release(model)
   }
 
-  for key, _ in @phases { key.wake_all() }
+  for key, _ in @phases { wake(key) }
+}
+
+fn Feed.release(edit self, model: Notify) {
+  claim @is_free_of(model)
+  claim every other: Notify {
+    if (old self).is_free_of(other) { @is_free_of(other) }
+  }
+
+  // Nothing is taken from any other model, and nor is a remainder.
+  claim @history.is_closed == ((old @history).is_closed or @publisher == model)
+  claim every at, reader in old @history.readers {
+    (@readers.get(at) == model and reader.has_steps_left()) or @history.readers.get(at) == reader
+  }
+
+  if @publisher == model { @history.close() }
+  for at, key in @readers {
+    invariant @history.readers.size == (old @history).readers.size
+    invariant every other, reader in @history.readers {
+      before = (old @history).readers[other]
+      if other < at and @readers[other] == model and before.has_steps_left() {
+        not reader.has_steps_left()
+      } else {
+        reader == before
+      }
+    }
+
+    // A reader that has read in every step may still come for its remainder.
+    if key == model and @history.readers[at].has_steps_left() { @history.retire(at) }
+  }
 }
 
 // A model that waited for a remainder in its last step could hold up the very grids that it wants.
@@ -97,6 +142,17 @@ internal fn Hub.check_step(self, model: Notify, turn: Int) fails RunError {
 
 // Returns none if the publisher has to wait for a reader to catch up.
 internal fn Hub.find_room(edit self, model: Notify, feed: Size, turn: Int) -> Room? fails RunError {
+  // It only waits to publish a grid that's needed, and that would pass a reader's lead.
+  spec before = (old @feeds)[feed].history
+  claim if succeeds {
+    (result is none)
+      == (is_wanted(before.readers, turn + 1)
+        and any reader in before.readers { not reader.allows(turn + 1) })
+  }
+
+  claim if succeeds and result is some(:new) { before.spares.is_empty() }
+  claim succeeds == (@phases.has(model) and before.newest == turn and not before.is_closed)
+
   @check_publish(model, feed, turn)
   edit history = @feeds[feed].history
   if not history.is_next_needed() { return :not_needed }
@@ -106,6 +162,17 @@ internal fn Hub.find_room(edit self, model: Notify, feed: Size, turn: Int) -> Ro
 
 internal fn Hub.publish(edit self, model: Notify, feed: Size, turn: Int, take grid: Grid?)
     fails RunError uses tasks {
+  // Each reader that this grid makes ready is woken.
+  claim if succeeds {
+    every at, reader in @feeds[feed].history.readers {
+      if not reader.is_done()
+          and @feeds[feed].history.is_ready(at)
+          and not (old @feeds)[feed].history.is_ready(at) {
+        wake(@feeds[feed].readers[at]) called
+      }
+    }
+  }
+
   @check_publish(model, feed, turn)
   @feeds[feed].history.publish(grid)
 
@@ -113,13 +180,25 @@ internal fn Hub.publish(edit self, model: Notify, feed: Size, turn: Int, take gr
   history = @feeds[feed].history
   for at, reader in history.readers {
     if not reader.is_done() and reader.timing.span(reader.turn).last == history.newest {
-      @feeds[feed].readers[at].wake_all()
+      wake(@feeds[feed].readers[at])
     }
   }
 }
 
 // Returns the grids for a read, or none if the reader has to wait for them.
 internal fn Hub.lend(self, model: Notify, tap: Tap, turn: Int) -> List<Grid>? fails RunError {
+  // It only waits for grids that the read draws on, and never for a publisher that has stopped.
+  spec history = @feeds[tap.feed].history
+  claim if not @phases.has(model) or history.readers[tap.reader].turn != turn {
+    fails
+  } else if history.is_ready(tap.reader) {
+    succeeds and identical(result, some(history.lend(tap.reader)))
+  } else if history.is_closed {
+    fails :publisher_stopped(_)
+  } else {
+    succeeds and result is none
+  }
+
   @check_read(model, tap, turn)
   feed = @feeds[tap.feed]
   if feed.history.is_ready(tap.reader) { return feed.history.lend(tap.reader) }
@@ -129,11 +208,18 @@ internal fn Hub.lend(self, model: Notify, tap: Tap, turn: Int) -> List<Grid>? fa
 
 internal fn Hub.finish_read(edit self, model: Notify, tap: Tap, turn: Int) fails RunError
     uses tasks {
+  // If this makes room, the publisher is woken.
+  claim if succeeds
+      and @feeds[tap.feed].history.has_room()
+      and not (old @feeds)[tap.feed].history.has_room() {
+    wake(@feeds[tap.feed].publisher) called
+  }
+
   @check_read(model, tap, turn)
   edit feed = @feeds[tap.feed]
   had_room = feed.history.has_room()
   feed.history.finish_read(tap.reader)
-  if not had_room and feed.history.has_room() { feed.publisher.wake_all() }
+  if not had_room and feed.history.has_room() { wake(feed.publisher) }
 }
 
 fn Hub.check_publish(self, model: Notify, feed: Size, turn: Int) fails RunError {
@@ -147,3 +233,6 @@ fn Hub.check_read(self, model: Notify, tap: Tap, turn: Int) fails RunError {
   reader = @feeds[tap.feed].history.readers[tap.reader]
   if reader.turn != turn { fail :out_of_turn(@feeds[tap.feed].name) }
 }
+
+// Claims can't name `wake_all` itself.
+fn wake(model: Notify) uses tasks { model.wake_all() }
