@@ -26,8 +26,13 @@ pub fn Piece.portion(self, amount: Int) -> Int {
   // Nobody gets rain of the wrong sign, or is a whole unit away from their exact share.
   claim min(0, amount) <= result <= max(0, amount)
   claim -@step < result * @step - amount * (@to - @from) < @step
+  claim result == @exact_portion(amount)
 
   fallen(amount, @to, @step) - fallen(amount, @from, @step)
+}
+
+pub spec fn Piece.exact_portion(self, amount: Int) -> Int {
+  amount * @to / @step - amount * @from / @step
 }
 
 // Returns how much of an amount has fallen after part of its step, rounded toward zero.

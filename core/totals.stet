@@ -1,6 +1,9 @@
 // Adds up grids of whole amounts, exactly.
 
+part proofs/totals
+
 import ./portions { Piece }
+import ./timing { Period }
 
 // This many cells are summed at a time, so that their totals stay in the fastest cache.
 const block_size = 2048
@@ -11,16 +14,50 @@ const fraction_bits = 31
 // This cell's total doesn't fit in an Int.
 pub data Overflow { cell: Int }
 
+// The exact sum of the portions that the first `count` pieces take of one cell of their grids.
+pub spec fn exact_total(grids: [Frozen<List<Int>>], pieces: [Piece], cell: Int, count: Int) -> Int {
+  range_list(0, count).sum(at => term(grids, pieces, cell, at))
+}
+
+pub spec fn term(grids: [Frozen<List<Int>>], pieces: [Piece], cell: Int, at: Int) -> Int {
+  if 0 <= at < min(grids.size, pieces.size) and 0 <= cell < grids[at].size {
+    pieces[at].exact_portion(grids[at][cell])
+  } else {
+    0
+  }
+}
+
 // Sets each cell of `out` to the sum of the portions that `pieces` take of that cell in `grids`.
 pub fn add_up(grids: [Frozen<List<Int>>], pieces: [Piece], edit out: [Int]) fails Overflow {
   require pieces.size == grids.size
 
+  claim if succeeds {
+    every cell, total in out { total == exact_total(grids, pieces, cell, grids.size) }
+  }
+
+  // A total is only refused if it really doesn't fit.
+  claim if fails Overflow { cell } {
+    0 <= cell < out.size
+      and not Int.min_value() <= exact_total(grids, pieces, cell, grids.size) <= Int.max_value()
+  }
+
   for start in 0..out.size by block_size {
+    invariant every cell in 0..min(start, out.size) {
+      out[cell] == exact_total(grids, pieces, cell, grids.size)
+    }
+
     end = min(start + block_size, out.size)
     if add_block(grids, pieces, start, edit out[start..end]) { continue }
     for cell in start..end {
+      invariant every done in 0..cell { out[done] == exact_total(grids, pieces, done, grids.size) }
+
       var total = i128(0)
-      for at, grid in grids { total += pieces[at].portion(grid[cell]) }
+      for at, grid in grids {
+        invariant total == exact_total(grids, pieces, cell, at)
+
+        total += pieces[at].portion(grid[cell])
+      }
+
       out[cell] = Int.of(total) else fail Overflow { cell }
     }
   }
@@ -29,9 +66,20 @@ pub fn add_up(grids: [Frozen<List<Int>>], pieces: [Piece], edit out: [Int]) fail
 // The sums wrap, so that they can be vectorized. Returns false if the amounts were large enough
 // that one may have.
 fn add_block(grids: [Frozen<List<Int>>], pieces: [Piece], start: Size, edit sums: [Int]) -> Bool {
+  claim if result {
+    every cell, sum in sums { sum == exact_total(grids, pieces, start + cell, pieces.size) }
+  }
+
   sums.fill(0)
   var bound = i128(0)
   for at, piece in pieces {
+    invariant bound >= 0
+    invariant if bound <= Int.max_value() {
+      every cell, sum in sums {
+        -bound <= sum <= bound and sum == exact_total(grids, pieces, start + cell, at)
+      }
+    }
+
     cells = grids[at][start..start + sums.size]
     is_whole = piece.to - piece.from == piece.step
     bound += if is_whole { add_whole(edit sums, cells) } else { add_part(edit sums, cells, piece) }
@@ -43,6 +91,10 @@ fn add_block(grids: [Frozen<List<Int>>], pieces: [Piece], start: Size, edit sums
 // Returns a number that's no less than any cell's magnitude.
 simd fn add_whole(edit sums: [Int], cells: [Int]) -> u64 {
   require cells.size == sums.size
+
+  claim every at, cell in cells {
+    sums[at] == (old sums)[at] +% cell and -result <= cell <= result
+  }
 
   var bound = u64(0)
   for at in 0..sums.size {
@@ -57,8 +109,16 @@ simd fn add_whole(edit sums: [Int], cells: [Int]) -> u64 {
 simd fn add_part(edit sums: [Int], cells: [Int], piece: Piece) -> u64 {
   require cells.size == sums.size
 
+  claim every at, cell in cells {
+    sums[at] == (old sums)[at] +% piece.portion(cell) and -result <= cell <= result
+  }
+
   var bound = u64(0)
-  for cell in cells { bound |= magnitude(cell) }
+  for at, cell in cells {
+    invariant every done in 0..at { -bound <= cells[done] <= bound }
+
+    bound |= magnitude(cell)
+  }
 
   if bound > largest_scalable(piece) {
     for at in 0..sums.size { sums[at] = sums[at] +% piece.portion(cells[at]) }
@@ -68,27 +128,60 @@ simd fn add_part(edit sums: [Int], cells: [Int], piece: Piece) -> u64 {
   from = fraction(piece.from, piece.step)
   to = fraction(piece.to, piece.step)
   for at in 0..sums.size {
-    size = u32.wrap(magnitude(cells[at]))  // It's no more than `bound`, so it fits.
-    portion = scaled(size, to) - scaled(size, from)
-    sums[at] = sums[at] +% if cells[at] < 0 { -portion } else { portion }
+    sums[at] = sums[at] +% scaled_portion(cells[at], piece, from, to)
   }
 
   bound
 }
 
+// `from` and `to` are the ends of the piece, as fractions of its step.
+inline fn scaled_portion(amount: Int, piece: Piece, from: u32, to: u32) -> Int {
+  proved require is_fraction(from, piece.from, piece.step), is_fraction(to, piece.to, piece.step)
+  proved require is_scalable(max(amount, -amount), piece)
+
+  claim result == piece.exact_portion(amount)
+
+  size = u32.wrap(magnitude(amount))
+  prove size == max(amount, -amount)
+  portion = scaled(size, to) - scaled(size, from)
+  prove portion == piece.exact_portion(size)
+  proof sign_carries_over(piece, size)
+  if amount < 0 { -portion } else { portion }
+}
+
 // A fraction is rounded up by less than its last place. For amounts up to this one, the product's
 // error is then less than one part of the step in lowest terms, so it can't reach the next unit.
 fn largest_scalable(piece: Piece) -> u64 {
-  parts = piece.step / piece.step.gcd(piece.from.gcd(piece.to))
-  u64((1 << fraction_bits) / parts)
+  claim every size in 0..=Int(result) { is_scalable(size, piece) }
+
+  ends = piece.from.gcd(piece.to)
+  unit = piece.step.gcd(ends)
+  prove piece.from % unit == 0 and piece.to % unit == 0 by {
+    if ends > 0 {
+      divisor_of_divisor(piece.from, ends, unit)
+      divisor_of_divisor(piece.to, ends, unit)
+    }
+  }
+
+  largest = (1 << fraction_bits) / (piece.step / unit)
+  prove every size in 0..=largest { is_scalable(size, piece) } by {
+    small_sizes_scale_exactly(size, piece.from, piece.step, unit)
+    small_sizes_scale_exactly(size, piece.to, piece.step, unit)
+  }
+
+  u64(largest)
 }
 
-fn fraction(elapsed: Int, step: Int) -> u32 {
+fn fraction(elapsed: Int, step: Period) -> u32 {
+  claim is_fraction(result, elapsed, step)
+
   u32(elapsed.mul_div(1 << fraction_bits, step, :ceiling) else panic("a piece is within its step"))
 }
 
 inline fn scaled(size: u32, factor: u32) -> Int { Int((u64(size) * u64(factor)) >> fraction_bits) }
 
 inline fn magnitude(amount: Int) -> u64 {
+  claim result == max(amount, -amount)
+
   u64.wrap(if amount < 0 { 0 -% amount } else { amount })
 }
