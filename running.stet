@@ -3,7 +3,6 @@
 part of coupler
 
 import ./core/blend
-import ./core/portions
 import ./core/totals
 import ./hub { Grid, Room }
 
@@ -92,8 +91,7 @@ pub fn AmountInput.read_remainder(self, edit cells: [Int]) fails RunError uses E
 fn AmountInput.read_turn(self, turn: Int, edit cells: [Int]) fails RunError {
   @input.source.check_size(cells.size)
   @input.read(turn, grids => {
-    pieces = portions.pieces(@input.timing, turn)
-    totals.add_up(grids.map(amounts_of), pieces, edit cells) catch overflow {
+    totals.accumulate(@input.timing, turn, grids.map(amounts_of), edit cells) catch overflow {
       fail RunError.overflow(@input.source.name, overflow.cell)
     }
   })

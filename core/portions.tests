@@ -1,5 +1,3 @@
-type Step = Int where 1 <= it <= 12
-
 fn in_thirds(amount: Int) -> List<Int> {
   List.filled_by(3, at => Piece { from: at, to: at + 1, step: 3 }.portion(amount))
 }
@@ -19,10 +17,4 @@ test "only the grids at the ends of a window are cut" {
 test "a read from before the run has no pieces" {
   timing = Timing { rule: :accumulate, publisher_step: 3, reader_step: 7, lag: 20, length: 21 }
   expect pieces(timing, 0) == []
-}
-
-test "any amount can be delivered" (publisher_step: Step, reader_step: Step, lag: u8, amount: Int) {
-  length = publisher_step * reader_step
-  timing = Timing { rule: :accumulate, publisher_step, reader_step, lag, length }
-  for grid in 1..=reader_step { expect total_delivered(timing, grid, amount) == amount }
 }

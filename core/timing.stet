@@ -76,8 +76,7 @@ pub fn Timing.still_needs(self, next_turn: Count, grid: Count) -> Bool {
 // ends, and uses the grids that are less than a step from it. The other rules use the grids whose
 // time overlaps the window, and nothing accumulates before the run.
 pub spec fn Timing.draws_on(self, turn: Int, grid: Int) -> Bool {
-  from = turn * @reader_step - @lag
-  to = if turn == @length / @reader_step { @length } else { from + @reader_step }
+  (from, to) = (@window_start(turn), @window_end(turn))
   grid_end = grid * @publisher_step
   is_reached = grid == 0 or (grid > 0 and grid_end - @publisher_step < to)
   is_reached and match @rule {
@@ -85,4 +84,10 @@ pub spec fn Timing.draws_on(self, turn: Int, grid: Int) -> Bool {
     :average => from < grid_end
     :accumulate => grid > 0 and from < grid_end and from < to
   }
+}
+
+pub spec fn Timing.window_start(self, turn: Int) -> Int { turn * @reader_step - @lag }
+
+pub spec fn Timing.window_end(self, turn: Int) -> Int {
+  if turn == @length / @reader_step { @length } else { @window_start(turn) + @reader_step }
 }

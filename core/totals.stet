@@ -2,8 +2,8 @@
 
 part proofs/totals
 
-import ./portions { Piece }
-import ./timing { Period }
+import ./portions { Piece, read_total }
+import ./timing { Count, Period, Timing }
 
 // This many cells are summed at a time, so that their totals stay in the fastest cache.
 const block_size = 2048
@@ -14,12 +14,45 @@ const fraction_bits = 31
 // This cell's total doesn't fit in an Int.
 pub data Overflow { cell: Int }
 
+// Sets `out` to what a read gets, given the grids of its span.
+pub fn accumulate(timing: Timing, turn: Count, grids: [Frozen<List<Int>>], edit out: [Int])
+    fails Overflow {
+  require turn < timing.read_count()
+
+  // `portions.nothing_is_lost` shows that these totals add up to all that was published.
+  spec first = timing.span(turn).first
+  claim if succeeds {
+    every cell, total in out {
+      total == read_total(timing, turn, first, column(grids, cell))
+    }
+  }
+
+  claim if fails Overflow { cell } {
+    not Int.min_value() <= read_total(timing, turn, first, column(grids, cell)) <= Int.max_value()
+  }
+
+  pieces = portions.pieces(timing, turn)
+  prove if pieces.size == grids.size {
+    every cell in 0..out.size {
+      exact_total(grids, pieces, cell, grids.size)
+        == read_total(timing, turn, first, column(grids, cell))
+    }
+  }
+
+  add_up(grids, pieces, edit out)
+}
+
+// One cell's amount in each grid.
+pub spec fn column(grids: [Frozen<List<Int>>], cell: Int) -> [Int] {
+  grids.map(grid => grid.get(cell) else 0)
+}
+
 // The exact sum of the portions that the first `count` pieces take of one cell of their grids.
-pub spec fn exact_total(grids: [Frozen<List<Int>>], pieces: [Piece], cell: Int, count: Int) -> Int {
+spec fn exact_total(grids: [Frozen<List<Int>>], pieces: [Piece], cell: Int, count: Int) -> Int {
   range_list(0, count).sum(at => term(grids, pieces, cell, at))
 }
 
-pub spec fn term(grids: [Frozen<List<Int>>], pieces: [Piece], cell: Int, at: Int) -> Int {
+spec fn term(grids: [Frozen<List<Int>>], pieces: [Piece], cell: Int, at: Int) -> Int {
   if 0 <= at < min(grids.size, pieces.size) and 0 <= cell < grids[at].size {
     pieces[at].exact_portion(grids[at][cell])
   } else {
@@ -28,7 +61,7 @@ pub spec fn term(grids: [Frozen<List<Int>>], pieces: [Piece], cell: Int, at: Int
 }
 
 // Sets each cell of `out` to the sum of the portions that `pieces` take of that cell in `grids`.
-pub fn add_up(grids: [Frozen<List<Int>>], pieces: [Piece], edit out: [Int]) fails Overflow {
+fn add_up(grids: [Frozen<List<Int>>], pieces: [Piece], edit out: [Int]) fails Overflow {
   require pieces.size == grids.size
 
   claim if succeeds {

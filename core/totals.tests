@@ -1,5 +1,6 @@
 import random
-import ./timing { Period }
+
+type Step = Int where 1 <= it <= 12
 
 const whole = Piece { from: 0, to: 1, step: 1 }
 
@@ -47,4 +48,23 @@ test "a total is refused only if it really doesn't fit" {
   expect total_of([[most, least], [1, -1], [-1, 1]], three) == [most, least]
   expect total_of([[0, most], [0, 1], [0, 0]], three) fails Overflow { cell: 1 }
   expect total_of([[least], [0], [-1]], three) fails Overflow { cell: 0 }
+}
+
+test "any amount can be delivered" (publisher_step: Step, reader_step: Step, lag: u8, amount: Int) {
+  length = publisher_step * reader_step
+  timing = Timing { rule: :accumulate, publisher_step, reader_step, lag, length }
+
+  // Grid n has the amount in its nth cell, so that each cell follows one grid.
+  published = List.filled_by(reader_step, grid => {
+    Frozen.of(List.filled_by(reader_step, cell => if cell == grid { amount } else { 0 }))
+  })
+
+  var received = List.filled(reader_step, 0), out = List.filled(reader_step, 0)
+  for turn in 0..timing.read_count() {
+    span = timing.span(turn)
+    accumulate(timing, turn, published[span.first - 1..span.last], edit out)
+    for cell, portion in out { received[cell] += portion }
+  }
+
+  expect received == List.filled(reader_step, amount)
 }
