@@ -1,6 +1,9 @@
 // Averages and interpolates grids of real numbers. Both are weighted means.
 
-import ./timing { Count, Timing }
+part proofs/blend
+
+import ./proofs/multiples { divisor_of_divisor }
+import ./timing { Count, Period, Timing }
 
 // This many cells are summed at a time, so that their totals stay in the fastest cache.
 const block_size = 2048
@@ -8,23 +11,103 @@ const block_size = 2048
 // Returns the weight of each grid in a read's span. They're whole numbers in lowest terms, since
 // fractions that don't quite add up to 1 would take a field such as ice cover out of its range.
 pub fn weights(timing: Timing, turn: Count) -> List<Int> {
+  require timing.rule != :accumulate, turn < timing.read_count()
+
+  spec first = timing.span(turn).first
+  spec step = timing.publisher_step
+  claim result.size == timing.span(turn).last + 1 - first and result.size > 0
+  claim every weight in result { weight > 0 }
+
+  // In an average, each grid counts for just the part of the window in which it holds.
+  claim if timing.rule == :average {
+    every at, weight in result {
+      weight * timing.reader_step
+        == time_held(first + at, step, timing.window_start(turn), timing.window_end(turn))
+          * result.sum()
+    }
+  }
+
+  // An interpolation uses one grid or two, and the weighted mean of their times is its instant.
+  claim if timing.rule == :interpolate {
+    result.size <= 2
+      and (first * result.sum() + result[1..].sum()) * step
+        == max(0, timing.window_end(turn)) * result.sum()
+  }
+
   span = timing.span(turn)
-  var found = List<Int>(), divisor = 0
-  for grid in span.first..=span.last {
-    weight = weight_of(timing, turn, grid)
-    found.push(weight)
+  var found = List<Int>()
+  for grid in span.first..span.last + 1 {
+    invariant found.size == grid - span.first
+    invariant every at, weight in found {
+      weight == weight_of(timing, turn, span.first + at) and weight > 0
+    }
+
+    invariant if timing.rule == :average and found.size > 0 {
+      found.sum() == min(timing.window_end(turn), (grid - 1) * step) - timing.window_start(turn)
+    }
+
+    found.push(weight_of(timing, turn, grid))
+  }
+
+  // The weights cover the window, or for an interpolation, one of the publisher's steps.
+  spec lengths = found
+  prove lengths.sum() == if timing.rule == :average { timing.reader_step } else { step }
+  prove if timing.rule == :interpolate {
+    lengths.size <= 2 and first * step + lengths[1..].sum() == max(0, timing.window_end(turn))
+  }
+
+  reduce(edit found)
+  proof if timing.rule == :interpolate {
+    mean_time_is_kept(lengths, found, first, step, max(0, timing.window_end(turn)))
+  }
+
+  found
+}
+
+// Divides the weights by their greatest common divisor.
+fn reduce(edit weights: [Int]) {
+  proved require weights.size > 0, every weight in weights { weight > 0 }
+
+  claim every at, weight in weights {
+    weight > 0 and weight * (old weights).sum() == (old weights)[at] * weights.sum()
+  }
+
+  var divisor = 0
+  for at, weight in weights {
+    invariant divisor >= 0 and (divisor == 0) == (at == 0)
+    invariant every done in 0..at { weights[done] % divisor == 0 }
+
+    prove every done in 0..at { weights[done] % divisor.gcd(weight) == 0 } by {
+      divisor_of_divisor(weights[done], divisor, divisor.gcd(weight))
+    }
+
     divisor = divisor.gcd(weight)
   }
 
-  for edit weight in found { weight /= divisor }
-  found
+  for edit weight in weights { weight /= divisor }
+  proof keeps_proportions(old weights, weights, divisor)
+}
+
+// How many of the microseconds in `from..to` a grid holds for. Grid 0 holds before the run.
+pub spec fn time_held(grid: Int, step: Period, from: Int, to: Int) -> Int {
+  range_list(from, to).count(time => grid == if time < 0 { 0 } else { time / step + 1 })
 }
 
 fn weight_of(timing: Timing, turn: Count, grid: Count) -> Int {
   require turn < timing.read_count()
 
   claim if timing.draws_on(turn, grid) { result > 0 }
+  claim if timing.draws_on(turn, grid) and timing.rule == :average {
+    result
+      == time_held(grid, timing.publisher_step, timing.window_start(turn), timing.window_end(turn))
+  }
 
+  proof time_held_is_overlap(
+    grid,
+    timing.publisher_step,
+    timing.window_start(turn),
+    timing.window_end(turn),
+  )
   window = timing.window(turn)
   step = timing.publisher_step
   end = grid * step

@@ -3,6 +3,7 @@
 part proofs/totals
 
 import ./portions { Piece, read_total }
+import ./proofs/multiples { divisor_of_divisor }
 import ./timing { Count, Period, Timing }
 
 // This many cells are summed at a time, so that their totals stay in the fastest cache.

@@ -80,14 +80,6 @@ proof fn error_is_under_one_part(size: Int, part: Int, parts: Int, factor: Int) 
   prove size * factor < (whole + 1) * one
 }
 
-proof fn divisor_of_divisor(n: Int, divisor: Int, unit: Int) {
-  require 0 <= n, 1 <= divisor, 1 <= unit, n % divisor == 0, divisor % unit == 0
-
-  claim n % unit == 0
-
-  division_is_unique(n, unit, n / divisor * (divisor / unit), 0)
-}
-
 proof fn sign_carries_over(piece: Piece, size: Int) {
   require 0 <= size
 
