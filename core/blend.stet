@@ -121,6 +121,18 @@ fn weight_of(timing: Timing, turn: Count, grid: Count) -> Int {
 pub fn mean(grids: [Frozen<List<F64>>], weights: [Int], edit out: [F64]) {
   require grids.size > 0, weights.size == grids.size
 
+  spec factors = weights.map(weight => F64(weight))
+  claim every cell, value in out {
+    identical(
+      value,
+      if grids.size == 1 {
+        cell_of(grids, 0, cell)
+      } else {
+        weighted_sum(grids, factors, cell, grids.size) / F64(weights.sum())
+      },
+    )
+  }
+
   if grids is [only] {
     out.copy_from(only.value)
     return
@@ -128,6 +140,10 @@ pub fn mean(grids: [Frozen<List<F64>>], weights: [Int], edit out: [F64]) {
 
   total = F64(weights.sum())
   for start in 0..out.size by block_size {
+    invariant every cell in 0..min(start, out.size) {
+      identical(out[cell], weighted_sum(grids, factors, cell, grids.size) / total)
+    }
+
     end = min(start + block_size, out.size)
     edit block = out[start..end]
     set_to_pair(
@@ -137,16 +153,45 @@ pub fn mean(grids: [Frozen<List<F64>>], weights: [Int], edit out: [F64]) {
       grids[1][start..end],
       F64(weights[1]),
     )
+
+    prove every cell, sum in block {
+      identical(sum, weighted_sum(grids, factors, start + cell, 2))
+    } by {
+      unfold weighted_sum(grids, factors, start + cell, 2) 2
+    }
+
     for at in 2..grids.size {
+      invariant every cell, sum in block {
+        identical(sum, weighted_sum(grids, factors, start + cell, at))
+      }
+
       add_scaled(edit block, grids[at][start..end], F64(weights[at]))
     }
 
     divide(edit block, total)
+    prove every cell in start..end {
+      identical(out[cell], weighted_sum(grids, factors, cell, grids.size) / total)
+    } by {
+      prove identical(out[cell], out[start..end][cell - start])
+    }
   }
+}
+
+// Adds up one cell of the first `count` grids, each times its factor.
+pub spec fn weighted_sum(grids: [Frozen<List<F64>>], factors: [F64], cell: Int, count: Int) -> F64 {
+  if not 1 <= count <= factors.size { return 0.0 }
+  term = cell_of(grids, count - 1, cell) * factors[count - 1]
+  if count == 1 { term } else { weighted_sum(grids, factors, cell, count - 1) + term }
+}
+
+pub spec fn cell_of(grids: [Frozen<List<F64>>], at: Int, cell: Int) -> F64 {
+  if 0 <= at < grids.size and 0 <= cell < grids[at].size { grids[at][cell] } else { 0.0 }
 }
 
 simd fn set_to_pair(edit sums: [F64], a: [F64], a_weight: F64, b: [F64], b_weight: F64) {
   require a.size == sums.size, b.size == sums.size
+
+  claim every at, sum in sums { identical(sum, a[at] * a_weight + b[at] * b_weight) }
 
   for at in 0..sums.size { sums[at] = a[at] * a_weight + b[at] * b_weight }
 }
@@ -154,9 +199,13 @@ simd fn set_to_pair(edit sums: [F64], a: [F64], a_weight: F64, b: [F64], b_weigh
 simd fn add_scaled(edit sums: [F64], cells: [F64], weight: F64) {
   require cells.size == sums.size
 
+  claim every at, sum in sums { identical(sum, (old sums)[at] + cells[at] * weight) }
+
   for at in 0..sums.size { sums[at] += cells[at] * weight }
 }
 
 simd fn divide(edit sums: [F64], total: F64) {
+  claim every at, sum in sums { identical(sum, (old sums)[at] / total) }
+
   for edit sum in sums { sum /= total }
 }
