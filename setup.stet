@@ -16,6 +16,16 @@ pub unique type Setup {
   inputs: List<Input> = [],
   initial_grids: List<Grid> = [],  // One for each output. An amount's is empty, and never read.
 }
+  // The deadlock check is given the steps that the models and their reads will really have.
+  claim @length > 0s
+  claim every model in @models {
+    model.step > 0s and @length.micros() % model.step.micros() == 0
+  }
+  claim every input in @inputs {
+    @models.get(input.reader.position)?.step.micros() == input.timing.reader_step
+      and @models.get(input.source.publisher.position)?.step.micros() == input.timing.publisher_step
+      and input.timing.length == @length.micros()
+  }
 
 // A model with a clock of its own. Its thread waits on `key`, which no other model has, even in
 // another setup.
@@ -214,7 +224,7 @@ fn Setup.add_input(edit self, reader: Model, source: Output, rule: Rule, lag: Du
 }
 
 fn Setup.check_is_mine(self, model: Model) fails SetupError {
-  if @models.get(model.position)?.key != model.key { fail :from_another_setup(model.name) }
+  if @models.get(model.position) != model { fail :from_another_setup(model.name) }
 }
 
 // Returns each input's lead.
@@ -225,7 +235,11 @@ fn Setup.rehearse(self) -> List<Int> fails Deadlock {
     timing: input.timing,
   })
 
-  rehearsal.rehearse(@models.map(model => model.step.micros()), links) catch circle {
+  rehearsal.rehearse(
+    @models.map(model => model.step.micros()),
+    links,
+    @length.micros(),
+  ) catch circle {
     fail Deadlock { circle: circle.stalls.map(stall => @describe(stall)) }
   }
 }

@@ -4,6 +4,11 @@
 // later cycle, and every cycle has the same waits inside it as the first. So if the first can be
 // played, they all can.
 
+part proofs/rehearsal
+
+import ./proofs/multiples {
+  divisor_of_divisor, divisors_swap, next_multiple_fits, quotient_divides,
+}
 import ./timing { Count, Period, Timing }
 
 // A model that reads another's field. Models are known by their positions in the list of steps.
@@ -15,12 +20,31 @@ pub data Stall { link: Size, turn: Count, grid: Int }
 // Each stall's publisher is the next one's reader, and the last one's is the first one's.
 pub data Circle { stalls: List<Stall> }
 
+// Whether the steps all fill the run, and each link's timing has its own models' steps.
+pub spec fn is_network(steps: [Period], links: [Link], length: Period) -> Bool {
+  every step in steps { length % step == 0 } and every link in links {
+    steps.get(link.publisher) == link.timing.publisher_step
+      and steps.get(link.reader) == link.timing.reader_step
+      and link.timing.length == length
+  }
+}
+
 // Returns each link's lead, which is the furthest that its publisher's clock got ahead of its
 // reader's. The rehearsal shows that a run can finish without any publisher passing its leads.
-pub fn rehearse(steps: [Period], links: [Link]) -> List<Int> fails Circle {
-  cycle = cycle_length(steps)
-  var stage = Stage.new(steps, links), leads = List.filled(links.size, 0)
-  while stage.next_to_move(cycle) is some(model) {
+pub fn rehearse(steps: [Period], links: [Link], length: Period) -> List<Int> fails Circle {
+  proved require is_network(steps, links, length)
+
+  claim terminates
+  claim never panics
+
+  var stage = Stage.new(steps, links, length), leads = List.filled(links.size, 0)
+  while stage.next_to_move() is some(model) {
+    decreases stage.steps_left()
+    invariant stage.steps == steps
+      and stage.links == links
+      and stage.length == length
+      and leads.size == links.size
+
     end = stage.clock(model) + steps[model]
     for link in stage.actors[model].outputs {
       leads[link] = max(leads[link], end - stage.clock(links[link].reader))
@@ -30,40 +54,119 @@ pub fn rehearse(steps: [Period], links: [Link]) -> List<Int> fails Circle {
   }
 
   for model in 0..steps.size {
-    if stage.clock(model) < cycle { fail stage.circle_from(model) }
+    if stage.clock(model) < stage.cycle { fail stage.circle_from(model) }
   }
 
   leads
 }
 
-// This fits in an Int as long as the steps all divide the length of the run.
-fn cycle_length(steps: [Period]) -> Int {
-  var cycle = 1
-  for step in steps { cycle = cycle / cycle.gcd(step) * step }
-  cycle
+// The run has as many cycles as evenly divide every model's number of steps.
+fn cycle_length(steps: [Period], length: Period) -> Period {
+  proved require every step in steps { length % step == 0 }
+
+  claim length % result == 0 and every step in steps { result % step == 0 }
+
+  var cycles: Period = length
+  for at, step in steps {
+    invariant length % cycles == 0 and every done in 0..at { length / steps[done] % cycles == 0 }
+
+    fewer = cycles.gcd(length / step)
+    proof divisor_of_divisor(length, cycles, fewer)
+    prove every done in 0..at { length / steps[done] % fewer == 0 } by {
+      divisor_of_divisor(length / steps[done], cycles, fewer)
+    }
+
+    cycles = fewer
+  }
+
+  proof quotient_divides(length, cycles)
+  prove every step in steps { length / cycles % step == 0 } by {
+    divisors_swap(length, step, cycles)
+  }
+
+  length / cycles
 }
 
-// A model in the rehearsal. Its inputs and outputs are positions in the list of links.
-type Actor { step: Period, inputs: List<Size> = [], outputs: List<Size> = [], turn: Count = 0 }
+// A model's inputs and outputs, as positions in the list of links.
+type Actor { inputs: List<Size> = [], outputs: List<Size> = [] }
 
-// `awaited` has the newest grid that each link's next read needs.
-type Stage { links: [Link], actors: List<Actor>, awaited: List<Int> }
+// `turns` has the number of steps that each model has taken, and `awaited` has the newest grid that
+// each link's next read needs.
+type Stage {
+  steps: [Period],
+  links: [Link],
+  length: Period,
+  cycle: Period,
+  actors: List<Actor>,
+  turns: List<Count>,
+  awaited: List<Int>,
+}
+  claim is_network(@steps, @links, @length) and @length % @cycle == 0
+  claim @actors.size == @steps.size and @turns.size == @steps.size and @awaited.size == @links.size
+  claim are_wired(@actors, @links, @links.size)
+  claim every model, step in @steps { @cycle % step == 0 and @turns[model] * step <= @cycle }
+  claim every at, link in @links { is_awaited(link, @turns[link.reader], @awaited[at]) }
 
-fn Stage.new(steps: [Period], links: [Link]) -> Stage {
-  var actors = steps.map(step => Actor { step })
+// Whether each model lists just its own links, of the first `count`.
+spec fn are_wired(actors: [Actor], links: [Link], count: Int) -> Bool {
+  0 <= count <= links.size and every model, actor in actors {
+    every at in actor.inputs { at < count and links[at].reader == model }
+      and every at in actor.outputs { at < count and links[at].publisher == model }
+      and every at in 0..count {
+        (links[at].reader != model or actor.inputs.has(at))
+          and (links[at].publisher != model or actor.outputs.has(at))
+      }
+  }
+}
+
+spec fn is_awaited(link: Link, turn: Count, grid: Int) -> Bool {
+  turn >= link.timing.read_count() or grid == link.timing.span(turn).last
+}
+
+fn Stage.new(steps: [Period], links: [Link], length: Period) -> Stage {
+  proved require is_network(steps, links, length)
+
+  var actors = List.filled(steps.size, Actor {})
   for at, link in links {
+    invariant actors.size == steps.size and are_wired(actors, links, at)
+    invariant every actor in actors { actor.inputs.size <= at and actor.outputs.size <= at }
+
     actors[link.reader].inputs.push(at)
     actors[link.publisher].outputs.push(at)
   }
 
-  Stage { links, actors, awaited: links.map(link => link.timing.span(0).last) }
+  Stage {
+    steps,
+    links,
+    length,
+    cycle: cycle_length(steps, length),
+    actors,
+    turns: List.filled(steps.size, 0),
+    awaited: links.map(link => link.timing.span(0).last),
+  }
 }
 
-fn Stage.clock(self, model: Size) -> Int { @actors[model].turn * @actors[model].step }
+fn Stage.clock(self, model: Size) -> Int { @turns[model] * @steps[model] }
+
+// No step is shorter than a microsecond, so this is at least the number that are left.
+spec fn Stage.steps_left(self) -> Int { @turns.size * @cycle - @turns.sum() }
+
+spec fn Stage.is_waiting(self, model: Int) -> Bool {
+  any at, link in @links {
+    link.reader == model and @turns[link.publisher] < @awaited[at]
+  }
+}
 
 fn Stage.missing_input(self, model: Size) -> Size? {
+  require model < @actors.size
+
+  claim (result is not none) == @is_waiting(model)
+  claim if result is some(at) {
+    at < @links.size and @links[at].reader == model and @turns[@links[at].publisher] < @awaited[at]
+  }
+
   for link in @actors[model].inputs {
-    if @actors[@links[link].publisher].turn < @awaited[link] { return link }
+    if @turns[@links[link].publisher] < @awaited[link] { return link }
   }
 
   none
@@ -71,9 +174,23 @@ fn Stage.missing_input(self, model: Size) -> Size? {
 
 // Any order would find the same deadlocks. Moving the model that's furthest behind keeps the leads
 // short, and so the histories too.
-fn Stage.next_to_move(self, cycle: Int) -> Size? {
-  var chosen: Size? = none, earliest = cycle
+fn Stage.next_to_move(self) -> Size? {
+  claim if result is some(model) {
+    model < @steps.size and @clock(model) < @cycle and not @is_waiting(model)
+  }
+
+  claim @are_waiting_before(if result is some(model) { @clock(model) } else { @cycle })
+
+  var chosen: Size? = none, earliest = Int(@cycle)
   for model in 0..@actors.size {
+    invariant if chosen is some(best) {
+      best < model and @clock(best) == earliest and earliest < @cycle and not @is_waiting(best)
+    } else {
+      earliest == @cycle
+    }
+
+    invariant every other in 0..model { @clock(other) >= earliest or @is_waiting(other) }
+
     if @clock(model) < earliest and @missing_input(model) is none {
       chosen = model
       earliest = @clock(model)
@@ -83,26 +200,57 @@ fn Stage.next_to_move(self, cycle: Int) -> Size? {
   chosen
 }
 
+// Whether every model whose clock is short of a time is waiting.
+spec fn Stage.are_waiting_before(self, time: Int) -> Bool {
+  every model, step in @steps { @turns[model] * step >= time or @is_waiting(model) }
+}
+
 fn Stage.advance(edit self, model: Size) {
-  @actors[model].turn += 1
-  turn = @actors[model].turn
-  for link in @actors[model].inputs {
+  proved require model < @steps.size, @clock(model) < @cycle
+
+  claim @turns == (old @turns).with_item_at(model, (old @turns)[model] + 1)
+  claim 0 <= @steps_left() < (old self).steps_left()
+
+  proof next_multiple_fits(@turns[model], @steps[model], @cycle)
+  @turns[model] += 1
+  turn = @turns[model]
+  for done, link in @actors[model].inputs {
+    invariant @awaited.size == @links.size
+    invariant every at, other in @links {
+      if other.reader != model or @actors[model].inputs[..done].has(at) {
+        is_awaited(other, @turns[other.reader], @awaited[at])
+      }
+    }
+
     timing = @links[link].timing
     if turn < timing.read_count() { @awaited[link] = timing.span(turn).last }
   }
+
+  proof sum_bounds(@turns, count => count, 0, @cycle)
 }
 
 // Follows the waits from a stuck model until they reach one for the second time. The models that
 // only lead into the circle are left out.
 fn Stage.circle_from(self, stuck: Size) -> Circle {
+  proved require stuck < @steps.size, @clock(stuck) < @cycle, @are_waiting_before(@cycle)
+
   var stalls = List<Stall>(), model = stuck
   loop {
+    decreases @steps.size - stalls.size
+    invariant model < @steps.size and @clock(model) < @cycle and stalls.size <= @steps.size
+    invariant every stall in stalls { stall.link < @links.size }
+    invariant stalls.all_distinct(stall => reader_of(@links, stall))
+
     if stalls.find_where(stall => @links[stall.link].reader == model) is some(start) {
       return Circle { stalls: stalls.split_off(start) }
     }
 
     link = @missing_input(model) else panic("a stuck model only waits for stuck models")
-    stalls.push(Stall { link, turn: @actors[model].turn, grid: @awaited[link] })
+    proof wait_stays_in_cycle(self, link)
+    stalls.push(Stall { link, turn: @turns[model], grid: @awaited[link] })
+    proof pigeonhole_in_range(stalls, stall => reader_of(@links, stall), 0, @steps.size)
     model = @links[link].publisher
   }
 }
+
+pub spec fn reader_of(links: [Link], stall: Stall) -> Int { links.get(stall.link)?.reader else 0 }

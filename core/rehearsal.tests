@@ -1,6 +1,6 @@
 // Rehearses links that are each given as a publisher, a reader and a lag.
 fn play(steps: [Period], links: [(Size, Size, Size)]) -> List<Int> {
-  rehearse(steps, links.map(((publisher, reader, lag)) => {
+  timed = links.map(((publisher, reader, lag)) => {
     timing = Timing {
       rule: :average,
       publisher_step: steps[publisher],
@@ -10,7 +10,9 @@ fn play(steps: [Period], links: [(Size, Size, Size)]) -> List<Int> {
     }
 
     Link { publisher, reader, timing }
-  }))
+  })
+
+  rehearse(steps, timed, 420)
 }
 
 fn circle_of(steps: [Period], links: [(Size, Size, Size)]) -> List<Stall> {
@@ -18,7 +20,7 @@ fn circle_of(steps: [Period], links: [(Size, Size, Size)]) -> List<Stall> {
   []
 }
 
-expect cycle_length([4, 6, 10]) == 60
+expect cycle_length([4, 6, 10], 420) == 60
 expect play([], []) == []
 
 test "two models that each need the other's current step are a circle" {

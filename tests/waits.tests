@@ -117,7 +117,7 @@ fn rehearsed_leads(world: World) -> List<Int> {
     },
   })
 
-  leads = rehearsal.rehearse(world.steps.map(step => timing.Period(step)), links)
+  leads = rehearsal.rehearse(world.steps.map(step => timing.Period(step)), links, world.length)
 
   // A lead that was far too long would waste memory. None needs more than a step of each model.
   expect leads.all(lead => lead <= world.steps.sum())
