@@ -138,9 +138,7 @@ pub fn History.is_ready(self, reader: Size) -> Bool {
   require reader < @readers.size, not @readers[reader].is_done()
 
   // A reader waits for the steps that it needs, and for no others.
-  claim result == every grid: Int {
-    if @readers[reader].timing.draws_on(@readers[reader].turn, grid) { grid <= @newest }
-  }
+  claim result == @readers[reader].timing.is_ready(@readers[reader].turn, @newest)
 
   @readers[reader].timing.span(@readers[reader].turn).last <= @newest
 }

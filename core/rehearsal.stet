@@ -29,11 +29,46 @@ pub spec fn is_network(steps: [Period], links: [Link], length: Period) -> Bool {
   }
 }
 
+// Whether these stalls close a circle, in which no model comes twice.
+pub spec fn is_circle(links: [Link], stalls: [Stall]) -> Bool {
+  stalls.size > 0
+    and stalls.all_distinct(stall => reader_of(links, stall))
+    and every at, stall in stalls {
+      next = if at + 1 < stalls.size { stalls[at + 1] } else { stalls[0] }
+      waits_for(links, stall, reader_of(links, next), next.turn)
+    }
+}
+
+// Whether a stall is in one of the run's steps, and draws on a grid that `model` doesn't make in
+// its first `turns` steps.
+pub spec fn waits_for(links: [Link], stall: Stall, model: Int, turns: Int) -> Bool {
+  link = links.get(stall.link) else return false
+  link.publisher == model
+    and stall.turn * link.timing.reader_step < link.timing.length
+    and link.timing.draws_on(stall.turn, stall.grid)
+    and stall.grid > turns
+}
+
+pub spec fn reader_of(links: [Link], stall: Stall) -> Int { links.get(stall.link)?.reader else 0 }
+
+// No model of a circle can be the first to get past its stall, so none ever does. `turns` has the
+// number of steps that each model has taken.
+pub proof fn nobody_leaves_a_circle(links: [Link], stalls: [Stall], turns: fn(Int) -> Int) {
+  require is_circle(links, stalls)
+  require every stall in stalls { turns(reader_of(links, stall)) <= stall.turn }
+
+  claim every stall in stalls {
+    link = links[stall.link]
+    not link.timing.is_ready(stall.turn, turns(link.publisher))
+  }
+}
+
 // Returns each link's lead, which is the furthest that its publisher's clock got ahead of its
 // reader's. The rehearsal shows that a run can finish without any publisher passing its leads.
 pub fn rehearse(steps: [Period], links: [Link], length: Period) -> List<Int> fails Circle {
   proved require is_network(steps, links, length)
 
+  claim if fails Circle { stalls } { is_circle(links, stalls) }
   claim terminates
   claim never panics
 
@@ -234,11 +269,18 @@ fn Stage.advance(edit self, model: Size) {
 fn Stage.circle_from(self, stuck: Size) -> Circle {
   proved require stuck < @steps.size, @clock(stuck) < @cycle, @are_waiting_before(@cycle)
 
+  claim is_circle(@links, result.stalls)
+
   var stalls = List<Stall>(), model = stuck
   loop {
     decreases @steps.size - stalls.size
     invariant model < @steps.size and @clock(model) < @cycle and stalls.size <= @steps.size
-    invariant every stall in stalls { stall.link < @links.size }
+    invariant every at, stall in stalls {
+      next = if at + 1 < stalls.size { reader_of(@links, stalls[at + 1]) } else { model }
+      stall.turn == @turns[reader_of(@links, stall)]
+        and waits_for(@links, stall, next, @turns[next])
+    }
+
     invariant stalls.all_distinct(stall => reader_of(@links, stall))
 
     if stalls.find_where(stall => @links[stall.link].reader == model) is some(start) {
@@ -252,5 +294,3 @@ fn Stage.circle_from(self, stuck: Size) -> Circle {
     model = @links[link].publisher
   }
 }
-
-pub spec fn reader_of(links: [Link], stall: Stall) -> Int { links.get(stall.link)?.reader else 0 }

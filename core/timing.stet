@@ -91,3 +91,10 @@ pub spec fn Timing.window_start(self, turn: Int) -> Int { turn * @reader_step - 
 pub spec fn Timing.window_end(self, turn: Int) -> Int {
   if turn == @length / @reader_step { @length } else { @window_start(turn) + @reader_step }
 }
+
+// Whether all the grids that a read draws on exist, once the publisher has made `newest`.
+pub spec fn Timing.is_ready(self, turn: Int, newest: Int) -> Bool {
+  every grid: Int {
+    if @draws_on(turn, grid) { grid <= newest }
+  }
+}

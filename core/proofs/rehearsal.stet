@@ -10,6 +10,8 @@ proof fn wait_stays_in_cycle(stage: Stage, at: Size) {
 
   require stage.clock(link.reader) < stage.cycle, stage.turns[link.publisher] < stage.awaited[at]
 
+  spec stall = Stall { link: at, turn: stage.turns[link.reader], grid: stage.awaited[at] }
+  claim waits_for(stage.links, stall, link.publisher, stage.turns[link.publisher])
   claim stage.clock(link.publisher) < stage.cycle
 
   next_multiple_fits(stage.turns[link.reader], link.timing.reader_step, stage.cycle)
