@@ -71,10 +71,7 @@ pub spec fn is_within_leads(readers: [Reader], grid: Int) -> Bool {
   every reader in readers { reader.is_done() or reader.allows(grid) }
 }
 
-// Whether the publisher's clock can reach the end of a grid without passing this reader's lead.
-pub spec fn Reader.allows(self, grid: Int) -> Bool {
-  grid * @timing.publisher_step <= @turn * @timing.reader_step + @lead
-}
+pub spec fn Reader.allows(self, grid: Int) -> Bool { @timing.is_within_lead(@turn, grid, @lead) }
 
 pub fn Reader.is_done(self) -> Bool { @turn >= @timing.read_count() }
 

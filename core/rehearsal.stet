@@ -63,35 +63,73 @@ pub proof fn nobody_leaves_a_circle(links: [Link], stalls: [Stall], turns: fn(In
   }
 }
 
+// How many steps each model has taken.
+pub spec data Progress { turns: List<Int> }
+
+pub spec fn Progress.of(self, model: Int) -> Int { max(0, @turns.get(model) else 0) }
+
+// Whether a model can take its next step without waiting, either to read or to publish. These are
+// the conditions that a History is proved to use.
+pub spec fn can_move(links: [Link], leads: [Int], now: Progress, model: Int) -> Bool {
+  leads.size == links.size and every at, link in links {
+    (link.reader != model or link.timing.is_ready(now.of(model), now.of(link.publisher)))
+      and (link.publisher != model
+        or link.timing.is_within_lead(now.of(link.reader), now.of(model) + 1, leads[at]))
+  }
+}
+
+// Whether the models always get as far as `goal`. Wherever they are, if any of them is short of it,
+// then one that's short of it can move.
+pub spec fn always_reach(links: [Link], leads: [Int], goal: [Int]) -> Bool {
+  opaque
+
+  every now: Progress { has_way_forward(links, leads, now, goal) }
+}
+
+pub spec fn has_way_forward(links: [Link], leads: [Int], now: Progress, goal: [Int]) -> Bool {
+  every model, turns in goal { now.of(model) >= turns }
+    or any model, turns in goal { now.of(model) < turns and can_move(links, leads, now, model) }
+}
+
 // Returns each link's lead, which is the furthest that its publisher's clock got ahead of its
 // reader's. The rehearsal shows that a run can finish without any publisher passing its leads.
 pub fn rehearse(steps: [Period], links: [Link], length: Period) -> List<Int> fails Circle {
   proved require is_network(steps, links, length)
+
+  claim if succeeds {
+    result.size == links.size and always_reach(links, result, steps.map(step => length / step))
+  }
 
   claim if fails Circle { stalls } { is_circle(links, stalls) }
   claim terminates
   claim never panics
 
   var stage = Stage.new(steps, links, length), leads = List.filled(links.size, 0)
+  proof start_is_reached(links, leads, stage.turn_counts())
   while stage.next_to_move() is some(model) {
     decreases stage.steps_left()
     invariant stage.steps == steps
       and stage.links == links
       and stage.length == length
       and leads.size == links.size
+    invariant always_reach(links, leads, stage.turn_counts())
 
-    end = stage.clock(model) + steps[model]
-    for link in stage.actors[model].outputs {
-      leads[link] = max(leads[link], end - stage.clock(links[link].reader))
-    }
-
+    spec before = leads
+    stage.stretch_leads(model, edit leads)
+    proof longer_leads_do_no_harm(links, before, leads, stage.turn_counts())
+    proof unblocked_model_can_move(stage, leads, model)
+    proof one_more_step(links, leads, stage.turn_counts(), model)
+    spec next = stage.turn_counts().with_item_at(model, stage.turns[model] + 1)
     stage.advance(model)
+    prove stage.turn_counts() == next
   }
 
   for model in 0..steps.size {
     if stage.clock(model) < stage.cycle { fail stage.circle_from(model) }
   }
 
+  prove every model, step in steps { stage.turn_counts()[model] * step == stage.cycle }
+  proof cycles_repeat(steps, links, leads, length, stage.cycle, stage.turn_counts())
   leads
 }
 
@@ -239,6 +277,40 @@ fn Stage.next_to_move(self) -> Size? {
 spec fn Stage.are_waiting_before(self, time: Int) -> Bool {
   every model, step in @steps { @turns[model] * step >= time or @is_waiting(model) }
 }
+
+// Lengthens a model's leads to cover its next step.
+fn Stage.stretch_leads(self, model: Size, edit leads: [Int]) {
+  proved require model < @steps.size, leads.size == @links.size
+
+  claim every at, link in @links {
+    leads[at]
+      == if link.publisher == model { @stretched(link, (old leads)[at]) } else { (old leads)[at] }
+  }
+
+  end = @clock(model) + @steps[model]
+  for done, link in @actors[model].outputs {
+    invariant every at, other in @links {
+      leads[at]
+        == if @actors[model].outputs[..done].has(at) {
+          @stretched(other, (old leads)[at])
+        } else {
+          (old leads)[at]
+        }
+    }
+
+    leads[link] = max(leads[link], end - @clock(@links[link].reader))
+  }
+}
+
+spec fn Stage.stretched(self, link: Link, lead: Int) -> Int {
+  max(
+    lead,
+    ((@turns.get(link.publisher) else 0) + 1) * link.timing.publisher_step
+      - (@turns.get(link.reader) else 0) * link.timing.reader_step,
+  )
+}
+
+spec fn Stage.turn_counts(self) -> [Int] { @turns.map(turns => Int(turns)) }
 
 fn Stage.advance(edit self, model: Size) {
   proved require model < @steps.size, @clock(model) < @cycle

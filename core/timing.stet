@@ -98,3 +98,9 @@ pub spec fn Timing.is_ready(self, turn: Int, newest: Int) -> Bool {
     if @draws_on(turn, grid) { grid <= newest }
   }
 }
+
+// Whether the publisher's clock can reach the end of a grid, and be at most `lead` ahead of the
+// reader's.
+pub spec fn Timing.is_within_lead(self, turn: Int, grid: Int, lead: Int) -> Bool {
+  grid * @publisher_step <= turn * @reader_step + lead
+}
