@@ -4,12 +4,12 @@
 // later cycle, and every cycle has the same waits inside it as the first. So if the first can be
 // played, they all can.
 
-part proofs/rehearsal
+part proofs/rehearsal, proofs/leads
 
 import ./proofs/multiples {
   divisor_of_divisor, divisors_swap, next_multiple_fits, quotient_divides,
 }
-import ./timing { Count, Period, Timing }
+import ./timing { Count, Period, Time, Timing }
 
 // A model that reads another's field. Models are known by their positions in the list of steps.
 pub data Link { publisher: Size, reader: Size, timing: Timing }
@@ -91,6 +91,10 @@ pub spec fn has_way_forward(links: [Link], leads: [Int], now: Progress, goal: [I
     or any model, turns in goal { now.of(model) < turns and can_move(links, leads, now, model) }
 }
 
+pub spec fn are_short(steps: [Period], leads: [Int]) -> Bool {
+  every lead in leads { 0 <= lead <= steps.sum() }
+}
+
 // Returns each link's lead, which is the furthest that its publisher's clock got ahead of its
 // reader's. The rehearsal shows that a run can finish without any publisher passing its leads.
 pub fn rehearse(steps: [Period], links: [Link], length: Period) -> List<Int> fails Circle {
@@ -99,6 +103,9 @@ pub fn rehearse(steps: [Period], links: [Link], length: Period) -> List<Int> fai
   claim if succeeds {
     result.size == links.size and always_reach(links, result, steps.map(step => length / step))
   }
+
+  // However long the run or its cycle is, no lead is longer than one step of each model.
+  claim if succeeds { are_short(steps, result) }
 
   claim if fails Circle { stalls } { is_circle(links, stalls) }
   claim terminates
@@ -113,15 +120,19 @@ pub fn rehearse(steps: [Period], links: [Link], length: Period) -> List<Int> fai
       and stage.length == length
       and leads.size == links.size
     invariant always_reach(links, leads, stage.turn_counts())
+    invariant are_short(steps, leads) or stage.is_jammed()
 
     spec before = leads
     stage.stretch_leads(model, edit leads)
+    proof long_lead_means_a_jam(stage, model)
+    prove are_short(steps, leads) or stage.is_jammed()
     proof longer_leads_do_no_harm(links, before, leads, stage.turn_counts())
     proof unblocked_model_can_move(stage, leads, model)
     proof one_more_step(links, leads, stage.turn_counts(), model)
-    spec next = stage.turn_counts().with_item_at(model, stage.turns[model] + 1)
+    spec earlier = stage
     stage.advance(model)
-    prove stage.turn_counts() == next
+    proof jam_stays(earlier, stage, model)
+    prove stage.turn_counts() == earlier.turn_counts().with_item_at(model, stage.turns[model])
   }
 
   for model in 0..steps.size {

@@ -12,7 +12,9 @@ proof fn wait_stays_in_cycle(stage: Stage, at: Size) {
 
   spec stall = Stall { link: at, turn: stage.turns[link.reader], grid: stage.awaited[at] }
   claim waits_for(stage.links, stall, link.publisher, stage.turns[link.publisher])
-  claim stage.clock(link.publisher) < stage.cycle
+  claim stage.clock(link.publisher)
+    < stage.clock(link.reader) + link.timing.reader_step
+    <= stage.cycle
 
   next_multiple_fits(stage.turns[link.reader], link.timing.reader_step, stage.cycle)
   next_multiple_fits(stage.turns[link.reader], link.timing.reader_step, stage.length)
