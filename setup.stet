@@ -27,6 +27,11 @@ pub unique type Setup {
       and input.timing.length == @length.micros()
   }
 
+  // Each input has a place of its own among its feed's readers.
+  claim every at, input in @inputs {
+    input.tap.reader == @inputs[..at].count(other => other.tap.feed == input.tap.feed)
+  }
+
 // A model with a clock of its own. Its thread waits on `key`, which no other model has, even in
 // another setup.
 pub type Model {
@@ -172,9 +177,29 @@ pub fn Setup.start(take self, run_ahead: Size = 2) -> Hub fails Deadlock {
 }
 
 fn Setup.feed_for(self, output: Output, leads: [Int], run_ahead: Size) -> Feed {
+  require leads.size == @inputs.size, output.publisher.step > 0s, output.publisher.step_count > 0
+
+  // A feed's readers are its inputs, and no others.
+  claim result.history.readers.size == @inputs.count(input => input.tap.feed == output.position)
+  claim every at, input in @inputs {
+    input.tap.feed != output.position
+      or input.is_among(
+        result.readers,
+        result.history.readers,
+        leads[at],
+        output.publisher.step.micros() * run_ahead,
+      )
+  }
+
   extra_lead = (output.publisher.step * min(run_ahead, output.publisher.step_count)).micros()
   var keys = List<Notify>(), readers = List<Reader>()
   for at, input in @inputs {
+    invariant keys.size == readers.size
+    invariant readers.size == @inputs[..at].count(other => other.tap.feed == output.position)
+    invariant every earlier, other in @inputs[..at] {
+      other.tap.feed != output.position or other.is_among(keys, readers, leads[earlier], extra_lead)
+    }
+
     if input.tap.feed != output.position { continue }
     keys.push(input.reader.key)
     readers.push(Reader { timing: input.timing, lead: leads[at] + extra_lead })
@@ -182,6 +207,16 @@ fn Setup.feed_for(self, output: Output, leads: [Int], run_ahead: Size) -> Feed {
 
   history = History.new(readers, @initial_grids[output.position])
   Feed { name: output.name, publisher: output.publisher.key, readers: keys, history }
+}
+
+// Whether an input's place has its model and its timing, and a lead that's up to `extra` longer
+// than the one that the check found.
+spec fn Input.is_among(self, keys: [Notify], readers: [Reader], lead: Int, extra: Int) -> Bool {
+  reader = readers.get(@tap.reader) else return false
+  keys.get(@tap.reader) == @reader.key
+    and reader.timing == @timing
+    and reader.turn == 0
+    and lead <= reader.lead <= lead + extra
 }
 
 fn Setup.add_output(
