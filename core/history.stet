@@ -73,9 +73,25 @@ pub spec fn is_within_leads(readers: [Reader], grid: Int) -> Bool {
 
 pub spec fn Reader.allows(self, grid: Int) -> Bool { @timing.is_within_lead(@turn, grid, @lead) }
 
-pub fn Reader.is_done(self) -> Bool { @turn >= @timing.read_count() }
+pub fn Reader.is_done(self) -> Bool {
+  claim result == every turn in 0..@timing.read_count() { turn < @turn }
 
-pub fn Reader.has_steps_left(self) -> Bool { @turn < @timing.length / @timing.reader_step }
+  @turn >= @timing.read_count()
+}
+
+pub fn Reader.has_steps_left(self) -> Bool {
+  claim result == ((@turn + 1) * @timing.reader_step <= @timing.length)
+
+  @turn < @timing.length / @timing.reader_step
+}
+
+// A reader that has retired, or has only its remainder left, has room for every grid of the run.
+pub proof fn finished_reader_holds_nothing_up(reader: Reader, grid: Count) {
+  require not reader.has_steps_left(), reader.timing.length % reader.timing.reader_step == 0
+  require grid * reader.timing.publisher_step <= reader.timing.length
+
+  claim reader.allows(grid)
+}
 
 pub fn History.new(take readers: List<Reader>, take initial: Grid) -> History<Grid> {
   claim result.readers == old readers and result.newest == 0 and not result.is_closed

@@ -76,6 +76,31 @@ test "a publisher that's waiting for a reader goes on when that reader fails" {
   expect published == 12
 }
 
+test "a publisher that's canceled as it waits for room doesn't leave its reader waiting" {
+  var setup = Setup.new(2h), received = List<Int>()
+  pair = declare(edit setup)
+  with Exchange = setup.start(run_ahead: 0) {
+    _ = tasks.all(
+      () => {
+        var cells = [0]
+        expect pair.soil.run(step => {
+          pair.rain_on_soil.read(step, edit cells)
+          received.push(cells[0])
+          _ = tasks.sleep(1m)
+        }) fails :publisher_stopped("rain")
+      },
+      () => tasks.race(
+        () => {
+          expect pair.air.run(step => pair.rain.publish(step, [1])) fails :interrupted
+        },
+        () => tasks.sleep(30s),
+      ),
+    )
+  }
+
+  expect received == [2, 2]
+}
+
 test "a publisher gets only run_ahead steps past what its reader needs" {
   run_ahead = each(0, 3, 1 << 56)
   var setup = Setup.new(2h), published = 0
