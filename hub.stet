@@ -132,6 +132,12 @@ internal fn Hub.check_ended(self, model: Notify, tap: Tap) fails RunError {
 // Fails unless a model has read and published all of its grids for a step. The check for deadlock
 // relies on that.
 internal fn Hub.check_step(self, model: Notify, turn: Int) fails RunError {
+  claim succeeds == every feed in @feeds {
+    (feed.publisher != model or feed.history.newest > turn) and every at, key in feed.readers {
+      key != model or (feed.history.readers.get(at) is some(reader) and reader.turn > turn)
+    }
+  }
+
   for feed in @feeds {
     if feed.publisher == model and feed.history.newest <= turn { fail :skipped(feed.name) }
     for at, reader in feed.readers {
@@ -162,12 +168,21 @@ internal fn Hub.find_room(edit self, model: Notify, feed: Size, turn: Int) -> Ro
 
 internal fn Hub.publish(edit self, model: Notify, feed: Size, turn: Int, take grid: Grid?)
     fails RunError uses tasks {
+  // The grid is stored as the one for this step.
+  spec before = (old @feeds)[feed].history
+  claim succeeds == (@phases.has(model) and before.newest == turn and not before.is_closed)
+  claim if succeeds {
+    after = @feeds[feed].history
+    after.newest == turn + 1
+      and (not after.kept.has(after.newest) or identical(after.kept.get(after.newest), old grid))
+  }
+
+  claim if fails { identical(self, old self) }
+
   // Each reader that this grid makes ready is woken.
   claim if succeeds {
     every at, reader in @feeds[feed].history.readers {
-      if not reader.is_done()
-          and @feeds[feed].history.is_ready(at)
-          and not (old @feeds)[feed].history.is_ready(at) {
+      if not reader.is_done() and @feeds[feed].history.is_ready(at) and not before.is_ready(at) {
         wake(@feeds[feed].readers[at]) called
       }
     }
@@ -208,10 +223,17 @@ internal fn Hub.lend(self, model: Notify, tap: Tap, turn: Int) -> List<Grid>? fa
 
 internal fn Hub.finish_read(edit self, model: Notify, tap: Tap, turn: Int) fails RunError
     uses tasks {
+  // Each read counts once.
+  spec before = (old @feeds)[tap.feed].history
+  claim succeeds == (@phases.has(model) and before.readers[tap.reader].turn == turn)
+  claim if succeeds {
+    @feeds[tap.feed].history.readers[tap.reader].turn == turn + 1
+  }
+
+  claim if fails { identical(self, old self) }
+
   // If this makes room, the publisher is woken.
-  claim if succeeds
-      and @feeds[tap.feed].history.has_room()
-      and not (old @feeds)[tap.feed].history.has_room() {
+  claim if succeeds and not before.has_room() and @feeds[tap.feed].history.has_room() {
     wake(@feeds[tap.feed].publisher) called
   }
 
