@@ -46,3 +46,15 @@ test "what a lag holds back comes in the remainder" {
 test "a total that doesn't fit is refused" {
   expect soil_gets([Int.max_value(), 1, 0], 1h, 0s) fails :overflow("rain", 0)
 }
+
+test "an overflow names its cell" {
+  var setup = Setup.new(20m), cells = [0, 0, 0]
+  air = setup.model("air", 10m)
+  soil = setup.model("soil", 20m)
+  rain = setup.amount(air, "rain", 3)
+  rain_on_soil = setup.accumulate(soil, rain)
+  with Exchange = setup.start() {
+    air.run(step => rain.publish(step, [1, 1, Int.max_value()]))
+    expect soil.run(step => rain_on_soil.read(step, edit cells)) fails :overflow("rain", 2)
+  }
+}

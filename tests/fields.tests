@@ -86,3 +86,44 @@ test "a grid that's computed in place keeps nothing from the one that it recycle
     })
   }
 }
+
+test "a step knows its number and its times" {
+  var setup = Setup.new(1h), steps = List<(Int, Duration, Duration)>()
+  air = setup.model("air", 20m)
+  with Exchange = setup.start() {
+    air.run(step => steps.push((step.index, step.start, step.end)))
+  }
+
+  expect steps == [(0, 0m, 20m), (1, 20m, 40m), (2, 40m, 1h)]
+}
+
+test "a model can wait for several inputs at once, and each goes on when its own grid comes" {
+  sim.set_max_delay(0ms)
+  var setup = Setup.new(1h)
+  air = setup.model("air", 1h)
+  sea = setup.model("sea", 1h)
+  fields = ["wind", "warmth"].map(name => setup.field(air, name, [0.0]))
+  inputs = fields.map(field => setup.average(sea, field))
+  first = each(0, 1)
+
+  began = Clock.monotonic()
+  with Exchange = setup.start() {
+    _ = tasks.all(
+      () => sea.run(step => {
+        delays = tasks.map(inputs, input => {
+          var cells = [0.0]
+          input.read(step, edit cells)
+          Clock.monotonic() - began
+        })
+
+        expect delays[first] == 1s and delays[1 - first] == 2s
+      }),
+      () => air.run(step => {
+        for at in [first, 1 - first] {
+          _ = tasks.sleep(1s)
+          fields[at].publish(step, [1.0])
+        }
+      }),
+    )
+  }
+}

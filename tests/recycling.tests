@@ -51,3 +51,12 @@ test "a run only makes as many grids as are in use at once" {
   run_ahead = each(0, 3)
   expect grids_made(each(Way.all), run_ahead) == 2 * (2 + run_ahead)
 }
+
+test "a grid that nobody reads is never made" {
+  var setup = Setup.new(4h)
+  air = setup.model("air", 10m)
+  rain = setup.amount(air, "rain", cells)
+  with Exchange = setup.start() {
+    expect sim.bytes_allocated(() => air.run(step => rain.publish_by(step, _ => 1))) < grid_bytes
+  }
+}

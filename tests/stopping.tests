@@ -210,3 +210,63 @@ test "a step can't read or publish through another setup's exchange" {
     expect pair.rain_on_soil.read(steps[1], edit cells) fails :wrong_exchange
   }
 }
+
+test "a field's handles refuse the wrong size and the wrong model" {
+  var setup = Setup.new(10m), cells = [0.0, 0.0], one_cell = [0.0]
+  air = setup.model("air", 10m)
+  sea = setup.model("sea", 10m)
+  wind = setup.field(air, "wind", [0.0, 0.0])
+  mean_wind = setup.average(sea, wind)
+  with Exchange = setup.start() {
+    air.run(step => {
+      expect wind.publish(step, one_cell) fails :wrong_size("wind")
+      wind.publish(step, [1.0, 2.0])
+      expect mean_wind.read(step, edit cells) fails :wrong_model("wind")
+    })
+
+    sea.run(step => {
+      expect mean_wind.read(step, edit one_cell) fails :wrong_size("wind")
+      mean_wind.read(step, edit cells)
+    })
+  }
+
+  expect cells == [1.0, 2.0]
+}
+
+test "a later step can't leave out a publish either, and is the model's last" {
+  var setup = Setup.new(40m), last_begun = 0
+  pair = declare(edit setup)
+  lazy_step = each(1, 3)
+  with Exchange = setup.start() {
+    expect pair.air.run(step => {
+      last_begun = step.index
+      if step.index != lazy_step { pair.rain.publish(step, [1]) }
+    }) fails :skipped("rain")
+  }
+
+  expect last_begun == lazy_step
+}
+
+test "a model can't be run again while it's running" {
+  var setup = Setup.new(20m)
+  pair = declare(edit setup)
+  with Exchange = setup.start() {
+    pair.air.run(step => {
+      expect pair.air.run(_ => {}) fails :already_run
+      pair.rain.publish(step, [1])
+    })
+  }
+}
+
+test "a publisher gets two steps past what its reader needs, by default" {
+  var setup = Setup.new(2h), published = 0
+  pair = declare(edit setup)
+  with Exchange = setup.start() {
+    tasks.limit_waits(1s, () => pair.air.run(step => {
+      pair.rain.publish(step, [1])
+      published += 1
+    })) catch :interrupted {}
+  }
+
+  expect published == 4
+}
