@@ -82,7 +82,6 @@ internal fn Hub.end_run(edit self, model: Notify) uses tasks {
 
   @phases[model] = :ended
   for at in 0..@feeds.size {
-    invariant @feeds.size == (old @feeds).size
     invariant every done in 0..at { @feeds[done].is_free_of(model) }
     invariant every other, phase in old @phases {
       phase != :ended or every feed in @feeds { feed.is_free_of(other) }
@@ -108,7 +107,6 @@ fn Feed.release(edit self, model: Notify) {
 
   if @publisher == model { @history.close() }
   for at, key in @readers {
-    invariant @history.readers.size == (old @history).readers.size
     invariant every other, reader in @history.readers {
       before = (old @history).readers[other]
       if other < at and @readers[other] == model and before.has_steps_left() {

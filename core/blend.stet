@@ -2,7 +2,6 @@
 
 part proofs/blend
 
-import ./proofs/multiples { divisor_of_divisor }
 import ./timing { Count, Period, Timing }
 
 // This many cells are summed at a time, so that their totals stay in the fastest cache.
@@ -57,10 +56,6 @@ pub fn weights(timing: Timing, turn: Count) -> List<Int> {
   }
 
   reduce(edit found)
-  proof if timing.rule == :interpolate {
-    mean_time_is_kept(lengths, found, first, step, max(0, timing.window_end(turn)))
-  }
-
   found
 }
 
@@ -73,17 +68,7 @@ fn reduce(edit weights: [Int]) {
   }
 
   var divisor = 0
-  for at, weight in weights {
-    invariant divisor >= 0 and (divisor == 0) == (at == 0)
-    invariant every done in 0..at { weights[done] % divisor == 0 }
-
-    prove every done in 0..at { weights[done] % divisor.gcd(weight) == 0 } by {
-      divisor_of_divisor(weights[done], divisor, divisor.gcd(weight))
-    }
-
-    divisor = divisor.gcd(weight)
-  }
-
+  for weight in weights { divisor = divisor.gcd(weight) }
   for edit weight in weights { weight /= divisor }
   proof keeps_proportions(old weights, weights, divisor)
 }

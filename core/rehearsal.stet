@@ -6,9 +6,6 @@
 
 part proofs/rehearsal, proofs/leads
 
-import ./proofs/multiples {
-  divisor_of_divisor, divisors_swap, next_multiple_fits, quotient_divides,
-}
 import ./timing { Count, Period, Time, Timing }
 
 // A model that reads another's field. Models are known by their positions in the list of steps.
@@ -112,13 +109,10 @@ pub fn rehearse(steps: [Period], links: [Link], length: Period) -> List<Int> fai
   claim never panics
 
   var stage = Stage.new(steps, links, length), leads = List.filled(links.size, 0)
-  proof start_is_reached(links, leads, stage.turn_counts())
   while stage.next_to_move() is some(model) {
     decreases stage.steps_left()
-    invariant stage.steps == steps
-      and stage.links == links
-      and stage.length == length
-      and leads.size == links.size
+
+    // Real threads, in any order, would get at least as far as the rehearsal has.
     invariant always_reach(links, leads, stage.turn_counts())
     invariant are_short(steps, leads) or stage.is_jammed()
 
@@ -132,7 +126,6 @@ pub fn rehearse(steps: [Period], links: [Link], length: Period) -> List<Int> fai
     spec earlier = stage
     stage.advance(model)
     proof jam_stays(earlier, stage, model)
-    prove stage.turn_counts() == earlier.turn_counts().with_item_at(model, stage.turns[model])
   }
 
   for model in 0..steps.size {
@@ -154,16 +147,9 @@ fn cycle_length(steps: [Period], length: Period) -> Period {
   for at, step in steps {
     invariant length % cycles == 0 and every done in 0..at { length / steps[done] % cycles == 0 }
 
-    fewer = cycles.gcd(length / step)
-    proof divisor_of_divisor(length, cycles, fewer)
-    prove every done in 0..at { length / steps[done] % fewer == 0 } by {
-      divisor_of_divisor(length / steps[done], cycles, fewer)
-    }
-
-    cycles = fewer
+    cycles = cycles.gcd(length / step)
   }
 
-  proof quotient_divides(length, cycles)
   prove every step in steps { length / cycles % step == 0 } by {
     divisors_swap(length, step, cycles)
   }
@@ -273,8 +259,6 @@ fn Stage.next_to_move(self) -> Size? {
       earliest == @cycle
     }
 
-    invariant every other in 0..model { @clock(other) >= earliest or @is_waiting(other) }
-
     if @clock(model) < earliest and @missing_input(model) is none {
       chosen = model
       earliest = @clock(model)
@@ -363,8 +347,6 @@ fn Stage.circle_from(self, stuck: Size) -> Circle {
       stall.turn == @turns[reader_of(@links, stall)]
         and waits_for(@links, stall, next, @turns[next])
     }
-
-    invariant stalls.all_distinct(stall => reader_of(@links, stall))
 
     if stalls.find_where(stall => @links[stall.link].reader == model) is some(start) {
       return Circle { stalls: stalls.split_off(start) }

@@ -3,7 +3,6 @@
 part proofs/totals
 
 import ./portions { Piece, read_total }
-import ./proofs/multiples { divisor_of_divisor }
 import ./timing { Count, Period, Timing }
 
 // This many cells are summed at a time, so that their totals stay in the fastest cache.
@@ -107,7 +106,6 @@ fn add_block(grids: [Frozen<List<Int>>], pieces: [Piece], start: Size, edit sums
   sums.fill(0)
   var bound = i128(0)
   for at, piece in pieces {
-    invariant bound >= 0
     invariant if bound <= Int.max_value() {
       every cell, sum in sums {
         -bound <= sum <= bound and sum == exact_total(grids, pieces, start + cell, at)
@@ -176,7 +174,6 @@ inline fn scaled_portion(amount: Int, piece: Piece, from: u32, to: u32) -> Int {
   claim result == piece.exact_portion(amount)
 
   size = u32.wrap(magnitude(amount))
-  prove size == max(amount, -amount)
   portion = scaled(size, to) - scaled(size, from)
   prove portion == piece.exact_portion(size)
   proof sign_carries_over(piece, size)
@@ -188,15 +185,7 @@ inline fn scaled_portion(amount: Int, piece: Piece, from: u32, to: u32) -> Int {
 fn largest_scalable(piece: Piece) -> u64 {
   claim every size in 0..=Int(result) { is_scalable(size, piece) }
 
-  ends = piece.from.gcd(piece.to)
-  unit = piece.step.gcd(ends)
-  prove piece.from % unit == 0 and piece.to % unit == 0 by {
-    if ends > 0 {
-      divisor_of_divisor(piece.from, ends, unit)
-      divisor_of_divisor(piece.to, ends, unit)
-    }
-  }
-
+  unit = piece.step.gcd(piece.from.gcd(piece.to))
   largest = (1 << fraction_bits) / (piece.step / unit)
   prove every size in 0..=largest { is_scalable(size, piece) } by {
     small_sizes_scale_exactly(size, piece.from, piece.step, unit)

@@ -88,17 +88,12 @@ proof fn jam_stays(before: Stage, after: Stage, model: Size) {
   prove every time: Int {
     if before.is_jammed_before(time) { after.is_jammed_before(time) }
   } by {
-    prove before.clock(model) >= time and after.clock(model) >= time
     prove every at, link in before.links {
       if before.clock(link.reader) < time and before.turns[link.publisher] < before.awaited[at] {
         after.turns[link.publisher] < after.awaited[at]
       }
     } by {
       wait_stays_in_cycle(before, at)
-      prove not before.crosses(link.reader, time)
-      prove before.clock(link.publisher) < time
-      prove link.reader != model and link.publisher != model
-      prove after.awaited[at] == before.awaited[at]
     }
 
     prove after.are_waiting_before(time)

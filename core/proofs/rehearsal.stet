@@ -15,16 +15,6 @@ proof fn wait_stays_in_cycle(stage: Stage, at: Size) {
   claim stage.clock(link.publisher)
     < stage.clock(link.reader) + link.timing.reader_step
     <= stage.cycle
-
-  next_multiple_fits(stage.turns[link.reader], link.timing.reader_step, stage.cycle)
-  next_multiple_fits(stage.turns[link.reader], link.timing.reader_step, stage.length)
-  prove link.timing.draws_on(stage.turns[link.reader], stage.awaited[at])
-}
-
-proof fn start_is_reached(links: [Link], leads: [Int], goal: [Int]) {
-  require every turns in goal { turns == 0 }
-
-  claim always_reach(links, leads, goal)
 }
 
 pub proof fn longer_leads_do_no_harm(links: [Link], leads: [Int], longer: [Int], goal: [Int]) {
@@ -32,13 +22,6 @@ pub proof fn longer_leads_do_no_harm(links: [Link], leads: [Int], longer: [Int],
   require longer.size == leads.size, every at, lead in leads { lead <= longer[at] }
 
   claim always_reach(links, longer, goal)
-
-  prove every now: Progress { has_way_forward(links, longer, now, goal) } by {
-    prove has_way_forward(links, leads, now, goal)
-    prove every model in 0..goal.size {
-      if can_move(links, leads, now, model) { can_move(links, longer, now, model) }
-    }
-  }
 }
 
 // A step's read is ready once the publisher's clock has reached the end of its window.
@@ -47,8 +30,6 @@ proof fn readiness_is_by_the_clock(timing: Timing, turn: Int, newest: Int) {
 
   claim timing.is_ready(turn, newest)
     == ((turn + 1) * timing.reader_step - timing.lag <= newest * timing.publisher_step)
-
-  prove turn < timing.length / timing.reader_step
 
   last = timing.window_end(turn).ceil_div(timing.publisher_step)
   prove last < 1 or timing.draws_on(turn, last)
@@ -64,16 +45,6 @@ proof fn unblocked_model_can_move(stage: Stage, leads: [Int], model: Size) {
   spec now = Progress { turns: stage.turn_counts() }
   claim can_move(stage.links, leads, now, model)
   claim (stage.turns[model] + 1) * stage.steps[model] <= stage.length
-
-  next_multiple_fits(stage.turns[model], stage.steps[model], stage.length)
-  prove every other, turns in stage.turns { now.of(other) == turns }
-  prove every link in stage.links {
-    if link.reader == model {
-      link.timing.is_ready(stage.turns[model], stage.turns[link.publisher])
-    }
-  } by {
-    prove link.timing.span(stage.turns[model]).last <= stage.turns[link.publisher]
-  }
 }
 
 // Once every model has reached the old goal, the one that could move there still can, since the
@@ -86,27 +57,6 @@ proof fn one_more_step(links: [Link], leads: [Int], goal: [Int], model: Int) {
 
   spec further = goal.with_item_at(model, goal[model] + 1)
   claim always_reach(links, leads, further)
-
-  prove every now: Progress { has_way_forward(links, leads, now, further) } by {
-    prove has_way_forward(links, leads, now, goal)
-    if now.of(model) == goal[model] and every other, turns in goal { now.of(other) >= turns } {
-      others_only_help(links, leads, Progress { turns: goal }, now, model)
-    }
-  }
-}
-
-proof fn others_only_help(links: [Link], leads: [Int], then: Progress, now: Progress, model: Int) {
-  require can_move(links, leads, then, model), now.of(model) == then.of(model)
-  require every other in 0..then.turns.size { now.of(other) >= then.of(other) }
-
-  claim can_move(links, leads, now, model)
-
-  prove every link in links { now.of(link.publisher) >= then.of(link.publisher) }
-  prove every link in links {
-    now.of(link.reader) * link.timing.reader_step >= then.of(link.reader) * link.timing.reader_step
-  } by {
-    mul_monotonic(then.of(link.reader), now.of(link.reader), link.timing.reader_step)
-  }
 }
 
 // Whether `turns` has the number of steps that takes each model's clock to a time.
@@ -130,11 +80,6 @@ proof fn cycles_repeat(
 
   cycles = length / cycle
   some_cycles_repeat(steps, links, leads, length, cycle, turns, cycles)
-  prove every model, step in steps { length / step == turns[model] * cycles } by {
-    division_is_unique(length, step, turns[model] * cycles, 0)
-  }
-
-  prove steps.map(step => length / step) == times(turns, cycles)
 }
 
 spec fn times(turns: [Int], cycles: Int) -> [Int] { turns.map(count => count * cycles) }
@@ -154,22 +99,11 @@ proof fn some_cycles_repeat(
 
   claim always_reach(links, leads, times(turns, cycles))
 
-  if cycles == 0 {
-    start_is_reached(links, leads, times(turns, cycles))
-    return
-  }
+  if cycles == 0 { return }
 
   some_cycles_repeat(steps, links, leads, length, cycle, turns, cycles - 1)
   (done, goal) = (times(turns, cycles - 1), times(turns, cycles))
-  prove is_at(steps, done, (cycles - 1) * cycle) by {
-    prove every model, step in steps {
-      turns[model] * (cycles - 1) * step == cycle * (cycles - 1)
-    } by {
-      multiply_both_sides(turns[model] * step, cycle, cycles - 1)
-    }
-  }
 
-  prove every model, count in turns { goal[model] == done[model] + count }
   one_more_cycle(steps, links, leads, length, (cycles - 1) * cycle, done, cycle, turns, goal)
 }
 
@@ -194,7 +128,6 @@ proof fn one_more_cycle(
   claim always_reach(links, leads, goal)
 
   prove every now: Progress { has_way_forward(links, leads, now, goal) } by {
-    prove has_way_forward(links, leads, now, done)
     if every model, count in done { now.of(model) >= count } {
       then = Progress { turns: range_list(0, done.size).map(model => now.of(model) - done[model]) }
       prove every model, count in done { now.of(model) == then.of(model) + count }
@@ -204,7 +137,6 @@ proof fn one_more_cycle(
           can_move(links, leads, now, model)
         }
       } by {
-        mul_monotonic(now.of(model) + 1, done[model] + count, steps[model])
         waits_repeat(steps, links, leads, length, start, done, then, now, model)
       }
     }
@@ -228,14 +160,24 @@ proof fn waits_repeat(
 
   claim can_move(links, leads, now, model)
 
-  prove every other, step in steps { now.of(other) * step == then.of(other) * step + start } by {
-    multiply_both_sides(now.of(other), then.of(other) + done[other], step)
-  }
-
   prove every link in links {
     if link.reader == model { link.timing.is_ready(now.of(model), now.of(link.publisher)) }
   } by {
     readiness_is_by_the_clock(link.timing, then.of(model), then.of(link.publisher))
-    readiness_is_by_the_clock(link.timing, now.of(model), now.of(link.publisher))
   }
+}
+
+proof fn divisors_swap(n: Int, a: Int, b: Int) {
+  require 0 <= n, 1 <= a, 1 <= b, n % a == 0, n / a % b == 0
+
+  claim n / b % a == 0
+
+  rest = n / a / b
+  division_is_unique(n, b, rest * a, 0)
+}
+
+proof fn next_multiple_fits(count: Int, step: Int, limit: Int) {
+  require 1 <= step, 0 <= limit, limit % step == 0, count * step < limit
+
+  claim (count + 1) * step <= limit and count < limit / step
 }

@@ -32,17 +32,12 @@ proof fn small_sizes_scale_exactly(size: Int, elapsed: Int, step: Period, unit: 
   claim scales_exactly(size, elapsed, step)
 
   (part, parts) = (elapsed / unit, step / unit)
-  prove elapsed == part * unit and step == parts * unit
   unit_cancels(size * part, parts, unit)
-  prove size * elapsed == size * part * unit
-  prove size * elapsed / step == size * part / parts
-  prove size * parts <= 1 << fraction_bits
   prove every factor: u32 {
     if is_fraction(factor, elapsed, step) {
       size * factor / (1 << fraction_bits) == size * part / parts
     }
   } by {
-    fraction_reduces(factor, part, parts, unit)
     error_is_under_one_part(size, part, parts, factor)
   }
 }
@@ -51,15 +46,6 @@ proof fn unit_cancels(top: Int, bottom: Int, unit: Int) {
   require 0 <= top, 1 <= bottom, 1 <= unit
 
   claim top * unit / (bottom * unit) == top / bottom
-
-  mul_monotonic(top % bottom + 1, bottom, unit)
-  division_is_unique(top * unit, bottom * unit, top / bottom, top % bottom * unit)
-}
-
-proof fn fraction_reduces(factor: Int, part: Int, parts: Int, unit: Int) {
-  require 1 <= unit, is_fraction(factor, part * unit, parts * unit)
-
-  claim is_fraction(factor, part, parts)
 }
 
 // The exact quotient is a whole number of `parts`ths, and the product is over by less than one.
@@ -71,13 +57,7 @@ proof fn error_is_under_one_part(size: Int, part: Int, parts: Int, factor: Int) 
 
   one = 1 << fraction_bits
   whole = size * part / parts
-  mul_monotonic(part * one, factor * parts, size)
-  mul_monotonic(factor * parts, part * one + parts - 1, size)
-  prove whole * parts <= size * part < whole * parts + parts
   prove whole * one * parts <= size * factor * parts
-  prove size * factor * parts < (whole + 1) * one * parts
-  prove whole * one <= size * factor
-  prove size * factor < (whole + 1) * one
 }
 
 proof fn sign_carries_over(piece: Piece, size: Int) {
