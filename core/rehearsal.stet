@@ -4,7 +4,7 @@
 // later cycle, and every cycle has the same waits inside it as the first. So if the first can be
 // played, they all can.
 
-part proofs/rehearsal, proofs/leads
+part proofs/stage, proofs/rehearsal, proofs/leads
 
 import ./timing { Count, Period, Time, Timing }
 
@@ -177,22 +177,6 @@ type Stage {
   claim every model, step in @steps { @cycle % step == 0 and @turns[model] * step <= @cycle }
   claim every at, link in @links { is_awaited(link, @turns[link.reader], @awaited[at]) }
 
-// Whether each model lists just its own links, of the first `count`.
-spec fn are_wired(actors: [Actor], links: [Link], count: Int) -> Bool {
-  0 <= count <= links.size and every model, actor in actors {
-    every at in actor.inputs { at < count and links[at].reader == model }
-      and every at in actor.outputs { at < count and links[at].publisher == model }
-      and every at in 0..count {
-        (links[at].reader != model or actor.inputs.has(at))
-          and (links[at].publisher != model or actor.outputs.has(at))
-      }
-  }
-}
-
-spec fn is_awaited(link: Link, turn: Count, grid: Int) -> Bool {
-  turn >= link.timing.read_count() or grid == link.timing.span(turn).last
-}
-
 fn Stage.new(steps: [Period], links: [Link], length: Period) -> Stage {
   proved require is_network(steps, links, length)
 
@@ -217,15 +201,6 @@ fn Stage.new(steps: [Period], links: [Link], length: Period) -> Stage {
 }
 
 fn Stage.clock(self, model: Size) -> Int { @turns[model] * @steps[model] }
-
-// No step is shorter than a microsecond, so this is at least the number that are left.
-spec fn Stage.steps_left(self) -> Int { @turns.size * @cycle - @turns.sum() }
-
-spec fn Stage.is_waiting(self, model: Int) -> Bool {
-  any at, link in @links {
-    link.reader == model and @turns[link.publisher] < @awaited[at]
-  }
-}
 
 fn Stage.missing_input(self, model: Size) -> Size? {
   require model < @actors.size
@@ -268,11 +243,6 @@ fn Stage.next_to_move(self) -> Size? {
   chosen
 }
 
-// Whether every model whose clock is short of a time is waiting.
-spec fn Stage.are_waiting_before(self, time: Int) -> Bool {
-  every model, step in @steps { @turns[model] * step >= time or @is_waiting(model) }
-}
-
 // Lengthens a model's leads to cover its next step.
 fn Stage.stretch_leads(self, model: Size, edit leads: [Int]) {
   proved require model < @steps.size, leads.size == @links.size
@@ -296,16 +266,6 @@ fn Stage.stretch_leads(self, model: Size, edit leads: [Int]) {
     leads[link] = max(leads[link], end - @clock(@links[link].reader))
   }
 }
-
-spec fn Stage.stretched(self, link: Link, lead: Int) -> Int {
-  max(
-    lead,
-    ((@turns.get(link.publisher) else 0) + 1) * link.timing.publisher_step
-      - (@turns.get(link.reader) else 0) * link.timing.reader_step,
-  )
-}
-
-spec fn Stage.turn_counts(self) -> [Int] { @turns.map(turns => Int(turns)) }
 
 fn Stage.advance(edit self, model: Size) {
   proved require model < @steps.size, @clock(model) < @cycle
