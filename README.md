@@ -79,27 +79,66 @@ the two can compute at the same time, and models that all read that way never de
 
 ## What's proved
 
-These hold for any steps and lags:
+These hold for any models, steps and lags. The numbers are those of the rules in NOTES.md.
 
-- The portions of a published amount, over all of a reader's reads and its remainder, add up to
-  exactly that amount. No portion has the wrong sign, or is a whole unit from its exact share.
-- A field's history has a published grid exactly as long as some read that's still to come draws on
-  it. Publishing and finishing a read change none of the grids that stay.
-- A read draws on just the grids whose time overlaps its window, or that are less than a step from
-  the instant that it interpolates. It counts as ready exactly when those have been published.
+1. **No rain is lost or counted twice** (core/totals.stet, core/portions.stet). Given the grids that
+   it draws on, a read gets just what fell in its window, in every cell and on every path through
+   the vector code. It's only refused if a total doesn't fit in an Int. A reader's reads and its
+   remainder add up to all that was published, and so do its portions of each amount. No portion has
+   the wrong sign, or is a whole unit from its exact share.
+2. **A grid is kept exactly as long as some read that's still to come draws on it**
+   (core/history.stet). Nothing that's done to a history changes a grid that stays, and a read is
+   lent just the grids that it draws on, in order. Those are the ones whose time overlaps its
+   window, or that are less than a step from the instant that it interpolates.
+3. **The deadlock check is right, and always ends without a panic** (core/rehearsal.stet). If it
+   accepts a setup, then however many steps each model has taken, some unfinished model has all the
+   grids and all the room for its next one, until the whole run is over. That's with publishers held
+   to the leads that it found, or any longer ones. If it refuses, each model in its circle needs a
+   grid that the next one can't make until it has got past its own wait.
+4. **Nobody is told to wait without cause** (hub.stet). A reader is only held until its grids exist,
+   and a publisher only while its grid is needed and would pass a reader's lead. The publish that
+   completes a read calls for its reader to be woken, and the read that makes room does that for
+   its publisher.
+5. **The weights are the right ones** (core/blend.stet). In an average, each grid counts for the
+   part of the window in which it holds. An interpolation has one grid or two, and the weighted mean
+   of their times is its instant. Each cell is the plain weighted sum divided by the total weight,
+   to the last bit. How far rounding takes that from the exact mean isn't proved.
+6. **Once the hub has been told that a model ended, it holds nobody up** (hub.stet). Its fields are
+   closed, so a read of a grid that never came fails. It has no steps left to read in, and such a
+   reader leaves room for every grid. A wake is called for every model.
+7. **A history's grids have a limit, whatever the length of the run** (core/history.stet). Those
+   that are kept, spare or being filled are at most one more than the publisher's steps in some
+   reader's lag and lead, rounded up. A lead is at most one step of each model, plus `run_ahead` of
+   the publisher's. A publisher is only told to make a new grid when there's no spare.
 
-## What's only tested
+## Where the proofs stop
 
-- **The deadlock check,** and that holding publishers back never adds a deadlock. Random networks of
-  models are compared with a plain coupler that plays the whole run (tests/worlds.tests).
-- **The cells that are delivered.** Those tests cover the weights, and the vector code that blends
-  grids and adds up portions is compared with plain loops.
-- **The code that connects threads to the histories:** locking, waking, and releasing the others when
-  a model stops. It's tried in simulated orders, and on real threads in test/full_size.stet, which
-  also passes 2.3 GB of grids through about 130 MB of memory.
+Each proof is about one call, or about counts of steps, and none is about threads. These parts join
+them up, and are only tested:
 
-Each call checks its grid's size and its turn as it runs, and a total that doesn't fit in an Int is
-refused.
+- **All of running.stet:** waiting, passing the lent grids on to be combined, filling the spare that
+  was offered, and telling the hub when a model fails, panics or is canceled. So are the lock, and
+  that a wake reaches its thread.
+- **Parts of setup.stet.** It's proved that the check is given consistent steps, and that a feed's
+  readers are its inputs, with their timings and the leads that it's handed. Recording each
+  declaration as it was made, and passing the check's leads to the feeds, are tested.
+- **The circle as it's shown:** its names, and that its times are just where the models would stop.
+- **That the check plays the shortest cycle.** A longer one would only be slower.
+
+The tests run random networks of models beside a plain coupler (tests/worlds.tests). They compare
+every value, every circle, and the moment at which each read and publish is let go, with and without
+models that stop at random points. They also try threads in simulated orders, and count the grids
+that a run allocates. On real threads, test/full_size.stet passes 2.3 GB of grids through about
+130 MB of memory.
+
+## What's checked as it runs
+
+- Each call's grid size, model and turn, and that a step has made all of its reads and publishes.
+  The proof of rule 3 is about steps that do.
+- That a total fits in an Int.
+- That a grid is only stored after room was reserved for it, which the limit in rule 7 relies on,
+  and that a read is given as many grids as it has weights or portions. Only a bug in this package
+  could fail these, or the indexes and sums that aren't proved safe, and that would be a panic.
 
 ## Speed
 
