@@ -97,8 +97,8 @@ These hold for any models, steps and lags. The numbers are those of the rules in
    grid that the next one can't make until it has got past its own wait.
 4. **Nobody is told to wait without cause** (hub.stet). A reader is only held until its grids exist,
    and a publisher only while its grid is needed and would pass a reader's lead. The publish that
-   completes a read calls for its reader to be woken, and the read that makes room does that for
-   its publisher.
+   completes a read calls for its reader to be woken, and the read that makes room does that for its
+   publisher.
 5. **The weights are the right ones** (core/blend.stet). In an average, each grid counts for the
    part of the window in which it holds. An interpolation has one grid or two, and the weighted mean
    of their times is its instant. Each cell is the plain weighted sum divided by the total weight,
