@@ -127,3 +127,23 @@ test "a model can wait for several inputs at once, and each goes on when its own
     )
   }
 }
+
+// What the sea gets from one average of these steps of the air.
+fn average_of(levels: [F64]) -> F64 {
+  var setup = Setup.new(levels.size * 10m), cells = [0.0]
+  air = setup.model("air", 10m)
+  sea = setup.model("sea", levels.size * 10m)
+  warmth = setup.field(air, "warmth", [0.0])
+  mean_warmth = setup.average(sea, warmth)
+  with Exchange = setup.start() {
+    air.run(step => warmth.publish(step, [levels[step.index]]))
+    sea.run(step => mean_warmth.read(step, edit cells))
+  }
+
+  cells[0]
+}
+
+test "the mean of huge numbers isn't infinite" {
+  expect average_of([1e308, 1e308]) == 1e308
+  expect average_of([1e308, 1e308, -1e308, -1e308]) == 0.0
+}
