@@ -52,3 +52,14 @@ test "blocks give the same bits as a plain loop" {
     sum / F64(shares.sum())
   })
 }
+
+// Doubling is exact, so it makes no difference whether it's done before a mean or after.
+test "a mean is as good for huge or tiny numbers as for ordinary ones" (seed: u32) {
+  var rng = random.new(seed)
+  grids = List.filled_by(1 + rng.below(8), _ => List.filled_by(5, _ => 2.0 * rng.float() - 1.0))
+  shares = grids.map(_ => 1 + rng.below(1 << rng.below(57)))
+  for doublings in [-900, rng.below(1024), 1023] {
+    scaled = grids.map(grid => grid.map(cell => cell.ldexp(doublings)))
+    expect mean_of(scaled, shares) == mean_of(grids, shares).map(cell => cell.ldexp(doublings))
+  }
+}
