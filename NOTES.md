@@ -32,7 +32,6 @@
   before its last step's read gives up its remainder.
 - A call that fails doesn't use up its turn, so an interrupted one can be made again. After an
   overflow, the reader's own cells are partly overwritten.
-- A NaN or an infinity is passed on like any number, and only affects its own cell. Cells are
-  multiplied by whole weights and then divided, so one beyond about 1e290 may blend to infinity.
+- A NaN or an infinity is passed on like any number, and only affects its own cell.
 - A model may read its own grids, and may read one grid several times, by other rules or lags.
 - Models' names are unique, and so are the names of each model's grids.

@@ -106,15 +106,10 @@ fn weight_of(timing: Timing, turn: Count, grid: Count) -> Int {
 pub fn mean(grids: [Frozen<List<F64>>], weights: [Int], edit out: [F64]) {
   require grids.size > 0, weights.size == grids.size
 
-  spec factors = weights.map(weight => F64(weight))
   claim every cell, value in out {
     identical(
       value,
-      if grids.size == 1 {
-        cell_of(grids, 0, cell)
-      } else {
-        weighted_sum(grids, factors, cell, grids.size) / F64(weights.sum())
-      },
+      if grids.size == 1 { cell_of(grids, 0, cell) } else { plain_mean(grids, weights, cell) },
     )
   }
 
@@ -123,43 +118,60 @@ pub fn mean(grids: [Frozen<List<F64>>], weights: [Int], edit out: [F64]) {
     return
   }
 
-  total = F64(weights.sum())
   for start in 0..out.size by block_size {
     invariant every cell in 0..min(start, out.size) {
-      identical(out[cell], weighted_sum(grids, factors, cell, grids.size) / total)
+      identical(out[cell], plain_mean(grids, weights, cell))
     }
 
     end = min(start + block_size, out.size)
-    edit block = out[start..end]
-    set_to_pair(
-      edit block,
-      grids[0][start..end],
-      F64(weights[0]),
-      grids[1][start..end],
-      F64(weights[1]),
-    )
-
-    prove every cell, sum in block {
-      identical(sum, weighted_sum(grids, factors, start + cell, 2))
-    } by {
-      unfold weighted_sum(grids, factors, start + cell, 2) 2
-    }
-
-    for at in 2..grids.size {
-      invariant every cell, sum in block {
-        identical(sum, weighted_sum(grids, factors, start + cell, at))
-      }
-
-      add_scaled(edit block, grids[at][start..end], F64(weights[at]))
-    }
-
-    divide(edit block, total)
-    prove every cell in start..end {
-      identical(out[cell], weighted_sum(grids, factors, cell, grids.size) / total)
-    } by {
+    mean_of_block(grids, weights, start, edit out[start..end])
+    prove every cell in start..end { identical(out[cell], plain_mean(grids, weights, cell)) } by {
       prove identical(out[cell], out[start..end][cell - start])
     }
   }
+}
+
+fn mean_of_block(grids: [Frozen<List<F64>>], weights: [Int], start: Size, edit block: [F64]) {
+  proved require grids.size > 1, weights.size == grids.size
+
+  claim every cell, value in block { identical(value, plain_mean(grids, weights, start + cell)) }
+
+  end = start + block.size
+  scale = scale_for(weights)
+  spec factors = weights.map(weight => F64(weight) * scale)
+  set_to_pair(
+    edit block,
+    grids[0][start..end],
+    F64(weights[0]) * scale,
+    grids[1][start..end],
+    F64(weights[1]) * scale,
+  )
+
+  prove every cell, sum in block {
+    identical(sum, weighted_sum(grids, factors, start + cell, 2))
+  } by {
+    unfold weighted_sum(grids, factors, start + cell, 2) 2
+  }
+
+  for at in 2..grids.size {
+    invariant every cell, sum in block {
+      identical(sum, weighted_sum(grids, factors, start + cell, at))
+    }
+
+    add_scaled(edit block, grids[at][start..end], F64(weights[at]) * scale)
+  }
+
+  divide(edit block, F64(weights.sum()) * scale)
+}
+
+// Scales the weights to add up to less than a half, so that no weighted sum can overflow. It's a
+// power of two, so their proportions stay exact.
+fn scale_for(weights: [Int]) -> F64 { 0.5 / F64(1 << weights.sum().bit_width()) }
+
+pub spec fn plain_mean(grids: [Frozen<List<F64>>], weights: [Int], cell: Int) -> F64 {
+  scale = scale_for(weights)
+  factors = weights.map(weight => F64(weight) * scale)
+  weighted_sum(grids, factors, cell, grids.size) / (F64(weights.sum()) * scale)
 }
 
 // Adds up one cell of the first `count` grids, each times its factor.
