@@ -147,3 +147,8 @@ test "the mean of huge numbers isn't infinite" {
   expect average_of([1e308, 1e308]) == 1e308
   expect average_of([1e308, 1e308, -1e308, -1e308]) == 0.0
 }
+
+test "a steady field arrives unchanged" {
+  level = each(-1.8, 0.45, -999.9, 1e20, F64.max_value())
+  expect average_of(List.filled(each(3, 12, 144), level)) == level
+}
