@@ -104,7 +104,10 @@ fn weight_of(timing: Timing, turn: Count, grid: Count) -> Int {
 // Sets each cell of `out` to the weighted mean of that cell in `grids`. The terms are added oldest
 // first, so the answer is the same to the last bit on every run.
 pub fn mean(grids: [Frozen<List<F64>>], weights: [Int], edit out: [F64]) {
-  require grids.size > 0, weights.size == grids.size
+  require grids.size > 0, weights.size == grids.size, weights.all(weight => weight > 0)
+
+  // Rounding never takes a field out of its range, so a steady one arrives unchanged.
+  claim every cell, value in out { not is_out_of_range(grids, cell, value) }
 
   claim every cell, value in out {
     identical(
@@ -167,6 +170,12 @@ fn mean_of_block(grids: [Frozen<List<F64>>], weights: [Int], start: Size, edit b
 // Scales the weights to add up to less than a half, so that no weighted sum can overflow. It's a
 // power of two, so their proportions stay exact.
 fn scale_for(weights: [Int]) -> F64 { 0.5 / F64(1 << weights.sum().bit_width()) }
+
+// Whether a value is below what every grid has in a cell, or above it.
+pub spec fn is_out_of_range(grids: [Frozen<List<F64>>], cell: Int, value: F64) -> Bool {
+  every at in 0..grids.size { value < cell_of(grids, at, cell) }
+    or every at in 0..grids.size { value > cell_of(grids, at, cell) }
+}
 
 pub spec fn plain_mean(grids: [Frozen<List<F64>>], weights: [Int], cell: Int) -> F64 {
   scale = scale_for(weights)

@@ -63,3 +63,17 @@ test "a mean is as good for huge or tiny numbers as for ordinary ones" (seed: u3
     expect mean_of(scaled, shares) == mean_of(grids, shares).map(cell => cell.ldexp(doublings))
   }
 }
+
+test "a mean stays between the least and the greatest of its numbers" (seed: u32, level: F64) {
+  var rng = random.new(seed)
+  levels = [level, level.nextafter(0.0)]
+  grids = List.filled_by(1 + rng.below(20), _ => List.filled_by(2, at => levels[rng.below(at + 1)]))
+  shares = grids.map(_ => 1 + rng.below(1 << rng.below(55)))
+  for cell, value in mean_of(grids, shares) {
+    expect if level.is_nan() {
+      value.is_nan()
+    } else {
+      grids.any(grid => grid[cell] <= value) and grids.any(grid => value <= grid[cell])
+    }
+  }
+}
