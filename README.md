@@ -102,7 +102,9 @@ These hold for any models, steps and lags. The numbers are those of the rules in
 5. **The weights are the right ones** (core/blend.stet). In an average, each grid counts for the
    part of the window in which it holds. An interpolation has one grid or two, and the weighted mean
    of their times is its instant. Each cell is the plain weighted sum divided by the total weight,
-   to the last bit. How far rounding takes that from the exact mean isn't proved.
+   to the last bit, but held between the least and the greatest of its numbers. So a steady field
+   can't arrive as some other number. How near that is to the exact mean is only tested, and so is
+   that finite numbers never overflow or give a NaN.
 6. **Once the hub has been told that a model ended, it holds nobody up** (hub.stet). Its fields are
    closed, so a read of a grid that never came fails. It has no steps left to read in, and such a
    reader leaves room for every grid. A wake is called for every model.

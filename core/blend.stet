@@ -4,8 +4,8 @@ part proofs/blend
 
 import ./timing { Count, Period, Timing }
 
-// This many cells are summed at a time, so that their totals stay in the fastest cache.
-const block_size = 2048
+// This many cells are summed at a time, so that their totals and ranges stay in the fastest cache.
+const block_size = 512
 
 // Returns the weight of each grid in a read's span. They're whole numbers in lowest terms, since
 // fractions that don't quite add up to 1 would take a field such as ice cover out of its range.
@@ -104,7 +104,7 @@ fn weight_of(timing: Timing, turn: Count, grid: Count) -> Int {
 // Sets each cell of `out` to the weighted mean of that cell in `grids`. The terms are added oldest
 // first, so the answer is the same to the last bit on every run.
 pub fn mean(grids: [Frozen<List<F64>>], weights: [Int], edit out: [F64]) {
-  require grids.size > 0, weights.size == grids.size, weights.all(weight => weight > 0)
+  require grids.size > 0, weights.size == grids.size
 
   // Rounding never takes a field out of its range, so a steady one arrives unchanged.
   claim every cell, value in out { not is_out_of_range(grids, cell, value) }
@@ -112,7 +112,7 @@ pub fn mean(grids: [Frozen<List<F64>>], weights: [Int], edit out: [F64]) {
   claim every cell, value in out {
     identical(
       value,
-      if grids.size == 1 { cell_of(grids, 0, cell) } else { plain_mean(grids, weights, cell) },
+      if grids.size == 1 { cell_of(grids, 0, cell) } else { clamped_mean(grids, weights, cell) },
     )
   }
 
@@ -121,29 +121,52 @@ pub fn mean(grids: [Frozen<List<F64>>], weights: [Int], edit out: [F64]) {
     return
   }
 
+  var lows = List.filled(min(out.size, block_size), 0.0), highs = copy lows
   for start in 0..out.size by block_size {
     invariant every cell in 0..min(start, out.size) {
-      identical(out[cell], plain_mean(grids, weights, cell))
+      identical(out[cell], clamped_mean(grids, weights, cell))
     }
 
     end = min(start + block_size, out.size)
-    mean_of_block(grids, weights, start, edit out[start..end])
-    prove every cell in start..end { identical(out[cell], plain_mean(grids, weights, cell)) } by {
+    size = end - start
+    mean_of_block(
+      grids,
+      weights,
+      start,
+      edit out[start..end],
+      edit lows[..size],
+      edit highs[..size],
+    )
+    prove every cell in start..end { identical(out[cell], clamped_mean(grids, weights, cell)) } by {
       prove identical(out[cell], out[start..end][cell - start])
     }
   }
+
+  prove every cell, value in out { not is_out_of_range(grids, cell, value) } by {
+    ends_are_cells(grids, cell, grids.size)
+  }
 }
 
-fn mean_of_block(grids: [Frozen<List<F64>>], weights: [Int], start: Size, edit block: [F64]) {
-  proved require grids.size > 1, weights.size == grids.size
+// `lows` and `highs` are room for the least and the greatest number in each cell.
+fn mean_of_block(
+  grids: [Frozen<List<F64>>],
+  weights: [Int],
+  start: Size,
+  edit block: [F64],
+  edit lows: [F64],
+  edit highs: [F64],
+) {
+  require grids.size > 1, weights.size == grids.size
 
-  claim every cell, value in block { identical(value, plain_mean(grids, weights, start + cell)) }
+  claim every cell, value in block { identical(value, clamped_mean(grids, weights, start + cell)) }
 
   end = start + block.size
   scale = scale_for(weights)
   spec factors = weights.map(weight => F64(weight) * scale)
   set_to_pair(
     edit block,
+    edit lows,
+    edit highs,
     grids[0][start..end],
     F64(weights[0]) * scale,
     grids[1][start..end],
@@ -156,15 +179,25 @@ fn mean_of_block(grids: [Frozen<List<F64>>], weights: [Int], start: Size, edit b
     unfold weighted_sum(grids, factors, start + cell, 2) 2
   }
 
+  prove every cell in 0..block.size {
+    identical(lows[cell], least(grids, start + cell, 2))
+      and identical(highs[cell], greatest(grids, start + cell, 2))
+  } by {
+    unfold least(grids, start + cell, 2) 2
+    unfold greatest(grids, start + cell, 2) 2
+  }
+
   for at in 2..grids.size {
     invariant every cell, sum in block {
       identical(sum, weighted_sum(grids, factors, start + cell, at))
+        and identical(lows[cell], least(grids, start + cell, at))
+        and identical(highs[cell], greatest(grids, start + cell, at))
     }
 
-    add_scaled(edit block, grids[at][start..end], F64(weights[at]) * scale)
+    add_scaled(edit block, edit lows, edit highs, grids[at][start..end], F64(weights[at]) * scale)
   }
 
-  divide(edit block, F64(weights.sum()) * scale)
+  divide_within(edit block, F64(weights.sum()) * scale, lows, highs)
 }
 
 // Scales the weights to add up to less than a half, so that no weighted sum can overflow. It's a
@@ -177,10 +210,22 @@ pub spec fn is_out_of_range(grids: [Frozen<List<F64>>], cell: Int, value: F64) -
     or every at in 0..grids.size { value > cell_of(grids, at, cell) }
 }
 
-pub spec fn plain_mean(grids: [Frozen<List<F64>>], weights: [Int], cell: Int) -> F64 {
+pub spec fn clamped_mean(grids: [Frozen<List<F64>>], weights: [Int], cell: Int) -> F64 {
   scale = scale_for(weights)
   factors = weights.map(weight => F64(weight) * scale)
-  weighted_sum(grids, factors, cell, grids.size) / (F64(weights.sum()) * scale)
+  plain = weighted_sum(grids, factors, cell, grids.size) / (F64(weights.sum()) * scale)
+  plain.clamp(least(grids, cell, grids.size), greatest(grids, cell, grids.size))
+}
+
+// The least number in one cell of the first `count` grids.
+pub spec fn least(grids: [Frozen<List<F64>>], cell: Int, count: Int) -> F64 {
+  last = cell_of(grids, count - 1, cell)
+  if count <= 1 { last } else { lesser(least(grids, cell, count - 1), last) }
+}
+
+pub spec fn greatest(grids: [Frozen<List<F64>>], cell: Int, count: Int) -> F64 {
+  last = cell_of(grids, count - 1, cell)
+  if count <= 1 { last } else { greater(greatest(grids, cell, count - 1), last) }
 }
 
 // Adds up one cell of the first `count` grids, each times its factor.
@@ -194,24 +239,68 @@ pub spec fn cell_of(grids: [Frozen<List<F64>>], at: Int, cell: Int) -> F64 {
   if 0 <= at < grids.size and 0 <= cell < grids[at].size { grids[at][cell] } else { 0.0 }
 }
 
-simd fn set_to_pair(edit sums: [F64], a: [F64], a_weight: F64, b: [F64], b_weight: F64) {
-  require a.size == sums.size, b.size == sums.size
+simd fn set_to_pair(
+  edit sums: [F64],
+  edit lows: [F64],
+  edit highs: [F64],
+  a: [F64],
+  a_weight: F64,
+  b: [F64],
+  b_weight: F64,
+) {
+  require lows.size == sums.size, highs.size == sums.size, a.size == sums.size, b.size == sums.size
 
   claim every at, sum in sums { identical(sum, a[at] * a_weight + b[at] * b_weight) }
+  claim every at, low in lows { identical(low, lesser(a[at], b[at])) }
+  claim every at, high in highs { identical(high, greater(a[at], b[at])) }
 
-  for at in 0..sums.size { sums[at] = a[at] * a_weight + b[at] * b_weight }
+  for at in 0..sums.size {
+    sums[at] = a[at] * a_weight + b[at] * b_weight
+    lows[at] = lesser(a[at], b[at])
+    highs[at] = greater(a[at], b[at])
+  }
 }
 
-simd fn add_scaled(edit sums: [F64], cells: [F64], weight: F64) {
-  require cells.size == sums.size
+simd fn add_scaled(
+  edit sums: [F64],
+  edit lows: [F64],
+  edit highs: [F64],
+  cells: [F64],
+  weight: F64,
+) {
+  require lows.size == sums.size, highs.size == sums.size, cells.size == sums.size
 
   claim every at, sum in sums { identical(sum, (old sums)[at] + cells[at] * weight) }
+  claim every at, low in lows { identical(low, lesser((old lows)[at], cells[at])) }
+  claim every at, high in highs { identical(high, greater((old highs)[at], cells[at])) }
 
-  for at in 0..sums.size { sums[at] += cells[at] * weight }
+  for at in 0..sums.size {
+    sums[at] += cells[at] * weight
+    lows[at] = lesser(lows[at], cells[at])
+    highs[at] = greater(highs[at], cells[at])
+  }
 }
 
-simd fn divide(edit sums: [F64], total: F64) {
-  claim every at, sum in sums { identical(sum, (old sums)[at] / total) }
+simd fn divide_within(edit sums: [F64], total: F64, lows: [F64], highs: [F64]) {
+  require lows.size == sums.size, highs.size == sums.size
 
-  for edit sum in sums { sum /= total }
+  claim every at, sum in sums {
+    identical(sum, ((old sums)[at] / total).clamp(lows[at], highs[at]))
+  }
+
+  for at in 0..sums.size { sums[at] = (sums[at] / total).clamp(lows[at], highs[at]) }
+}
+
+// This and `greater` are one vector instruction each. `min` and `max` take several, to pass on a
+// NaN, and here the sum already does that.
+inline fn lesser(a: F64, b: F64) -> F64 {
+  claim not (a < result or b < result)
+
+  if b < a { b } else { a }
+}
+
+inline fn greater(a: F64, b: F64) -> F64 {
+  claim not (a > result or b > result)
+
+  if b > a { b } else { a }
 }

@@ -77,3 +77,14 @@ test "a mean stays between the least and the greatest of its numbers" (seed: u32
     }
   }
 }
+
+test "a mean is within a rounding for each grid of the exact one" (seed: u32) {
+  var rng = random.new(seed)
+  levels = List.filled_by(2 + rng.below(200), _ => rng.below(1 << 53) - (1 << 52))
+  shares = levels.map(_ => 1 + rng.below(1 << 40))
+  var sum = i128(0)
+  for at, level in levels { sum += i128(level) * i128(shares[at]) }
+  exact = F64(Int(sum / i128(shares.sum())))
+  found = mean_of(levels.map(level => List.filled(1, F64(level))), shares)[0]
+  expect (found - exact).abs() <= F64(levels.size)
+}

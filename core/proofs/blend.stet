@@ -1,4 +1,4 @@
-// Why the weights are in the right proportions.
+// Why the weights are in the right proportions, and a mean stays in its range.
 
 part of blend
 
@@ -21,4 +21,22 @@ proof fn keeps_proportions(lengths: [Int], shares: [Int], divisor: Int) {
   claim shares.sum() * divisor == lengths.sum()
   claim every at, share in shares { share > 0 and share * divisor == lengths[at] }
   claim every at, share in shares { share * lengths.sum() == lengths[at] * shares.sum() }
+}
+
+proof fn ends_are_cells(grids: [Frozen<List<F64>>], cell: Int, count: Int) {
+  require 1 <= count <= grids.size
+
+  spec low = least(grids, cell, count)
+  spec high = greatest(grids, cell, count)
+  claim any at in 0..count {
+    not cell_of(grids, at, cell) > low and cell_of(grids, at, cell).is_nan() == low.is_nan()
+  }
+
+  claim any at in 0..count {
+    not cell_of(grids, at, cell) < high and cell_of(grids, at, cell).is_nan() == high.is_nan()
+  }
+
+  claim not low > high
+
+  if count > 1 { ends_are_cells(grids, cell, count - 1) }
 }
