@@ -60,3 +60,25 @@ test "a grid that nobody reads is never made" {
     expect sim.bytes_allocated(() => air.run(step => rain.publish_by(step, _ => 1))) < grid_bytes
   }
 }
+
+// The soil spends the day waiting for the sea, which waits for the air. Neither needs the radar.
+test "a publisher doesn't pile up grids for a reader that's held up elsewhere" {
+  var setup = Setup.new(24h), made = 0
+  air = setup.model("air", 1m)
+  sea = setup.model("sea", 24h)
+  soil = setup.model("soil", 1m)
+  radar = setup.model("radar", 1m)
+  rain = setup.amount(radar, "rain", 1)
+  _ = setup.interpolate(sea, setup.field(air, "wind", [0.0]))
+  _ = setup.interpolate(soil, setup.field(sea, "level", [0.0]))
+  _ = setup.accumulate(soil, rain)
+
+  with Exchange = setup.start(run_ahead: 2) {
+    tasks.limit_waits(1s, () => radar.run(step => {
+      rain.publish(step, [1])
+      made += 1
+    })) catch :interrupted {}
+  }
+
+  expect made == 3
+}
