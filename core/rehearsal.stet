@@ -92,6 +92,14 @@ pub spec fn are_short(steps: [Period], leads: [Int]) -> Bool {
   every lead in leads { 0 <= lead <= steps.sum() }
 }
 
+// Whether a lead is at most one of its publisher's steps, or the models could get stuck if it alone
+// were any shorter.
+pub spec fn is_tight(links: [Link], leads: [Int], goal: [Int], at: Int) -> Bool {
+  0 <= at < min(links.size, leads.size)
+    and (leads[at] <= links[at].timing.publisher_step
+      or not always_reach(links, leads.with_item_at(at, leads[at] - 1), goal))
+}
+
 // Returns each link's lead, which is the furthest that its publisher's clock got ahead of its
 // reader's. The rehearsal shows that a run can finish without any publisher passing its leads.
 pub fn rehearse(steps: [Period], links: [Link], length: Period) -> List<Int> fails Circle {
@@ -99,6 +107,13 @@ pub fn rehearse(steps: [Period], links: [Link], length: Period) -> List<Int> fai
 
   claim if succeeds {
     result.size == links.size and always_reach(links, result, steps.map(step => length / step))
+  }
+
+  // No publisher may pile up grids without need.
+  claim if succeeds {
+    every at in 0..links.size {
+      is_tight(links, result, steps.map(step => length / step), at)
+    }
   }
 
   // However long the run or its cycle is, no lead is longer than one step of each model.

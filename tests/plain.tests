@@ -10,15 +10,20 @@ pub data World { steps: List<Int>, needs: List<Need>, length: Int }
 // What a model publishes in its nth step, or its initial value if n is 0.
 pub fn value(model: Int, n: Int) -> Int { (n * n * 37 + model * 11 + 5) % 101 - 20 }
 
-// Moves any model that can move, through the whole run, and returns where the clocks stop.
-pub fn World.final_clocks(self) -> List<Int> {
+// Moves any model that can move, through the whole run, and returns where the clocks stop. If
+// `leads` has one for each Need, no publisher gets further ahead of its reader than that.
+pub fn World.final_clocks(self, leads: [Int] = []) -> List<Int> {
   var clocks = List.filled(@steps.size, 0), has_moved = true
   while has_moved {
     has_moved = false
     for model, step in @steps {
       end = clocks[model] + step
       is_free = @needs.all(need => need.reader != model or end - need.lag <= clocks[need.publisher])
-      if end <= @length and is_free {
+      has_room = leads.size.all_below(at => {
+        @needs[at].publisher != model or end <= clocks[@needs[at].reader] + leads[at]
+      })
+
+      if end <= @length and is_free and has_room {
         clocks[model] = end
         has_moved = true
       }

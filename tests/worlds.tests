@@ -255,6 +255,25 @@ test "that holds for 1,000 worlds, in which plenty of readers are waiting as the
   expect released > 50
 }
 
+test "no lead of more than a step could be shorter, in 3,000 worlds" {
+  set_time_limit(120s)
+  var long_leads = 0
+  for seed in 0..3000 {
+    world = random_world(u32(seed))
+    leads = waits.rehearsed_leads(world) catch _ { continue }
+    expect world.final_clocks(leads).all(clock => clock == world.length)
+    for at, need in world.needs {
+      if leads[at] <= world.steps[need.publisher] { continue }
+      var shorter = copy leads
+      shorter[at] -= 1
+      expect world.final_clocks(shorter).any(clock => clock < world.length)
+      long_leads += 1
+    }
+  }
+
+  expect long_leads > 100
+}
+
 // Three models, two of which read the first one's amount.
 const triangle = World {
   steps: [2, 6, 3],
