@@ -25,6 +25,8 @@
 - Times are exact to a microsecond. A lag can't be negative, but may be longer than the run.
 - The deadlock check assumes that everything a step publishes depends on everything that it reads.
   So a circle is refused even if its models would have published before reading.
+- If either of two publishers has to get far ahead of its reader, but not both, the input that was
+  declared first gets the short lead. The sizes of the grids aren't considered.
 - If there are several circles, one is shown, without the models that only wait for it.
 - When a window cuts a step, the amount that has fallen so far is rounded toward zero, and a later
   read gets the rest. Amounts may be negative, as evaporation is.

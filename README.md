@@ -110,8 +110,10 @@ These hold for any models, steps and lags. The numbers are those of the rules in
    reader leaves room for every grid. A wake is called for every model.
 7. **A history's grids have a limit, whatever the length of the run** (core/history.stet). Those
    that are kept, spare or being filled are at most one more than the publisher's steps in some
-   reader's lag and lead, rounded up. A lead is at most one step of each model, plus `run_ahead` of
-   the publisher's. A publisher is only told to make a new grid when there's no spare.
+   reader's lag and lead, rounded up. A lead is how far the publisher may get ahead. The check
+   finds one that's at most a step of the publisher's, or else the models could get stuck if it
+   alone were any shorter. That's never more than the sum of all the models' steps, and at most
+   `run_ahead` steps are added. A publisher is only told to make a new grid when there's no spare.
 
 ## Where the proofs stop
 

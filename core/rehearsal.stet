@@ -4,7 +4,7 @@
 // later cycle, and every cycle has the same waits inside it as the first. So if the first can be
 // played, they all can.
 
-part proofs/stage, proofs/rehearsal, proofs/leads
+part tightening, proofs/stage, proofs/rehearsal, proofs/leads, proofs/tightening
 
 import ./timing { Count, Period, Time, Timing }
 
@@ -100,8 +100,8 @@ pub spec fn is_tight(links: [Link], leads: [Int], goal: [Int], at: Int) -> Bool 
       or not always_reach(links, leads.with_item_at(at, leads[at] - 1), goal))
 }
 
-// Returns each link's lead, which is the furthest that its publisher's clock got ahead of its
-// reader's. The rehearsal shows that a run can finish without any publisher passing its leads.
+// Returns each link's lead, which is how far its publisher's clock may get ahead of its reader's.
+// The rehearsal shows that a run can finish without any publisher passing its leads.
 pub fn rehearse(steps: [Period], links: [Link], length: Period) -> List<Int> fails Circle {
   proved require is_network(steps, links, length)
 
@@ -118,6 +118,35 @@ pub fn rehearse(steps: [Period], links: [Link], length: Period) -> List<Int> fai
 
   // However long the run or its cycle is, no lead is longer than one step of each model.
   claim if succeeds { are_short(steps, result) }
+
+  claim if fails Circle { stalls } { is_circle(links, stalls) }
+  claim terminates
+  claim never panics
+
+  var leads = play_freely(steps, links, length)
+  tighten(Stage.new(steps, links, length), edit leads)
+
+  spec cycle = cycle_length(steps, length)
+  proof cycles_repeat(steps, links, leads, length, cycle, turns_to(steps, cycle))
+  prove every at in 0..links.size {
+    is_tight(links, leads, steps.map(step => length / step), at)
+  } by {
+    tight_for_the_run(steps, links, leads, length, cycle, turns_to(steps, cycle), at)
+  }
+
+  leads
+}
+
+// Plays a cycle in which no publisher is held up. Returns the furthest that each link's publisher
+// got ahead of its reader.
+fn play_freely(steps: [Period], links: [Link], length: Period) -> List<Int> fails Circle {
+  proved require is_network(steps, links, length)
+
+  claim if succeeds {
+    result.size == links.size
+      and always_reach(links, result, turns_to(steps, cycle_length(steps, length)))
+      and are_short(steps, result)
+  }
 
   claim if fails Circle { stalls } { is_circle(links, stalls) }
   claim terminates
@@ -148,9 +177,12 @@ pub fn rehearse(steps: [Period], links: [Link], length: Period) -> List<Int> fai
   }
 
   prove every model, step in steps { stage.turn_counts()[model] * step == stage.cycle }
-  proof cycles_repeat(steps, links, leads, length, stage.cycle, stage.turn_counts())
+  prove stage.turn_counts() == turns_to(steps, stage.cycle)
   leads
 }
+
+// How many steps take each model's clock to a time.
+spec fn turns_to(steps: [Period], time: Int) -> [Int] { steps.map(step => time / step) }
 
 // The run has as many cycles as evenly divide every model's number of steps.
 fn cycle_length(steps: [Period], length: Period) -> Period {
@@ -233,7 +265,7 @@ fn Stage.missing_input(self, model: Size) -> Size? {
 }
 
 // Any order would find the same deadlocks. Moving the model that's furthest behind keeps the leads
-// short, and so the histories too.
+// short, so that few need tightening.
 fn Stage.next_to_move(self) -> Size? {
   claim if result is some(model) {
     model < @steps.size and @clock(model) < @cycle and not @is_waiting(model)

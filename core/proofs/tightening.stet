@@ -1,0 +1,182 @@
+// Why a lead that was only lengthened when nobody could move can't be any shorter.
+
+part of rehearsal
+
+// Whether a model has another step in the cycle, and the grids and the room for it.
+spec fn Stage.is_free(self, model: Int, leads: [Int]) -> Bool {
+  0 <= model < @steps.size
+    and leads.size == @links.size
+    and @turns[model] * @steps[model] < @cycle
+    and not @is_waiting(model)
+    and every at, link in @links {
+      link.publisher != model or @stretched(link, leads[at]) == leads[at]
+    }
+}
+
+spec fn Stage.is_still(self, leads: [Int]) -> Bool {
+  every model in 0..@steps.size { not @is_free(model, leads) }
+}
+
+proof fn stretch_stays_within(stage: Stage, leads: [Int], model: Size) {
+  claim if stage.is_free(model, leads) {
+    every at, link in stage.links {
+      link.publisher != model or stage.stretched(link, 0) <= max(0, leads[at])
+    }
+  }
+}
+
+proof fn only_stops_at_the_end(stage: Stage, leads: [Int]) {
+  require stage.is_still(leads)
+
+  spec goal = turns_to(stage.steps, stage.cycle)
+  claim if always_reach(stage.links, leads, goal) { stage.turn_counts() == goal }
+
+  if not always_reach(stage.links, leads, goal) { return }
+  now = Progress { turns: stage.turn_counts() }
+  prove has_way_forward(stage.links, leads, now, goal)
+  prove every model, turns in goal {
+    if now.of(model) < turns { not can_move(stage.links, leads, now, model) }
+  } by {
+    model_that_can_move_is_free(stage, leads, model)
+  }
+
+  prove every model, turns in goal { stage.turns[model] == turns }
+}
+
+proof fn model_that_can_move_is_free(stage: Stage, leads: [Int], model: Size) {
+  require model < stage.steps.size, stage.turns[model] < stage.cycle / stage.steps[model]
+
+  spec now = Progress { turns: stage.turn_counts() }
+  claim if can_move(stage.links, leads, now, model) { stage.is_free(model, leads) }
+
+  if not can_move(stage.links, leads, now, model) { return }
+  prove (stage.turns[model] + 1) * stage.steps[model] <= stage.cycle <= stage.length
+  prove every at, link in stage.links {
+    if link.reader == model { stage.turns[link.publisher] >= stage.awaited[at] }
+  } by {
+    if stage.turns[link.publisher] < stage.awaited[at] { wait_stays_in_cycle(stage, at) }
+  }
+}
+
+proof fn stretch_was_needed(stage: Stage, before: [Int], after: [Int], at: Size) {
+  require at < stage.links.size, before.size == stage.links.size, after.size == before.size
+  require stage.is_still(before), stage.clock(stage.links[at].publisher) < stage.cycle
+  require before[at] < after[at], after[at] == stage.stretched(stage.links[at], before[at])
+  require every other, lead in before { other == at or after[other] == lead }
+
+  claim is_tight(stage.links, after, turns_to(stage.steps, stage.cycle), at)
+
+  shorter = after.with_item_at(at, after[at] - 1)
+  prove every model in 0..stage.steps.size { not stage.is_free(model, shorter) } by {
+    prove not stage.is_free(model, before)
+  }
+
+  only_stops_at_the_end(stage, shorter)
+  model = stage.links[at].publisher
+  next_multiple_fits(stage.turns[model], stage.steps[model], stage.cycle)
+  prove stage.turn_counts()[model] < turns_to(stage.steps, stage.cycle)[model]
+}
+
+// If a lead stopped short of the reader's first window, the two models would wait for each other.
+proof fn first_window_is_needed(stage: Stage, leads: [Int], at: Size) {
+  require at < stage.links.size, leads.size == stage.links.size
+
+  spec link = stage.links[at]
+  spec goal = turns_to(stage.steps, stage.cycle)
+
+  require leads[at] <= max(link.timing.publisher_step, link.timing.reader_step - link.timing.lag)
+
+  claim is_tight(stage.links, leads, goal, at)
+
+  if leads[at] <= link.timing.publisher_step { return }
+  shorter = leads.with_item_at(at, leads[at] - 1)
+  made = shorter[at] / link.timing.publisher_step
+  now = Progress { turns: goal.with_item_at(link.reader, 0).with_item_at(link.publisher, made) }
+  next_multiple_fits(0, link.timing.reader_step, stage.cycle)
+  readiness_is_by_the_clock(link.timing, 0, made)
+  prove now.of(link.reader) == 0 and now.of(link.publisher) == made
+  prove not can_move(stage.links, shorter, now, link.reader)
+  prove not can_move(stage.links, shorter, now, link.publisher)
+  prove not has_way_forward(stage.links, shorter, now, goal)
+}
+
+proof fn tight_lead_stays_tight(links: [Link], leads: [Int], cut: [Int], goal: [Int], at: Int) {
+  require is_tight(links, leads, goal, at)
+  require cut.size == leads.size, every other, lead in leads { cut[other] <= lead }
+
+  claim is_tight(links, cut, goal, at)
+
+  shorter = cut.with_item_at(at, cut[at] - 1)
+  if always_reach(links, shorter, goal) {
+    longer_leads_do_no_harm(links, shorter, leads.with_item_at(at, leads[at] - 1), goal)
+  }
+}
+
+proof fn tight_for_the_run(
+  steps: [Period],
+  links: [Link],
+  leads: [Int],
+  length: Period,
+  cycle: Period,
+  turns: [Int],
+  at: Int,
+) {
+  require is_network(steps, links, length), cycle <= length, is_at(steps, turns, cycle)
+  require is_tight(links, leads, turns, at), every lead in leads { lead >= 0 }
+
+  spec goal = steps.map(step => length / step)
+  claim is_tight(links, leads, goal, at)
+
+  shorter = leads.with_item_at(at, leads[at] - 1)
+  if leads[at] == 0 or not always_reach(links, shorter, goal) { return }
+  prove every model, count in turns { count <= goal[model] }
+  prove every now: Progress { has_way_forward(links, shorter, now, turns) } by {
+    later_cycles_are_no_help(steps, links, shorter, length, cycle, turns, goal, now)
+  }
+}
+
+// Models that are stuck in the first cycle would still be, if all the others had finished the run.
+proof fn later_cycles_are_no_help(
+  steps: [Period],
+  links: [Link],
+  leads: [Int],
+  length: Period,
+  cycle: Period,
+  turns: [Int],
+  goal: [Int],
+  now: Progress,
+) {
+  require is_network(steps, links, length), cycle <= length, is_at(steps, turns, cycle)
+  require goal.size == turns.size, every model, count in turns { count <= goal[model] }
+  require always_reach(links, leads, goal), every lead in leads { lead >= 0 }
+
+  claim has_way_forward(links, leads, now, turns)
+
+  later = Progress {
+    turns: range_list(0, turns.size).map(model => {
+      if now.of(model) < turns[model] { now.of(model) } else { goal[model] }
+    }),
+  }
+
+  prove every model, count in turns {
+    later.of(model) == if now.of(model) < count { now.of(model) } else { goal[model] }
+  }
+
+  prove has_way_forward(links, leads, later, goal)
+  prove every model, count in turns {
+    if now.of(model) < count and can_move(links, leads, later, model) {
+      can_move(links, leads, now, model)
+    }
+  } by {
+    prove (now.of(model) + 1) * steps[model] <= cycle
+    prove every other, enough in turns {
+      now.of(other) < enough or now.of(other) * steps[other] >= cycle
+    }
+
+    prove every link in links {
+      if link.reader == model { link.timing.is_ready(now.of(model), now.of(link.publisher)) }
+    } by {
+      readiness_is_by_the_clock(link.timing, now.of(model), now.of(link.publisher))
+    }
+  }
+}
