@@ -152,3 +152,4 @@ On two cores of a Xeon, exchanging a million cells takes 2 to 4 ms for each step
 model, and a hundred cells take 1 to 2 µs. Dividing an amount between two reads is about four times
 slower once it's over 2³¹ / n, where the windows cut the publisher's step into nths. The deadlock
 check takes time in proportion to the steps in one cycle, which ends when all the clocks next agree.
+It plays the cycle once, and again for each pair of models whose lead may be too long.

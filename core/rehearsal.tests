@@ -46,3 +46,16 @@ test "a model that only waits for the circle isn't shown as part of it" {
 test "a slow reader doesn't lengthen a quick reader's lead" {
   expect play([1, 60, 2], [(0, 1, 0), (0, 2, 0)]) == [60, 2]
 }
+
+// Model 2 waits for the slow model 1, which waits for model 0. Neither needs model 3.
+test "only a publisher that has to get ahead has long leads, on each of its links" {
+  links: List<(Size, Size, Size)> = [
+    (0, 1, 0),
+    (1, 2, 0),
+    (0, 2, 0),
+    (0, 2, 9),
+    (3, 2, 0),
+    (3, 2, 9),
+  ]
+  expect play([1, 60, 1, 1], links) == [60, 60, 60, 60, 1, 1]
+}

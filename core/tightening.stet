@@ -20,18 +20,29 @@ fn tighten(opening: Stage, edit leads: List<Int>) {
   claim terminates
   claim never panics
 
-  for at in 0..opening.links.size {
+  for at, link in opening.links {
     invariant leads.size == links.size and always_reach(links, leads, goal)
     invariant every other, lead in leads { 0 <= lead <= (old leads)[other] }
     invariant every done in 0..at { is_tight(links, leads, goal, done) }
 
     spec before = leads
-    leads[at] = shortest_lead(opening, leads, at)
+    if opening.links[..at].find_where(other => other.is_twin_of(link)) is some(twin) {
+      proof twins_share_a_lead(opening, leads, goal, at, twin)
+      leads[at] = min(leads[at], leads[twin])
+    } else {
+      leads[at] = shortest_lead(opening, leads, at)
+    }
+
     prove leads == before.with_item_at(at, leads[at])
     prove every done in 0..at { is_tight(links, leads, goal, done) } by {
       tight_lead_stays_tight(links, before, leads, goal, done)
     }
   }
+}
+
+// Links between the same two models hold back the same clock, so only one has to be played.
+fn Link.is_twin_of(self, other: Link) -> Bool {
+  @publisher == other.publisher and @reader == other.reader
 }
 
 // Plays the cycle with one link's lead cut short, and only lengthens it when nobody can move.

@@ -112,6 +112,50 @@ proof fn tight_lead_stays_tight(links: [Link], leads: [Int], cut: [Int], goal: [
   }
 }
 
+proof fn twins_share_a_lead(stage: Stage, leads: [Int], goal: [Int], at: Size, twin: Size) {
+  spec links = stage.links
+
+  require twin < at < links.size, leads.size == links.size, links[twin].is_twin_of(links[at])
+  require always_reach(links, leads, goal), is_tight(links, leads, goal, twin)
+
+  spec lead = min(leads[at], leads[twin])
+  spec cut = leads.with_item_at(at, lead)
+  claim always_reach(links, cut, goal) and is_tight(links, cut, goal, at)
+
+  shorter_twin_decides(stage, leads, cut, goal, at, twin)
+  shorter = cut.with_item_at(at, lead - 1)
+  if always_reach(links, shorter, goal) {
+    shorter_twin_decides(stage, shorter, leads.with_item_at(twin, leads[twin] - 1), goal, twin, at)
+  }
+}
+
+// A lead can be cut as short as its twin's without holding anyone up.
+proof fn shorter_twin_decides(
+  stage: Stage,
+  leads: [Int],
+  cut: [Int],
+  goal: [Int],
+  at: Size,
+  twin: Size,
+) {
+  spec links = stage.links
+
+  require at < links.size, twin < links.size, links[twin].is_twin_of(links[at])
+  require leads.size == links.size, cut.size == links.size, always_reach(links, leads, goal)
+  require every other, lead in cut {
+    lead >= leads[other] or (other == at and lead >= leads[twin])
+  }
+
+  claim always_reach(links, cut, goal)
+
+  prove every now: Progress { has_way_forward(links, cut, now, goal) } by {
+    prove has_way_forward(links, leads, now, goal)
+    prove every model in 0..goal.size {
+      if can_move(links, leads, now, model) { can_move(links, cut, now, model) }
+    }
+  }
+}
+
 proof fn tight_for_the_run(
   steps: [Period],
   links: [Link],
