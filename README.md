@@ -107,7 +107,8 @@ These hold for any models, steps and lags. The numbers are those of the rules in
    that finite numbers never overflow or give a NaN.
 6. **Once the hub has been told that a model ended, it holds nobody up** (hub.stet). Its fields are
    closed, so a read of a grid that never came fails. It has no steps left to read in, and such a
-   reader leaves room for every grid. A wake is called for every model.
+   reader leaves room for every grid. A wake is called for every model. No other model's field is
+   closed, and no other reader loses a turn, then or by anyone else's read or publish.
 7. **A history's grids have a limit, whatever the length of the run** (core/history.stet). Those
    that are kept, spare or being filled are at most one more than the publisher's steps in some
    reader's lag and lead, rounded up. A lead is how far the publisher may get ahead. The check
@@ -124,8 +125,9 @@ them up, and are only tested:
   was offered, and telling the hub when a model fails, panics or is canceled. So are the lock, and
   that a wake reaches its thread.
 - **Parts of setup.stet.** It's proved that the check is given consistent steps, and that a feed's
-  readers are its inputs, with their timings and the leads that it's handed. Recording each
-  declaration as it was made, and passing the check's leads to the feeds, are tested.
+  readers are its inputs, with their timings and the leads that it's handed, and that it has its
+  own publisher and initial grid. Recording each declaration as it was made, and passing the
+  check's leads to the feeds, are tested.
 - **The circle as it's shown:** its names, and that its times are just where the models would stop.
 - **That the check plays the shortest cycle.** A longer one would only be slower.
 

@@ -58,11 +58,28 @@ pub port type Hub { phases: Map<Notify, Phase>, feeds: List<Feed> }
     phase != :ended or every feed in @feeds { feed.is_free_of(model) }
   }
 
+  // A reader only moves when it reads or ends, and a feed is only closed when a model ends.
+  claim every method except [finish_read, end_run] {
+    every at, feed in old @feeds { @feeds[at].history.readers == feed.history.readers }
+  }
+
+  claim every method except [end_run] {
+    every at, feed in old @feeds { @feeds[at].history.is_closed == feed.history.is_closed }
+  }
+
 // Whether a feed expects no more grids from a model, and no more reads in its steps.
 spec fn Feed.is_free_of(self, model: Notify) -> Bool {
   (@publisher != model or @history.is_closed) and every at, reader in @history.readers {
     @readers.get(at) != model or not reader.has_steps_left()
   }
+}
+
+// Whether nothing has been taken from any other model, and nor has this one's remainder.
+spec fn Feed.has_only_lost(self, model: Notify, before: Feed) -> Bool {
+  @history.is_closed == (before.history.is_closed or @publisher == model)
+    and every at, reader in before.history.readers {
+      (@readers.get(at) == model and reader.has_steps_left()) or @history.readers.get(at) == reader
+    }
 }
 
 internal fn Hub.new(models: [Notify], take feeds: List<Feed>) -> Hub {
@@ -79,10 +96,12 @@ internal fn Hub.begin_run(edit self, model: Notify) fails RunError {
 internal fn Hub.end_run(edit self, model: Notify) uses tasks {
   claim @phases.get(model) == :ended
   claim every key, _ in @phases { wake(key) called }
+  claim every at, feed in old @feeds { @feeds[at].has_only_lost(model, feed) }
 
   @phases[model] = :ended
   for at in 0..@feeds.size {
     invariant every done in 0..at { @feeds[done].is_free_of(model) }
+    invariant every done in 0..at { @feeds[done].has_only_lost(model, (old @feeds)[done]) }
     invariant every other, phase in old @phases {
       phase != :ended or every feed in @feeds { feed.is_free_of(other) }
     }
@@ -99,11 +118,7 @@ fn Feed.release(edit self, model: Notify) {
     if (old self).is_free_of(other) { @is_free_of(other) }
   }
 
-  // Nothing is taken from any other model, and nor is a remainder.
-  claim @history.is_closed == ((old @history).is_closed or @publisher == model)
-  claim every at, reader in old @history.readers {
-    (@readers.get(at) == model and reader.has_steps_left()) or @history.readers.get(at) == reader
-  }
+  claim @has_only_lost(model, old self)
 
   if @publisher == model { @history.close() }
   for at, key in @readers {
@@ -152,6 +167,10 @@ internal fn Hub.find_room(edit self, model: Notify, feed: Size, turn: Int) -> Ro
     (result is none)
       == (is_wanted(before.readers, turn + 1)
         and any reader in before.readers { not reader.allows(turn + 1) })
+  }
+
+  claim if succeeds {
+    (result is some(:not_needed)) == not is_wanted(before.readers, turn + 1)
   }
 
   claim if succeeds and result is some(:new) { before.spares.is_empty() }
@@ -221,11 +240,16 @@ internal fn Hub.lend(self, model: Notify, tap: Tap, turn: Int) -> List<Grid>? fa
 
 internal fn Hub.finish_read(edit self, model: Notify, tap: Tap, turn: Int) fails RunError
     uses tasks {
-  // Each read counts once.
+  // Each read counts once, and uses up no other reader's turn.
   spec before = (old @feeds)[tap.feed].history
   claim succeeds == (@phases.has(model) and before.readers[tap.reader].turn == turn)
   claim if succeeds {
-    @feeds[tap.feed].history.readers[tap.reader].turn == turn + 1
+    every position, feed in @feeds {
+      every at, reader in feed.history.readers {
+        is_tapped = position == tap.feed and at == tap.reader
+        reader.turn == (old @feeds)[position].history.readers[at].turn + Int(is_tapped)
+      }
+    }
   }
 
   claim if fails { identical(self, old self) }
