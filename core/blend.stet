@@ -137,9 +137,7 @@ pub fn mean(grids: [Frozen<List<F64>>], weights: [Int], edit out: [F64]) {
       edit lows[..size],
       edit highs[..size],
     )
-    prove every cell in start..end { identical(out[cell], clamped_mean(grids, weights, cell)) } by {
-      prove identical(out[cell], out[start..end][cell - start])
-    }
+    prove every cell in start..end { identical(out[cell], clamped_mean(grids, weights, cell)) }
   }
 
   prove every cell, value in out { not is_out_of_range(grids, cell, value) } by {
@@ -172,20 +170,6 @@ fn mean_of_block(
     grids[1][start..end],
     F64(weights[1]) * scale,
   )
-
-  prove every cell, sum in block {
-    identical(sum, weighted_sum(grids, factors, start + cell, 2))
-  } by {
-    unfold weighted_sum(grids, factors, start + cell, 2) 2
-  }
-
-  prove every cell in 0..block.size {
-    identical(lows[cell], least(grids, start + cell, 2))
-      and identical(highs[cell], greatest(grids, start + cell, 2))
-  } by {
-    unfold least(grids, start + cell, 2) 2
-    unfold greatest(grids, start + cell, 2) 2
-  }
 
   for at in 2..grids.size {
     invariant every cell, sum in block {

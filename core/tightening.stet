@@ -21,8 +21,6 @@ fn tighten(opening: Stage, edit leads: List<Int>) {
   claim never panics
 
   for at, link in opening.links {
-    invariant leads.size == links.size and always_reach(links, leads, goal)
-    invariant every other, lead in leads { 0 <= lead <= (old leads)[other] }
     invariant every done in 0..at { is_tight(links, leads, goal, done) }
 
     spec before = leads
@@ -33,7 +31,6 @@ fn tighten(opening: Stage, edit leads: List<Int>) {
       leads[at] = shortest_lead(opening, leads, at)
     }
 
-    prove leads == before.with_item_at(at, leads[at])
     prove every done in 0..at { is_tight(links, leads, goal, done) } by {
       tight_lead_stays_tight(links, before, leads, goal, done)
     }
@@ -65,31 +62,21 @@ fn shortest_lead(opening: Stage, leads: [Int], at: Size) -> Int {
   var trial = copy leads
   trial[at] = min(least, leads[at])
   proof first_window_is_needed(opening, trial, at)
-  if trial[at] == leads[at] {
-    prove trial == leads and leads == leads.with_item_at(at, trial[at])
-    return trial[at]
-  }
+  if trial[at] == leads[at] { return trial[at] }
 
   var stage = copy opening
   while (stage.next_within(trial) else stage.next_within(leads)) is some(model) {
     decreases stage.steps_left()
-    invariant stage.links == links and stage.steps == opening.steps and stage.cycle == opening.cycle
     invariant trial.size == leads.size and 0 <= trial[at] <= leads[at]
     invariant every other, lead in leads { other == at or trial[other] == lead }
     invariant always_reach(links, trial, stage.turn_counts())
     invariant is_tight(links, trial, goal, at)
 
     spec before = trial
-    proof stretch_stays_within(stage, leads, model)
-    proof stretch_stays_within(stage, before, model)
     stage.stretch_leads(model, edit trial)
     prove every other, lead in leads { before[other] <= trial[other] <= lead }
     prove is_tight(links, trial, goal, at) by {
-      if trial[at] == before[at] {
-        prove trial == before
-      } else {
-        stretch_was_needed(stage, before, trial, at)
-      }
+      if trial[at] != before[at] { stretch_was_needed(stage, before, trial, at) }
     }
 
     proof longer_leads_do_no_harm(links, before, trial, stage.turn_counts())
@@ -99,7 +86,6 @@ fn shortest_lead(opening: Stage, leads: [Int], at: Size) -> Int {
   }
 
   proof only_stops_at_the_end(stage, leads)
-  prove trial == leads.with_item_at(at, trial[at])
   trial[at]
 }
 
@@ -110,8 +96,6 @@ fn Stage.next_within(self, leads: [Int]) -> Size? {
   claim if result is some(model) { @is_free(model, leads) } else { @is_still(leads) }
 
   for model in 0..@actors.size {
-    invariant every other in 0..model { not @is_free(other, leads) }
-
     if @clock(model) >= @cycle or @missing_input(model) is not none { continue }
     if @has_room(model, leads) { return model }
   }

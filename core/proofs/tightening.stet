@@ -17,14 +17,6 @@ spec fn Stage.is_still(self, leads: [Int]) -> Bool {
   every model in 0..@steps.size { not @is_free(model, leads) }
 }
 
-proof fn stretch_stays_within(stage: Stage, leads: [Int], model: Size) {
-  claim if stage.is_free(model, leads) {
-    every at, link in stage.links {
-      link.publisher != model or stage.stretched(link, 0) <= max(0, leads[at])
-    }
-  }
-}
-
 proof fn only_stops_at_the_end(stage: Stage, leads: [Int]) {
   require stage.is_still(leads)
 
@@ -33,14 +25,11 @@ proof fn only_stops_at_the_end(stage: Stage, leads: [Int]) {
 
   if not always_reach(stage.links, leads, goal) { return }
   now = Progress { turns: stage.turn_counts() }
-  prove has_way_forward(stage.links, leads, now, goal)
   prove every model, turns in goal {
     if now.of(model) < turns { not can_move(stage.links, leads, now, model) }
   } by {
     model_that_can_move_is_free(stage, leads, model)
   }
-
-  prove every model, turns in goal { stage.turns[model] == turns }
 }
 
 proof fn model_that_can_move_is_free(stage: Stage, leads: [Int], model: Size) {
@@ -50,7 +39,6 @@ proof fn model_that_can_move_is_free(stage: Stage, leads: [Int], model: Size) {
   claim if can_move(stage.links, leads, now, model) { stage.is_free(model, leads) }
 
   if not can_move(stage.links, leads, now, model) { return }
-  prove (stage.turns[model] + 1) * stage.steps[model] <= stage.cycle <= stage.length
   prove every at, link in stage.links {
     if link.reader == model { stage.turns[link.publisher] >= stage.awaited[at] }
   } by {
@@ -67,14 +55,7 @@ proof fn stretch_was_needed(stage: Stage, before: [Int], after: [Int], at: Size)
   claim is_tight(stage.links, after, turns_to(stage.steps, stage.cycle), at)
 
   shorter = after.with_item_at(at, after[at] - 1)
-  prove every model in 0..stage.steps.size { not stage.is_free(model, shorter) } by {
-    prove not stage.is_free(model, before)
-  }
-
   only_stops_at_the_end(stage, shorter)
-  model = stage.links[at].publisher
-  next_multiple_fits(stage.turns[model], stage.steps[model], stage.cycle)
-  prove stage.turn_counts()[model] < turns_to(stage.steps, stage.cycle)[model]
 }
 
 // If a lead stopped short of the reader's first window, the two models would wait for each other.
@@ -92,11 +73,7 @@ proof fn first_window_is_needed(stage: Stage, leads: [Int], at: Size) {
   shorter = leads.with_item_at(at, leads[at] - 1)
   made = shorter[at] / link.timing.publisher_step
   now = Progress { turns: goal.with_item_at(link.reader, 0).with_item_at(link.publisher, made) }
-  next_multiple_fits(0, link.timing.reader_step, stage.cycle)
   readiness_is_by_the_clock(link.timing, 0, made)
-  prove now.of(link.reader) == 0 and now.of(link.publisher) == made
-  prove not can_move(stage.links, shorter, now, link.reader)
-  prove not can_move(stage.links, shorter, now, link.publisher)
   prove not has_way_forward(stage.links, shorter, now, goal)
 }
 
@@ -105,11 +82,6 @@ proof fn tight_lead_stays_tight(links: [Link], leads: [Int], cut: [Int], goal: [
   require cut.size == leads.size, every other, lead in leads { cut[other] <= lead }
 
   claim is_tight(links, cut, goal, at)
-
-  shorter = cut.with_item_at(at, cut[at] - 1)
-  if always_reach(links, shorter, goal) {
-    longer_leads_do_no_harm(links, shorter, leads.with_item_at(at, leads[at] - 1), goal)
-  }
 }
 
 proof fn twins_share_a_lead(stage: Stage, leads: [Int], goal: [Int], at: Size, twin: Size) {
@@ -150,9 +122,6 @@ proof fn shorter_twin_decides(
 
   prove every now: Progress { has_way_forward(links, cut, now, goal) } by {
     prove has_way_forward(links, leads, now, goal)
-    prove every model in 0..goal.size {
-      if can_move(links, leads, now, model) { can_move(links, cut, now, model) }
-    }
   }
 }
 
@@ -173,7 +142,6 @@ proof fn tight_for_the_run(
 
   shorter = leads.with_item_at(at, leads[at] - 1)
   if leads[at] == 0 or not always_reach(links, shorter, goal) { return }
-  prove every model, count in turns { count <= goal[model] }
   prove every now: Progress { has_way_forward(links, shorter, now, turns) } by {
     later_cycles_are_no_help(steps, links, shorter, length, cycle, turns, goal, now)
   }
@@ -206,21 +174,13 @@ proof fn later_cycles_are_no_help(
     later.of(model) == if now.of(model) < count { now.of(model) } else { goal[model] }
   }
 
-  prove has_way_forward(links, leads, later, goal)
   prove every model, count in turns {
     if now.of(model) < count and can_move(links, leads, later, model) {
       can_move(links, leads, now, model)
     }
   } by {
-    prove (now.of(model) + 1) * steps[model] <= cycle
     prove every other, enough in turns {
       now.of(other) < enough or now.of(other) * steps[other] >= cycle
-    }
-
-    prove every link in links {
-      if link.reader == model { link.timing.is_ready(now.of(model), now.of(link.publisher)) }
-    } by {
-      readiness_is_by_the_clock(link.timing, now.of(model), now.of(link.publisher))
     }
   }
 }
