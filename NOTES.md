@@ -9,6 +9,19 @@
   readers would fill the memory. So it waits too, though never in a way that could deadlock.
 - **Does a run have a known end?** Here it does, and every model's step has to divide its length, so
   that all the clocks stop together and no rain falls after a reader's last step.
+- **Should a long window be summed as its grids arrive?** Here they're all kept until the read, so a
+  daily total of 10-minute grids of a million cells takes 1.2 GB. A running sum would take one grid
+  for each input, but the adding would fall on the publisher's thread.
+- **Should a reader get the last of a failed publisher's rain?** Here a read gets its whole window
+  or fails, so what was published in a window that was never finished isn't delivered. A last call
+  could hand that over, as `read_remainder` does.
+- **Should a remainder have to be read?** Here a reader with a lag that never calls `read_remainder`
+  goes without that rain, and nothing says so. Its last step's read could include it instead.
+- **May a model publish before it reads, to break a circle?** Here the deadlock check assumes that
+  all that a step publishes depends on all that it reads, so such a circle is refused. Allowing it
+  would take a declared order for each model's calls.
+- **Should the coupler start the threads?** Here the program does. So a model that's never run keeps
+  the others waiting, and a reader's `:publisher_stopped` may be reported in place of its cause.
 
 ## Rules that always hold
 1. Each reader of an accumulated field gets exactly what was published. No rain is lost, and no
@@ -17,14 +30,13 @@
 3. A setup that would deadlock is refused, with the circle of waits. Any other runs to its end.
 4. A reader waits only until the steps that it needs exist.
 5. An averaged or interpolated grid is made from the right steps with the right weights, however the
-   threads are scheduled.
+   threads are scheduled. No cell leaves the range of the numbers that it's made from.
 6. Nobody waits forever for a model that has stopped.
-7. Memory doesn't grow with the length of the run.
+7. Memory is limited by the steps, the lags and `run_ahead`, however long the run is. Apart from
+   `run_ahead`, no publisher gets more than a step ahead of a reader unless the run needs it to.
 
 ## Other rules
 - Times are exact to a microsecond. A lag can't be negative, but may be longer than the run.
-- The deadlock check assumes that everything a step publishes depends on everything that it reads.
-  So a circle is refused even if its models would have published before reading.
 - If either of two publishers has to get far ahead of its reader, but not both, the input that was
   declared first gets the short lead. The sizes of the grids aren't considered.
 - If there are several circles, one is shown, without the models that only wait for it.
@@ -35,5 +47,6 @@
 - A call that fails doesn't use up its turn, so an interrupted one can be made again. After an
   overflow, the reader's own cells are partly overwritten.
 - A NaN or an infinity is passed on like any number, and only affects its own cell.
+- A mean of numbers below about 1e-300 may lose some of its last digits.
 - A model may read its own grids, and may read one grid several times, by other rules or lags.
 - Models' names are unique, and so are the names of each model's grids.

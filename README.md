@@ -70,12 +70,13 @@ the two can compute at the same time, and models that all read that way never de
   the others waiting, until a cancel or a deadline such as `tasks.within`.
 - In each step, read every input and publish every grid once, in any order. Anything else fails
   with a `RunError`.
+- After `run`, call `read_remainder` on each amount that has a lag, to get what the lag held back.
 - `publish` copies your cells, and `publish_by` computes them straight into a recycled grid. Both
   wait if the publisher is too far ahead of a reader. `setup.start(run_ahead: n)` allows `n` steps
   more than the check found necessary, and the default is 2.
-- If a model fails, its publishers go on, and its readers fail with `:publisher_stopped` once they've
-  used what it left. `cores.each` only reports the first failure that reaches it, which may be a
-  reader's, so log a model's own failure on its thread.
+- If a model fails, its publishers go on, and its readers fail with `:publisher_stopped` at the
+  first window that it didn't finish. `cores.each` only reports the first failure that reaches it,
+  which may be a reader's, so log a model's own failure on its thread.
 
 ## What's proved
 

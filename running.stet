@@ -27,8 +27,8 @@ unique type Running { model: Notify } cleanup Exchange.end_run(model)
 // Calls `take_step` for each of the model's steps. In each, it has to read all of the model's
 // inputs and publish all of its grids, once each and in any order.
 //
-// If a step fails, the model stops for good. Its readers still get what it had published, and fail
-// with `:publisher_stopped` when they need more.
+// If a step fails, the model stops for good. Its readers still get each window that it had
+// finished, and fail with `:publisher_stopped` at the first that it hadn't.
 pub fn Model.run<E>(self, take_step: fn(Step) fails E) fails E | RunError uses Exchange {
   Exchange.begin_run(@key)
   _running = Running { model: @key }
