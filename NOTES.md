@@ -33,7 +33,7 @@
    threads are scheduled. No cell leaves the range of the numbers that it's made from.
 6. Nobody waits forever for a model that has stopped.
 7. Memory is limited by the steps, the lags and `run_ahead`, however long the run is. Apart from
-   `run_ahead`, no publisher gets more than a step ahead of a reader unless the run needs it to.
+   `run_ahead`, a publisher's lead over a reader is only more than a step if the run needs that.
 
 ## Other rules
 - Times are exact to a microsecond. A lag can't be negative, but may be longer than the run.
