@@ -1,5 +1,6 @@
 // Works out when each call of a run should have returned, from the times of all the other calls.
 
+import coupler { RunError }
 import /core/rehearsal { Link }
 import /core/timing { Timing }
 import ./plain { Need, World }
@@ -7,11 +8,12 @@ import ./plain { Need, World }
 // A publish has the position of its model, and a read has that of its Need.
 pub type Act = publish_field(Size) | publish_amount(Size) | read(Size)
 
-// `cell` is what was published or read, or none if the call failed.
-pub data Call { act: Act, began: Moment, ended: Moment, cell: F64? }
+// `cell` is what was published or read, or none if the call failed with `error`.
+pub data Call { act: Act, began: Moment, ended: Moment, cell: F64?, error: RunError? = none }
 
-// What one model did, in order, and when its `run` ended.
-pub data Diary { calls: List<Call>, stopped_at: Moment }
+// What one model did, in order, and when its `run` ended. `last_step` is the start of the last step
+// that it began, and `first_failed` is the Need of the first read that failed in a step.
+pub data Diary { calls: List<Call>, stopped_at: Moment, last_step: Duration, first_failed: Size? }
 
 fn Diary.calls_to(self, act: Act) -> List<Call> { @calls.filter(call => call.act == act) }
 

@@ -18,8 +18,15 @@ type Duty =
   | read_amount(Size, AmountInput)
 
 // A model with a `last_pause` blows up after that many pauses. There's one before each duty, and
-// one at the end of each step.
-data Member { position: Size, model: Model, duties: List<Duty>, last_pause: Int? = none }
+// one at the end of each step. A stubborn one carries on with its step after a read has failed.
+data Member {
+  position: Size,
+  model: Model,
+  duties: List<Duty>,
+  last_pause: Int? = none,
+  is_stubborn: Bool = false,
+}
+
 data BlewUp {}
 
 fn random_world(seed: u32) -> World {
@@ -90,7 +97,7 @@ fn Member.perform(self, duty: Duty, step: Step, edit calls: List<Call>) {
 fn record(edit calls: List<Call>, act: Act, call: fn() -> F64 fails RunError) {
   began = Clock.now()
   cell = call() catch error {
-    calls.push(Call { act, began, ended: Clock.now(), cell: none })
+    calls.push(Call { act, began, ended: Clock.now(), cell: none, error })
     fail error
   }
 
@@ -98,30 +105,44 @@ fn record(edit calls: List<Call>, act: Act, call: fn() -> F64 fails RunError) {
 }
 
 // Each step does its duties in a new order, and some models are far slower than others.
-fn Member.take_steps(self, seed: u32, edit calls: List<Call>) {
+fn Member.take_steps(self, seed: u32, edit calls: List<Call>, edit last_step: Duration) {
   var rng = random.new(Int(seed) + @position), duties = copy @duties, pauses = 0
   longest_pause = [1, 10, 1000][rng.below(3)]
   @model.run(step => {
+    last_step = step.start
     rng.shuffle(edit duties)
     for at in 0..=duties.size {
       _ = tasks.sleep(rng.below(longest_pause) * 1ms)
       pauses += 1
       if pauses == @last_pause { fail BlewUp {} }
-      if duties.get(at) is some(duty) { @perform(duty, step, edit calls) }
+      duty = duties.get(at) else continue
+      @perform(duty, step, edit calls) catch error {
+        if not @is_stubborn { fail error }
+      }
     }
   }) catch BlewUp(_) {}
 }
 
 fn Member.play(self, seed: u32) -> Diary {
-  var calls = List<Call>()
-  @take_steps(seed, edit calls) catch :publisher_stopped(_) {}
+  var calls = List<Call>(), last_step = 0s
+  @take_steps(seed, edit calls, edit last_step) catch error {
+    expect calls.any(call => call.cell is none)
+    expect if @is_stubborn { error is :skipped(_) } else { error is :publisher_stopped(_) }
+  }
+
   stopped_at = Clock.now()
+  first_failed = if calls.first_where(call => call.cell is none)?.act is some(:read(need)) {
+    some(need)
+  } else {
+    none
+  }
+
   for duty in @duties {
     :read_amount(need, input) = duty else continue
     @read_remainder(need, input, edit calls)
   }
 
-  Diary { calls, stopped_at }
+  Diary { calls, stopped_at, last_step, first_failed }
 }
 
 fn Member.read_remainder(self, need: Size, input: AmountInput, edit calls: List<Call>) {
@@ -151,6 +172,39 @@ fn expect_plain_beginnings(world: World, diaries: [Diary]) {
   }
 }
 
+// Returns the models that a failure came through, from `model` back to the one where it began.
+fn trail(world: World, diaries: [Diary], model: Size) -> List<Size> {
+  var models: List<Size> = [model]
+  while diaries[models[models.size - 1]].first_failed is some(need) {
+    models.push(world.needs[need].publisher)
+  }
+
+  models
+}
+
+// A call only fails because its publisher stopped, and says where that began. Returns the length of
+// each such trail.
+fn expect_true_causes(world: World, diaries: [Diary]) -> List<Int> {
+  var lengths = List<Int>()
+  for call in diaries.flat_map(diary => diary.calls) {
+    error = call.error else continue
+    :read(at) = call.act else panic("no publish fails")
+    need = world.needs[at]
+    models = trail(world, diaries, need.publisher)
+    cause = models[models.size - 1]
+    expect "{error}"
+      == "{need.publisher} has stopped publishing {grid_name(need)}; "
+        + "the failure began with {cause}, in its step at {diaries[cause].last_step}"
+    lengths.push(models.size)
+  }
+
+  lengths
+}
+
+fn grid_name(need: Need) -> Text {
+  if need.rule == :accumulate { "amount" } else { "field" }
+}
+
 // About half of the models blow up, anywhere from before their first duty to after their last.
 fn doom_some(edit members: List<Member>, seed: u32) {
   var rng = random.new(~seed)
@@ -173,7 +227,7 @@ fn expect_true_circle(world: World, circle: [Wait]) {
           reader: "{need.reader}",
           stuck_at: clocks[need.reader] * 1s,
           publisher: "{need.publisher}",
-          grid: if need.rule == :accumulate { "amount" } else { "field" },
+          grid: grid_name(need),
           needs_until: wanted.round_up(world.steps[need.publisher]) * 1s,
         }
     })
@@ -222,6 +276,7 @@ fn time_world(seed: u32, has_stops: Bool = false) -> List<Call> {
 
   diaries = with Exchange = hub { tasks.map(members, member => member.play(seed)) }
   expect_plain_beginnings(world, diaries)
+  _ = expect_true_causes(world, diaries)
   waits.expect_no_needless_wait(world, run_ahead, diaries)
   diaries.flat_map(diary => diary.calls)
 }
@@ -253,6 +308,41 @@ test "that holds for 1,000 worlds, in which plenty of readers are waiting as the
   }
 
   expect released > 50
+}
+
+// Each model reads the one before it, and maybe some other earlier ones, so failures travel far.
+fn random_chain(edit rng: random.Rng) -> World {
+  steps = List.filled_by(2 + rng.below(7), _ => [1, 2, 3, 4, 6][rng.below(5)])
+  var needs = List<Need>()
+  for reader in 1..steps.size {
+    for publisher in 0..reader {
+      if publisher < reader - 1 and rng.below(4) > 0 { continue }
+      needs.push(Need { reader, publisher, rule: Rule.all[rng.below(3)], lag: rng.below(3) })
+    }
+  }
+
+  World { steps, needs, length: 24 }
+}
+
+test "a failed read names the model and the step where it began, in 300 chains of readers" {
+  set_time_limit(120s)
+  sim.set_max_delay(0ms)
+  var lengths = List<Int>()
+  for seed in 0..300 {
+    var rng = random.new(seed)
+    world = random_chain(edit rng)
+    var setup = Setup.new(world.length * 1s)
+    var members = declare(edit setup, world)
+    doom_some(edit members, u32(seed))
+    for edit member in members { member.is_stubborn = rng.below(2) == 0 }
+
+    diaries = with Exchange = setup.start() { tasks.map(members, member => member.play(u32(seed))) }
+    expect_plain_beginnings(world, diaries)
+    waits.expect_no_needless_wait(world, 2, diaries)
+    lengths += expect_true_causes(world, diaries)
+  }
+
+  expect lengths.count(length => length >= 4) > 20
 }
 
 test "no lead of more than a step could be shorter, in 3,000 worlds" {
@@ -302,5 +392,7 @@ test "nobody is left waiting when a model stops, whichever thread gets the lock 
   var setup = Setup.new(12s)
   var members = declare(edit setup, triangle)
   members[each(0..3)].last_pause = each(1, 4, 7)
-  expect_plain_beginnings(triangle, race(members, setup))
+  diaries = race(members, setup)
+  expect_plain_beginnings(triangle, diaries)
+  _ = expect_true_causes(triangle, diaries)
 }
