@@ -34,6 +34,8 @@
 6. Nobody waits forever for a model that has stopped.
 7. Memory is limited by the steps, the lags and `run_ahead`, however long the run is. Apart from
    `run_ahead`, a publisher's lead over a reader is only more than a step if the run needs that.
+8. When a read fails because a publisher stopped, it names the model and the step at which that
+   began, however long the chain of readers is.
 
 ## Other rules
 - Times are exact to a microsecond. A lag can't be negative, but may be longer than the run.
@@ -46,6 +48,7 @@
   before its last step's read gives up its remainder.
 - A call that fails doesn't use up its turn, so an interrupted one can be made again. After an
   overflow, the reader's own cells are partly overwritten.
+- A model that fails after it has published in a step has stopped in that step, not the next.
 - A NaN or an infinity is passed on like any number, and only affects its own cell.
 - A mean of numbers below about 1e-300 may lose some of its last digits.
 - A model may read its own grids, and may read one grid several times, by other rules or lags.

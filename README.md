@@ -75,8 +75,16 @@ the two can compute at the same time, and models that all read that way never de
   wait if the publisher is too far ahead of a reader. `setup.start(run_ahead: n)` allows `n` steps
   more than the check found necessary, and the default is 2.
 - If a model fails, its publishers go on, and its readers fail with `:publisher_stopped` at the
-  first window that it didn't finish. `cores.each` only reports the first failure that reaches it,
-  which may be a reader's, so log a model's own failure on its thread.
+  first window that it didn't finish. That error holds a `Stoppage`, with the `grid`, its
+  `publisher`, the model with which the failure began (`cause`), and the start of the step in which
+  that model stopped (`stopped_at`). It reads:
+
+      sea has stopped publishing temperature; the failure began with air, in its step at 2400s
+
+- A model that stops in a step in which a read failed that way passes on the cause of the first such
+  read. Any other is its own cause, even if it panicked, was canceled or passed a deadline.
+  `cores.each` only reports the first failure that reaches it, which may be a reader's. That says
+  which model failed but not why, so log a model's own failure on its thread.
 
 ## What's proved
 
@@ -116,6 +124,11 @@ These hold for any models, steps and lags. The numbers are those of the rules in
    finds one that's at most a step of the publisher's, or else the models could get stuck if it
    alone were any shorter. That's never more than the sum of all the models' steps, and at most
    `run_ahead` steps are added. A publisher is only told to make a new grid when there's no spare.
+8. **A read that fails for a stopped publisher names where that began** (hub.stet). It gives the
+   grid, the publisher, and the publisher's cause or else the publisher itself. However long the
+   chain, that's a model which has ended without taking on a cause, and the time is the start of the
+   first step that the hub didn't see it finish. A running model takes on the cause of its first
+   read that fails that way, and of no other. Once it has ended, its step and its cause never change.
 
 ## Where the proofs stop
 
@@ -123,20 +136,21 @@ Each proof is about one call, or about counts of steps, and none is about thread
 them up, and are only tested:
 
 - **All of running.stet:** waiting, passing the lent grids on to be combined, filling the spare that
-  was offered, and telling the hub when a model fails, panics or is canceled. So are the lock, and
-  that a wake reaches its thread.
+  was offered, and telling the hub when a model finishes a step, fails, panics or is canceled. So
+  are the lock, and that a wake reaches its thread.
 - **Parts of setup.stet.** It's proved that the check is given consistent steps, and that a feed's
   readers are its inputs, with their timings and the leads that it's handed, and that it has its
   own publisher and initial grid. Recording each declaration as it was made, and passing the
-  check's leads to the feeds, are tested.
+  check's leads and the models' names and steps to the hub, are tested.
 - **The circle as it's shown:** its names, and that its times are just where the models would stop.
 - **That the check plays the shortest cycle.** A longer one would only be slower.
 
 The tests run random networks of models beside a plain coupler (tests/worlds.tests). They compare
-every value, every circle, and the moment at which each read and publish is let go, with and without
-models that stop at random points. They also try threads in simulated orders, and count the grids
-that a run allocates. On real threads, test/full_size.stet passes 2.3 GB of grids through about
-130 MB of memory.
+every value, every circle, every failed read's cause, and the moment at which each read and publish
+is let go, with and without models that stop at random points. They also try threads in simulated
+orders, and count the grids that a run allocates. On real threads, test/full_size.stet passes 2.3 GB
+of grids through about 130 MB of memory, and test/first_failure.stet has a failure race its
+readers'.
 
 ## What's checked as it runs
 

@@ -22,10 +22,21 @@ internal data Feed { name: Text, publisher: Notify, readers: List<Notify>, histo
 // One reader of one feed, by their positions.
 internal data Tap { feed: Size, reader: Size }
 
+// A read needed more of `grid` than `publisher` made before it stopped. The failure began with the
+// model `cause`, which may be the publisher, in its step that starts at `stopped_at`.
+pub data Stoppage { grid: Text, publisher: Text, cause: Text, stopped_at: Duration }
+
+Stoppage is Shown {
+  fn text(self) -> Text {
+    "{@publisher} has stopped publishing {@grid}; "
+      + "the failure began with {@cause}, in its step at {@stopped_at}"
+  }
+}
+
 // Each case that has a Text holds the name of the grid, and `overflow` also has the cell.
 pub type RunError =
   | interrupted
-  | publisher_stopped(Text)
+  | publisher_stopped(Stoppage)
   | overflow(Text, Int)
   | wrong_size(Text)
   | wrong_model(Text)
@@ -38,7 +49,7 @@ RunError is Shown {
   fn text(self) -> Text {
     match self {
       :interrupted => "the model was canceled, or passed its deadline"
-      :publisher_stopped(name) => "the model that publishes {name} has stopped"
+      :publisher_stopped(stoppage) => "{stoppage}"
       :overflow(name, cell) => "the total of {name} in cell {cell} doesn't fit in an Int"
       :wrong_size(name) => "{name} was declared with another number of cells"
       :wrong_model(name) => "this handle for {name} belongs to another model"
@@ -50,12 +61,52 @@ RunError is Shown {
   }
 }
 
-type Phase = not_begun | running | ended
+internal type Phase = not_begun | running | ended
 
-pub port type Hub { phases: Map<Notify, Phase>, feeds: List<Feed> }
+// How far a model has got. `turn` is the step that it's in, or that it stopped in. Once one of its
+// reads has failed for a stopped publisher, `cause` is the model with which that failure began.
+internal data Progress {
+  name: Text,
+  step: Duration,
+  phase: Phase = :not_begun,
+  turn: Int = 0,
+  cause: Notify? = none,
+}
+
+pub port type Hub { models: Map<Notify, Progress>, feeds: List<Feed> }
   // A model that has ended holds nobody up, from then on.
-  claim every model, phase in @phases {
-    phase != :ended or every feed in @feeds { feed.is_free_of(model) }
+  claim every model, progress in @models {
+    progress.phase != :ended or every feed in @feeds { feed.is_free_of(model) }
+  }
+
+  // However long the chain of readers, a cause is a model that has ended, and had no cause but
+  // itself.
+  claim every _, progress in @models {
+    if progress.cause is some(cause) {
+      @models.get(cause) is some(origin) and origin.phase == :ended and origin.cause is none
+    }
+  }
+
+  claim every feed in @feeds {
+    if feed.history.is_closed { @models.get(feed.publisher)?.phase == :ended }
+  }
+
+  // Where a model stopped, and why, never changes afterward.
+  claim every method {
+    every model, before in old @models {
+      @models.get(model) is some(after) and after.follows(before)
+    }
+  }
+
+  // A model only moves by finishing a step, and only gets a cause from a read.
+  claim every method except [finish_step] {
+    every model, before in old @models { @models.get(model)?.turn == before.turn }
+  }
+
+  claim every method except [lend] {
+    every model, before in old @models {
+      @models.get(model) is some(after) and after.cause == before.cause
+    }
   }
 
   // A reader only moves when it reads or ends, and a feed is only closed when a model ends.
@@ -66,6 +117,10 @@ pub port type Hub { phases: Map<Notify, Phase>, feeds: List<Feed> }
   claim every method except [end_run] {
     every at, feed in old @feeds { @feeds[at].history.is_closed == feed.history.is_closed }
   }
+
+spec fn Progress.follows(self, before: Progress) -> Bool {
+  @name == before.name and @step == before.step and (before.phase != :ended or self == before)
+}
 
 // Whether a feed expects no more grids from a model, and no more reads in its steps.
 spec fn Feed.is_free_of(self, model: Notify) -> Bool {
@@ -82,34 +137,37 @@ spec fn Feed.has_only_lost(self, model: Notify, before: Feed) -> Bool {
     }
 }
 
-internal fn Hub.new(models: [Notify], take feeds: List<Feed>) -> Hub {
-  Hub { phases: Map.of(models, model => (model, Phase.not_begun)), feeds }
+internal fn Hub.new(take models: Map<Notify, Progress>, take feeds: List<Feed>) -> Hub {
+  require models.all((_, progress) => progress.phase == :not_begun and progress.cause is none)
+  require feeds.all(feed => not feed.history.is_closed)
+
+  Hub { models, feeds }
 }
 
 internal fn Hub.begin_run(edit self, model: Notify) fails RunError {
-  edit phase = @phases.get(model) else fail :wrong_exchange
-  if phase != :not_begun { fail :already_run }
-  phase = :running
+  edit progress = @models.get(model) else fail :wrong_exchange
+  if progress.phase != :not_begun { fail :already_run }
+  progress.phase = :running
 }
 
 // Releases everyone who's waiting for a model, whether or not it took all of its steps.
 internal fn Hub.end_run(edit self, model: Notify) uses tasks {
-  claim @phases.get(model) == :ended
-  claim every key, _ in @phases { wake(key) called }
+  claim @models.get(model)?.phase == :ended
+  claim every key, _ in @models { wake(key) called }
   claim every at, feed in old @feeds { @feeds[at].has_only_lost(model, feed) }
 
-  @phases[model] = :ended
+  @models[model].phase = :ended
   for at in 0..@feeds.size {
     invariant every done in 0..at { @feeds[done].is_free_of(model) }
     invariant every done in 0..at { @feeds[done].has_only_lost(model, (old @feeds)[done]) }
-    invariant every other, phase in old @phases {
-      phase != :ended or every feed in @feeds { feed.is_free_of(other) }
+    invariant every other, progress in old @models {
+      progress.phase != :ended or every feed in @feeds { feed.is_free_of(other) }
     }
 
     @feeds[at].release(model)
   }
 
-  for key, _ in @phases { wake(key) }
+  for key, _ in @models { wake(key) }
 }
 
 fn Feed.release(edit self, model: Notify) {
@@ -138,13 +196,25 @@ fn Feed.release(edit self, model: Notify) {
 
 // A model that waited for a remainder in its last step could hold up the very grids that it wants.
 internal fn Hub.check_ended(self, model: Notify, tap: Tap) fails RunError {
-  phase = @phases.get(model) else fail :wrong_exchange
-  if phase != :ended { fail :out_of_turn(@feeds[tap.feed].name) }
+  progress = @models.get(model) else fail :wrong_exchange
+  if progress.phase != :ended { fail :out_of_turn(@feeds[tap.feed].name) }
+}
+
+// Moves a model on to its next step, unless it has left something out of this one.
+internal fn Hub.finish_step(edit self, model: Notify) fails RunError {
+  require @models.get(model)?.phase == :running
+
+  claim every key, before in old @models {
+    @models.get(key)?.turn == before.turn + Int(succeeds and key == model)
+  }
+
+  @check_step(model, @models[model].turn)
+  @models[model].turn += 1
 }
 
 // Fails unless a model has read and published all of its grids for a step. The check for deadlock
 // relies on that.
-internal fn Hub.check_step(self, model: Notify, turn: Int) fails RunError {
+fn Hub.check_step(self, model: Notify, turn: Int) fails RunError {
   claim succeeds == every feed in @feeds {
     (feed.publisher != model or feed.history.newest > turn) and every at, key in feed.readers {
       key != model or (feed.history.readers.get(at) is some(reader) and reader.turn > turn)
@@ -174,7 +244,7 @@ internal fn Hub.find_room(edit self, model: Notify, feed: Size, turn: Int) -> Ro
   }
 
   claim if succeeds and result is some(:new) { before.spares.is_empty() }
-  claim succeeds == (@phases.has(model) and before.newest == turn and not before.is_closed)
+  claim succeeds == (@models.has(model) and before.newest == turn and not before.is_closed)
 
   @check_publish(model, feed, turn)
   edit history = @feeds[feed].history
@@ -187,7 +257,7 @@ internal fn Hub.publish(edit self, model: Notify, feed: Size, turn: Int, take gr
     fails RunError uses tasks {
   // The grid is stored as the one for this step.
   spec before = (old @feeds)[feed].history
-  claim succeeds == (@phases.has(model) and before.newest == turn and not before.is_closed)
+  claim succeeds == (@models.has(model) and before.newest == turn and not before.is_closed)
   claim if succeeds {
     after = @feeds[feed].history
     after.newest == turn + 1
@@ -218,10 +288,10 @@ internal fn Hub.publish(edit self, model: Notify, feed: Size, turn: Int, take gr
 }
 
 // Returns the grids for a read, or none if the reader has to wait for them.
-internal fn Hub.lend(self, model: Notify, tap: Tap, turn: Int) -> List<Grid>? fails RunError {
+internal fn Hub.lend(edit self, model: Notify, tap: Tap, turn: Int) -> List<Grid>? fails RunError {
   // It only waits for grids that the read draws on, and never for a publisher that has stopped.
-  spec history = @feeds[tap.feed].history
-  claim if not @phases.has(model) or history.readers[tap.reader].turn != turn {
+  spec history = (old @feeds)[tap.feed].history
+  claim if not @models.has(model) or history.readers[tap.reader].turn != turn {
     fails
   } else if history.is_ready(tap.reader) {
     succeeds and identical(result, some(history.lend(tap.reader)))
@@ -231,18 +301,57 @@ internal fn Hub.lend(self, model: Notify, tap: Tap, turn: Int) -> List<Grid>? fa
     succeeds and result is none
   }
 
+  // That failure names the publisher's cause, or else the publisher, and the step that it stopped
+  // in.
+  spec source = (old @feeds)[tap.feed]
+  claim if fails :publisher_stopped(stoppage) {
+    cause = (old @models)[source.publisher].cause else source.publisher
+    origin = (old @models)[cause]
+    origin.phase == :ended
+      and origin.cause is none
+      and stoppage.grid == source.name
+      and stoppage.publisher == (old @models)[source.publisher].name
+      and stoppage.cause == origin.name
+      and stoppage.stopped_at == origin.step * origin.turn
+  }
+
+  // A running model takes on the cause of its first read that fails that way, and of no other.
+  claim every key, before in old @models {
+    is_first = key == model and before.phase == :running and before.cause is none
+    @models[key].cause
+      == if is_first and fails :publisher_stopped(_) {
+        some((old @models)[source.publisher].cause else source.publisher)
+      } else {
+        before.cause
+      }
+  }
+
   @check_read(model, tap, turn)
   feed = @feeds[tap.feed]
   if feed.history.is_ready(tap.reader) { return feed.history.lend(tap.reader) }
-  if feed.history.is_closed { fail :publisher_stopped(feed.name) }
-  none
+  if not feed.history.is_closed { return none }
+
+  publisher = @models[feed.publisher]
+  cause = publisher.cause else feed.publisher
+  origin = @models[cause]
+  stoppage = Stoppage {
+    grid: feed.name,
+    publisher: publisher.name,
+    cause: origin.name,
+    stopped_at: origin.step * origin.turn,
+  }
+
+  // This read can never succeed, so the reader will stop in this step, whatever it does next.
+  edit reader = @models[model]
+  if reader.phase == :running and reader.cause is none { reader.cause = cause }
+  fail :publisher_stopped(stoppage)
 }
 
 internal fn Hub.finish_read(edit self, model: Notify, tap: Tap, turn: Int) fails RunError
     uses tasks {
   // Each read counts once, and uses up no other reader's turn.
   spec before = (old @feeds)[tap.feed].history
-  claim succeeds == (@phases.has(model) and before.readers[tap.reader].turn == turn)
+  claim succeeds == (@models.has(model) and before.readers[tap.reader].turn == turn)
   claim if succeeds {
     every position, feed in @feeds {
       every at, reader in feed.history.readers {
@@ -267,13 +376,13 @@ internal fn Hub.finish_read(edit self, model: Notify, tap: Tap, turn: Int) fails
 }
 
 fn Hub.check_publish(self, model: Notify, feed: Size, turn: Int) fails RunError {
-  if not @phases.has(model) { fail :wrong_exchange }
+  if not @models.has(model) { fail :wrong_exchange }
   history = @feeds[feed].history
   if history.is_closed or history.newest != turn { fail :out_of_turn(@feeds[feed].name) }
 }
 
 fn Hub.check_read(self, model: Notify, tap: Tap, turn: Int) fails RunError {
-  if not @phases.has(model) { fail :wrong_exchange }
+  if not @models.has(model) { fail :wrong_exchange }
   reader = @feeds[tap.feed].history.readers[tap.reader]
   if reader.turn != turn { fail :out_of_turn(@feeds[tap.feed].name) }
 }

@@ -12,6 +12,7 @@ pub locked port Exchange = Hub
 
 pub type Hub = hub.Hub
 pub type RunError = hub.RunError
+pub type Stoppage = hub.Stoppage
 
 // One step of one model's clock. Steps are numbered from 0.
 pub type Step {
@@ -28,13 +29,14 @@ unique type Running { model: Notify } cleanup Exchange.end_run(model)
 // inputs and publish all of its grids, once each and in any order.
 //
 // If a step fails, the model stops for good. Its readers still get each window that it had
-// finished, and fail with `:publisher_stopped` at the first that it hadn't.
-pub fn Model.run<E>(self, take_step: fn(Step) fails E) fails E | RunError uses Exchange {
+// finished, and fail with `:publisher_stopped` at the first that it hadn't. That names the model
+// with which the failure began, which is this one unless one of its own reads failed that way.
+pub fn Model.run<E>(self, take_step: fn(Step) fails E | RunError) fails E | RunError uses Exchange {
   Exchange.begin_run(@key)
   _running = Running { model: @key }
   for index in 0..@step_count {
     take_step(Step { index, start: @step * index, end: @step * (index + 1), model: @key })
-    Exchange.check_step(@key, index)
+    Exchange.finish_step(@key)
   }
 }
 

@@ -6,7 +6,7 @@ import tasks { Notify }
 import ./core/history { History, Reader }
 import ./core/rehearsal { Link, Stall }
 import ./core/timing { Rule, Timing }
-import ./hub { Feed, Tap }
+import ./hub { Feed, Progress, Tap }
 
 // The declarations for one run. Each method returns a handle, which any thread can use.
 pub unique type Setup {
@@ -171,7 +171,7 @@ pub fn Setup.check(self) fails Deadlock { _ = @rehearse() }
 pub fn Setup.start(take self, run_ahead: Size = 2) -> Hub fails Deadlock {
   leads = @rehearse()
   Hub.new(
-    @models.map(model => model.key),
+    Map.of(@models, model => (model.key, Progress { name: model.name, step: model.step })),
     @outputs.map(output => @feed_for(output, leads, run_ahead)),
   )
 }

@@ -2,21 +2,16 @@
 // failures get there first. Whichever one the program reports has to point to that model.
 
 import cores
-import coupler { Exchange, RunError, Setup }
+import coupler { Exchange, RunError, Setup, Stoppage }
 
 data BlewUp {}
-data CauseHidden { said: Text }
 
 fn main() {
   for _ in 0..200 {
     forecast() catch error {
       match error {
         BlewUp(_) => continue
-        RunError(failure) => {
-          said = "{failure}"
-          if said.ends_with("began with air, in its step at 2400s") { continue }
-          fail CauseHidden { said }
-        }
+        RunError(:publisher_stopped(Stoppage { cause: "air", stopped_at: 40m, .. })) => continue
         else => fail error
       }
     }

@@ -1,6 +1,6 @@
 // What happens when a model stops early, or uses its handles wrongly.
 
-import coupler { Amount, AmountInput, Exchange, Model, Setup, Step }
+import coupler { Amount, AmountInput, Exchange, Model, Setup, Step, Stoppage }
 import sim
 import tasks
 
@@ -22,6 +22,10 @@ fn Pair.soak(self, edit received: List<Int>) {
   })
 }
 
+fn air_stopped_at(stopped_at: Duration) -> Stoppage {
+  Stoppage { grid: "rain", publisher: "air", cause: "air", stopped_at }
+}
+
 test "a reader gets what a failed publisher left, and then hears that it stopped" {
   var setup = Setup.new(2h), received = List<Int>()
   pair = declare(edit setup)
@@ -30,7 +34,7 @@ test "a reader gets what a failed publisher left, and then hears that it stopped
       only: [],
       () => tasks.all(
         () => {
-          expect pair.soak(edit received) fails :publisher_stopped("rain")
+          expect pair.soak(edit received) fails :publisher_stopped(air_stopped_at(50m))
         },
         () => pair.air.run(step => {
           if step.index == 5 { fail BlewUp {} }
@@ -50,7 +54,7 @@ test "a publisher that panics doesn't leave its reader waiting" {
   with Exchange = setup.start() {
     _ = tasks.all(
       () => {
-        expect pair.soak(edit received) fails :publisher_stopped("rain")
+        expect pair.soak(edit received) fails :publisher_stopped(air_stopped_at(0m))
       },
       () => tasks.isolated(() => pair.air.run(_ => panic("a bug"))) catch tasks.StopReport(_) {},
     )
@@ -87,7 +91,7 @@ test "a publisher that's canceled as it waits for room doesn't leave its reader 
           pair.rain_on_soil.read(step, edit cells)
           received.push(cells[0])
           _ = tasks.sleep(1m)
-        }) fails :publisher_stopped("rain")
+        }) fails :publisher_stopped(air_stopped_at(40m))
       },
       () => tasks.race(
         () => {

@@ -2,7 +2,7 @@
 
 import cores
 import coupler {
-  Amount, AmountInput, Exchange, Field, FieldInput, Model, RunError, Setup, Step, Wait,
+  Amount, AmountInput, Exchange, Field, FieldInput, Model, RunError, Setup, Step, Stoppage, Wait,
 }
 import random
 import sim
@@ -192,9 +192,13 @@ fn expect_true_causes(world: World, diaries: [Diary]) -> List<Int> {
     need = world.needs[at]
     models = trail(world, diaries, need.publisher)
     cause = models[models.size - 1]
-    expect "{error}"
-      == "{need.publisher} has stopped publishing {grid_name(need)}; "
-        + "the failure began with {cause}, in its step at {diaries[cause].last_step}"
+    expect error == :publisher_stopped(Stoppage {
+      grid: grid_name(need),
+      publisher: "{need.publisher}",
+      cause: "{cause}",
+      stopped_at: diaries[cause].last_step,
+    })
+
     lengths.push(models.size)
   }
 
@@ -324,11 +328,11 @@ fn random_chain(edit rng: random.Rng) -> World {
   World { steps, needs, length: 24 }
 }
 
-test "a failed read names the model and the step where it began, in 300 chains of readers" {
+test "a failed read names the model and the step where it began, in 1,000 chains of readers" {
   set_time_limit(120s)
   sim.set_max_delay(0ms)
   var lengths = List<Int>()
-  for seed in 0..300 {
+  for seed in 0..1000 {
     var rng = random.new(seed)
     world = random_chain(edit rng)
     var setup = Setup.new(world.length * 1s)
