@@ -13,7 +13,13 @@ pub data Call { act: Act, began: Moment, ended: Moment, cell: F64?, error: RunEr
 
 // What one model did, in order, and when its `run` ended. `last_step` is the start of the last step
 // that it began, and `first_failed` is the Need of the first read that failed in a step.
-pub data Diary { calls: List<Call>, stopped_at: Moment, last_step: Duration, first_failed: Size? }
+pub data Diary {
+  calls: List<Call>,
+  stopped_at: Moment,
+  last_step: Duration,
+  first_failed: Size?,
+  failure: RunError?,  // What the coupler failed its `run` with.
+}
 
 fn Diary.calls_to(self, act: Act) -> List<Call> { @calls.filter(call => call.act == act) }
 

@@ -19,12 +19,14 @@ type Duty =
 
 // A model with a `last_pause` blows up after that many pauses. There's one before each duty, and
 // one at the end of each step. A stubborn one carries on with its step after a read has failed.
+// `forgotten` has the Needs whose remainders it never asks for.
 data Member {
   position: Size,
   model: Model,
   duties: List<Duty>,
   last_pause: Int? = none,
   is_stubborn: Bool = false,
+  forgotten: List<Size> = [],
 }
 
 data BlewUp {}
@@ -125,9 +127,13 @@ fn Member.take_steps(self, seed: u32, edit calls: List<Call>, edit last_step: Du
 
 fn Member.play(self, seed: u32) -> Diary {
   var calls = List<Call>(), last_step = 0s
+  var failure: RunError? = none
   @take_steps(seed, edit calls, edit last_step) catch error {
-    expect calls.any(call => call.cell is none)
-    expect if @is_stubborn { error is :skipped(_) } else { error is :publisher_stopped(_) }
+    failure = error
+    if @forgotten.is_empty() {
+      expect calls.any(call => call.cell is none)
+      expect if @is_stubborn { error is :skipped(_) } else { error is :publisher_stopped(_) }
+    }
   }
 
   stopped_at = Clock.now()
@@ -139,10 +145,10 @@ fn Member.play(self, seed: u32) -> Diary {
 
   for duty in @duties {
     :read_amount(need, input) = duty else continue
-    @read_remainder(need, input, edit calls)
+    if not @forgotten.has(need) { @read_remainder(need, input, edit calls) }
   }
 
-  Diary { calls, stopped_at, last_step, first_failed }
+  Diary { calls, stopped_at, last_step, first_failed, failure }
 }
 
 fn Member.read_remainder(self, need: Size, input: AmountInput, edit calls: List<Call>) {
@@ -312,6 +318,45 @@ test "that holds for 1,000 worlds, in which plenty of readers are waiting as the
   }
 
   expect released > 50
+}
+
+// Each remainder has an even chance of being forgotten. Returns how many models failed.
+fn try_forgetful_world(seed: u32) -> Int {
+  world = random_world(seed)
+  var setup = Setup.new(world.length * 1s), rng = random.new(~seed)
+  var members = declare(edit setup, world)
+  for at, need in world.needs {
+    if need.rule == :accumulate and rng.below(2) == 0 { members[need.reader].forgotten.push(at) }
+  }
+
+  hub = setup.start(run_ahead: 0) catch _ { return 0 }
+  diaries = with Exchange = hub { tasks.map(members, member => member.play(seed)) }
+  for at, need in world.needs {
+    diary = diaries[need.reader]
+    if need.rule != :accumulate or diary.failure is not none { continue }
+    var published = 0
+    for n in 1..=members[need.publisher].model.step_count { published += value(need.publisher, n) }
+    expect diary.cells_read(at).sum() == F64(published)
+  }
+
+  // Just those fail that left something behind a lag, whatever it was.
+  for model, diary in diaries {
+    has_left_some = members[model].forgotten.any(at => world.needs[at].lag > 0)
+    expect (diary.failure is not none) == has_left_some
+  }
+
+  diaries.count(diary => diary.failure is not none)
+}
+
+test "a model that ends without a failure has received all that was published" (seed: u32) {
+  _ = try_forgetful_world(seed)
+}
+
+test "that holds for 500 worlds, in which plenty of models forget a remainder" {
+  set_time_limit(120s)
+  var failed = 0
+  for seed in 0..500 { failed += try_forgetful_world(u32(seed)) }
+  expect failed > 30
 }
 
 // Each model reads the one before it, and maybe some other earlier ones, so failures travel far.
