@@ -15,8 +15,6 @@
 - **Should a reader get the last of a failed publisher's rain?** Here a read gets its whole window
   or fails, so what was published in a window that was never finished isn't delivered. A last call
   could hand that over, as `read_remainder` does.
-- **Should a remainder have to be read?** Here a reader with a lag that never calls `read_remainder`
-  goes without that rain, and nothing says so. Its last step's read could include it instead.
 - **May a model publish before it reads, to break a circle?** Here the deadlock check assumes that
   all that a step publishes depends on all that it reads, so such a circle is refused. Allowing it
   would take a declared order for each model's calls.
@@ -36,6 +34,8 @@
    `run_ahead`, a publisher's lead over a reader is only more than a step if the run needs that.
 8. When a read fails because a publisher stopped, it names the model and the step at which that
    began, however long the chain of readers is.
+9. If every model ends without a failure, every reader of an amount has received exactly what was
+   published.
 
 ## Other rules
 - Times are exact to a microsecond. A lag can't be negative, but may be longer than the run.
@@ -45,7 +45,10 @@
 - When a window cuts a step, the amount that has fallen so far is rounded toward zero, and a later
   read gets the rest. Amounts may be negative, as evaporation is.
 - The grids for a remainder are kept until it's read, or the exchange ends. A reader that stops
-  before its last step's read gives up its remainder.
+  before its last step's read gives up its remainder. One that fails after that read can still ask
+  for it, with a `Step` that it kept.
+- A remainder whose read failed still counts as unread. If several are unread, one is named. With no
+  lag, a remainder may be asked for, and is all zeros.
 - A call that fails doesn't use up its turn, so an interrupted one can be made again. After an
   overflow, the reader's own cells are partly overwritten.
 - A model that fails after it has published in a step has stopped in that step, not the next.

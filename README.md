@@ -31,10 +31,11 @@ fn main() {
         soil.run(step => {
           rain_on_soil.read(step, edit fallen)
           Console.print("{fallen[0]}")
+          if step.is_last {
+            rain_on_soil.read_remainder(step, edit fallen)  // This is what the lag held back.
+            Console.print("{fallen[0]}")
+          }
         })
-
-        rain_on_soil.read_remainder(edit fallen)  // This is what the lag held back.
-        Console.print("{fallen[0]}")
       }
     })
   }
@@ -70,7 +71,9 @@ the two can compute at the same time, and models that all read that way never de
   the others waiting, until a cancel or a deadline such as `tasks.within`.
 - In each step, read every input and publish every grid once, in any order. Anything else fails
   with a `RunError`.
-- After `run`, call `read_remainder` on each amount that has a lag, to get what the lag held back.
+- In the last step (`step.is_last`), after its reads and publishes, call `read_remainder` on each
+  amount that has a lag, to get what the lag held back. Otherwise `run` fails with
+  `:unread_remainder`, which names the reader and the amount, even if no rain fell.
 - `publish` copies your cells, and `publish_by` computes them straight into a recycled grid. Both
   wait if the publisher is too far ahead of a reader. `setup.start(run_ahead: n)` allows `n` steps
   more than the check found necessary, and the default is 2.
@@ -129,13 +132,18 @@ These hold for any models, steps and lags. The numbers are those of the rules in
    chain, that's a model which has ended without taking on a cause, and the time is the start of the
    first step that the hub didn't see it finish. A running model takes on the cause of its first
    read that fails that way, and of no other. Once it has ended, its step and its cause never change.
+9. **A model's `run` only succeeds once its remainders have been checked** (running.stet, hub.stet).
+   For a model that has read in all of its steps, the check passes just when no grid bears on a read
+   that it has yet to make, and otherwise names it and such an amount. A running model may only wait
+   for a remainder once it has made all of its last step's reads and publishes. That the reads then
+   add up is rule 1. The whole way from a published unit to a successful `run` is only tested.
 
 ## Where the proofs stop
 
 Each proof is about one call, or about counts of steps, and none is about threads. These parts join
 them up, and are only tested:
 
-- **All of running.stet:** waiting, passing the lent grids on to be combined, filling the spare that
+- **Nearly all of running.stet:** waiting, passing the lent grids on to be combined, filling the spare that
   was offered, and telling the hub when a model finishes a step, fails, panics or is canceled. So
   are the lock, and that a wake reaches its thread.
 - **Parts of setup.stet.** It's proved that the check is given consistent steps, and that a feed's
@@ -156,6 +164,7 @@ readers'.
 
 - Each call's grid size, model and turn, and that a step has made all of its reads and publishes.
   The proof of rule 3 is about steps that do.
+- That a model has read its remainders, as its `run` ends.
 - That a total fits in an Int.
 - That a grid is only stored after room was reserved for it, which the limit in rule 7 relies on,
   and that a read is given as many grids as it has weights or portions. Only a bug in this package

@@ -33,7 +33,8 @@ Stoppage is Shown {
   }
 }
 
-// Each case that has a Text holds the name of the grid, and `overflow` also has the cell.
+// Each case that has a Text holds the name of the grid. `overflow` also has the cell, and
+// `unread_remainder` has the reader's name first.
 pub type RunError =
   | interrupted
   | publisher_stopped(Stoppage)
@@ -42,6 +43,7 @@ pub type RunError =
   | wrong_model(Text)
   | out_of_turn(Text)
   | skipped(Text)
+  | unread_remainder(Text, Text)
   | already_run
   | wrong_exchange
 
@@ -55,6 +57,8 @@ RunError is Shown {
       :wrong_model(name) => "this handle for {name} belongs to another model"
       :out_of_turn(name) => "{name} was read or published twice, or before it was due"
       :skipped(name) => "a step ended without reading or publishing {name}"
+      :unread_remainder(reader, name) =>
+        "{reader} ended its last step without reading the remainder of {name}"
       :already_run => "a model can only be run once"
       :wrong_exchange => "the Exchange was started from another setup"
     }
@@ -194,10 +198,53 @@ fn Feed.release(edit self, model: Notify) {
   }
 }
 
-// A model that waited for a remainder in its last step could hold up the very grids that it wants.
-internal fn Hub.check_ended(self, model: Notify, tap: Tap) fails RunError {
+// A model that waited for a remainder while it still had something to read or publish could hold up
+// the very grids that it wants.
+internal fn Hub.check_remainder_due(self, model: Notify, tap: Tap, last_turn: Int) fails RunError {
+  claim succeeds
+    == (@models.get(model) is some(progress)
+      and (progress.phase == :ended or @has_made_calls(model, last_turn)))
+
   progress = @models.get(model) else fail :wrong_exchange
-  if progress.phase != :ended { fail :out_of_turn(@feeds[tap.feed].name) }
+  if progress.phase == :ended { return }
+  @check_step(model, last_turn) catch _ { fail :out_of_turn(@feeds[tap.feed].name) }
+}
+
+// Fails if a model that has taken all of its steps has left anything behind a lag.
+internal fn Hub.check_remainders(self, model: Notify) fails RunError {
+  require @models.has(model)
+
+  // It passes just when none of the model's inputs has a read left that any grid bears on.
+  claim if @has_read_in_every_step(model) {
+    succeeds == not any feed in @feeds { feed.owes(model) }
+  }
+
+  claim if fails and @has_read_in_every_step(model) {
+    fails :unread_remainder(reader, name)
+      and reader == @models[model].name
+      and any feed in @feeds { feed.name == name and feed.owes(model) }
+  }
+
+  for feed in @feeds {
+    for at, key in feed.readers {
+      reader = feed.history.readers[at]
+      if key == model and reader.has_unread_remainder() {
+        fail :unread_remainder(@models[model].name, feed.name)
+      }
+    }
+  }
+}
+
+spec fn Hub.has_read_in_every_step(self, model: Notify) -> Bool {
+  every feed in @feeds {
+    every at, reader in feed.history.readers {
+      feed.readers.get(at) != model or reader.is_past_its_steps()
+    }
+  }
+}
+
+spec fn Feed.owes(self, model: Notify) -> Bool {
+  any at, reader in @history.readers { @readers.get(at) == model and reader.is_owed() }
 }
 
 // Moves a model on to its next step, unless it has left something out of this one.
@@ -215,16 +262,20 @@ internal fn Hub.finish_step(edit self, model: Notify) fails RunError {
 // Fails unless a model has read and published all of its grids for a step. The check for deadlock
 // relies on that.
 fn Hub.check_step(self, model: Notify, turn: Int) fails RunError {
-  claim succeeds == every feed in @feeds {
-    (feed.publisher != model or feed.history.newest > turn) and every at, key in feed.readers {
-      key != model or (feed.history.readers.get(at) is some(reader) and reader.turn > turn)
-    }
-  }
+  claim succeeds == @has_made_calls(model, turn)
 
   for feed in @feeds {
     if feed.publisher == model and feed.history.newest <= turn { fail :skipped(feed.name) }
     for at, reader in feed.readers {
       if reader == model and feed.history.readers[at].turn <= turn { fail :skipped(feed.name) }
+    }
+  }
+}
+
+spec fn Hub.has_made_calls(self, model: Notify, turn: Int) -> Bool {
+  every feed in @feeds {
+    (feed.publisher != model or feed.history.newest > turn) and every at, key in feed.readers {
+      key != model or (feed.history.readers.get(at) is some(reader) and reader.turn > turn)
     }
   }
 }

@@ -19,6 +19,7 @@ pub type Step {
   pub readonly index: Int,
   pub readonly start: Duration,
   pub readonly end: Duration,
+  pub readonly is_last: Bool,
   model: Notify,
 }
 
@@ -26,18 +27,24 @@ pub type Step {
 unique type Running { model: Notify } cleanup Exchange.end_run(model)
 
 // Calls `take_step` for each of the model's steps. In each, it has to read all of the model's
-// inputs and publish all of its grids, once each and in any order.
+// inputs and publish all of its grids, once each and in any order. The last step then has to read
+// the remainder of each amount that has a lag, or this fails with `:unread_remainder`.
 //
 // If a step fails, the model stops for good. Its readers still get each window that it had
 // finished, and fail with `:publisher_stopped` at the first that it hadn't. That names the model
 // with which the failure began, which is this one unless one of its own reads failed that way.
 pub fn Model.run<E>(self, take_step: fn(Step) fails E | RunError) fails E | RunError uses Exchange {
+  claim if succeeds { Exchange.check_remainders(@key) returned _ }
+
   Exchange.begin_run(@key)
   _running = Running { model: @key }
   for index in 0..@step_count {
-    take_step(Step { index, start: @step * index, end: @step * (index + 1), model: @key })
+    is_last = index == @step_count - 1
+    take_step(Step { index, start: @step * index, end: @step * (index + 1), is_last, model: @key })
     Exchange.finish_step(@key)
   }
+
+  Exchange.check_remainders(@key)
 }
 
 // Publishes a copy of `cells` as this step's grid. It waits if a reader is too far behind.
@@ -84,9 +91,12 @@ pub fn AmountInput.read(self, step: Step, edit cells: [Int]) fails RunError uses
 }
 
 // Sets `cells` to what the lag kept from the reader's last steps, so that all of its reads add up
-// to all that was published. Call it once, after the reader's `run` has returned.
-pub fn AmountInput.read_remainder(self, edit cells: [Int]) fails RunError uses Exchange, tasks {
-  Exchange.check_ended(@input.reader.key, @input.tap)
+// to all that was published. Call it once, in the last step, after all of that step's reads and
+// publishes. It waits until the publisher has published the whole run.
+pub fn AmountInput.read_remainder(self, step: Step, edit cells: [Int]) fails RunError
+    uses Exchange, tasks {
+  @input.check_step(step)
+  Exchange.check_remainder_due(@input.reader.key, @input.tap, @input.reader.step_count - 1)
   @read_turn(@input.reader.step_count, edit cells)
 }
 

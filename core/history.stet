@@ -85,6 +85,26 @@ pub fn Reader.has_steps_left(self) -> Bool {
   @turn < @timing.length / @timing.reader_step
 }
 
+// After a reader's last step, whether it has yet to read what its lag held back.
+pub fn Reader.has_unread_remainder(self) -> Bool {
+  claim if @is_past_its_steps() { result == @is_owed() }
+
+  prove if @is_past_its_steps() and @timing.lag > 0 and not @is_done() {
+    @timing.draws_on(@turn, @timing.length.ceil_div(@timing.publisher_step))
+  }
+
+  @timing.lag > 0 and not @is_done()
+}
+
+// Whether any grid has a bearing on a read that's still to come.
+pub spec fn Reader.is_owed(self) -> Bool {
+  any grid: Int { @wants(grid) }
+}
+
+pub spec fn Reader.is_past_its_steps(self) -> Bool {
+  @timing.length > 0 and @timing.length % @timing.reader_step == 0 and not @has_steps_left()
+}
+
 // A reader that has retired, or has only its remainder left, has room for every grid of the run.
 pub proof fn finished_reader_holds_nothing_up(reader: Reader, grid: Count) {
   require not reader.has_steps_left(), reader.timing.length % reader.timing.reader_step == 0

@@ -97,8 +97,12 @@ fn Soil.run(self) {
       millimeters = F64(total) / F64(cells) / 1000.0
       Console.print("  {hour}:00  {air[0].to_fixed(1)} C  {millimeters.to_fixed(2)} mm so far")
     }
+
+    if step.is_last {
+      @rain.read_remainder(step, edit rain)
+      total += rain.sum()
+    }
   })
 
-  @rain.read_remainder(edit rain)
-  Console.print("  rain that the soil received: {(total + rain.sum()).with_commas()}")
+  Console.print("  rain that the soil received: {total.with_commas()}")
 }

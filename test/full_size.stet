@@ -67,10 +67,12 @@ fn soak(soil: coupler.Model, rain: AmountInput, cells: Size) -> List<Int> {
   soil.run(step => {
     rain.read(step, edit fallen)
     for cell, amount in fallen { totals[cell] += amount }
+    if step.is_last {
+      rain.read_remainder(step, edit fallen)
+      for cell, amount in fallen { totals[cell] += amount }
+    }
   })
 
-  rain.read_remainder(edit fallen)
-  for cell, amount in fallen { totals[cell] += amount }
   totals
 }
 

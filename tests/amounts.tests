@@ -13,15 +13,14 @@ fn soil_gets(showers: [Int], soil_step: Duration, lag: Duration) -> List<Int> {
   var received = List<Int>(), cells = [0]
   with Exchange = setup.start() {
     _ = tasks.all(
-      () => {
-        soil.run(step => {
-          rain_on_soil.read(step, edit cells)
-          received.push(cells[0])
-        })
-
-        rain_on_soil.read_remainder(edit cells)
+      () => soil.run(step => {
+        rain_on_soil.read(step, edit cells)
         received.push(cells[0])
-      },
+        if step.is_last {
+          rain_on_soil.read_remainder(step, edit cells)
+          received.push(cells[0])
+        }
+      }),
       () => air.run(step => rain.publish(step, [showers[step.index]])),
     )
   }

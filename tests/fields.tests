@@ -83,18 +83,19 @@ test "a grid that's computed in place keeps nothing from the one that it recycle
 
       warmth.publish_by(step, cell => F64(cell * (step.index + 1)))
       rain.publish_by(step, cell => cell * (step.index + 1))
+      if step.is_last { last_rain.read_remainder(step, edit rain_before) }
     })
   }
 }
 
-test "a step knows its number and its times" {
-  var setup = Setup.new(1h), steps = List<(Int, Duration, Duration)>()
+test "a step knows its number, its times and whether it's the last" {
+  var setup = Setup.new(1h), steps = List<(Int, Duration, Duration, Bool)>()
   air = setup.model("air", 20m)
   with Exchange = setup.start() {
-    air.run(step => steps.push((step.index, step.start, step.end)))
+    air.run(step => steps.push((step.index, step.start, step.end, step.is_last)))
   }
 
-  expect steps == [(0, 0m, 20m), (1, 20m, 40m), (2, 40m, 1h)]
+  expect steps == [(0, 0m, 20m, false), (1, 20m, 40m, false), (2, 40m, 1h, true)]
 }
 
 test "a model can wait for several inputs at once, and each goes on when its own grid comes" {

@@ -158,6 +158,7 @@ test "nothing is read or published twice, and a refused call changes nothing" {
     air.run(step => {
       expect rain.publish(step, two_cells) fails :wrong_size("rain")
       expect rain_on_soil.read(step, edit cells) fails :wrong_model("rain")
+      expect rain_on_soil.read_remainder(step, edit cells) fails :wrong_model("rain")
       rain.publish(step, [step.index + 1])
       expect rain.publish(step, [100]) fails :out_of_turn("rain")
     })
@@ -165,15 +166,16 @@ test "nothing is read or published twice, and a refused call changes nothing" {
     soil.run(step => {
       expect rain_on_soil.read(step, edit two_cells) fails :wrong_size("rain")
       expect rain.publish(step, [100]) fails :wrong_model("rain")
+      expect rain_on_soil.read_remainder(step, edit cells) fails :out_of_turn("rain")
       rain_on_soil.read(step, edit cells)
       expect rain_on_soil.read(step, edit cells) fails :out_of_turn("rain")
-      expect rain_on_soil.read_remainder(edit cells) fails :out_of_turn("rain")
       expect cells == [1]
-    })
 
-    rain_on_soil.read_remainder(edit cells)
-    expect cells == [2]
-    expect rain_on_soil.read_remainder(edit cells) fails :out_of_turn("rain")
+      expect rain_on_soil.read_remainder(step, edit two_cells) fails :wrong_size("rain")
+      rain_on_soil.read_remainder(step, edit cells)
+      expect cells == [2]
+      expect rain_on_soil.read_remainder(step, edit cells) fails :out_of_turn("rain")
+    })
   }
 }
 
@@ -187,16 +189,15 @@ test "a step is no use once its model has stopped" {
 
     expect pair.rain.publish(steps[0], [1]) fails :out_of_turn("rain")
     expect pair.rain_on_soil.read(steps[1], edit cells) fails :out_of_turn("rain")
-    expect pair.rain_on_soil.read_remainder(edit cells) fails :out_of_turn("rain")
+    expect pair.rain_on_soil.read_remainder(steps[1], edit cells) fails :out_of_turn("rain")
   }
 }
 
 test "a model can't run on another setup's exchange" {
-  var setup = Setup.new(2h), cells = [0]
+  var setup = Setup.new(2h)
   pair = declare(edit setup)
   with Exchange = Setup.new(2h).start() {
     expect pair.air.run(_ => {}) fails :wrong_exchange
-    expect pair.rain_on_soil.read_remainder(edit cells) fails :wrong_exchange
   }
 }
 
@@ -212,6 +213,7 @@ test "a step can't read or publish through another setup's exchange" {
   with Exchange = Setup.new(2h).start() {
     expect pair.rain.publish(steps[0], [1]) fails :wrong_exchange
     expect pair.rain_on_soil.read(steps[1], edit cells) fails :wrong_exchange
+    expect pair.rain_on_soil.read_remainder(steps[1], edit cells) fails :wrong_exchange
   }
 }
 

@@ -107,11 +107,11 @@ fn record(edit calls: List<Call>, act: Act, call: fn() -> F64 fails RunError) {
 }
 
 // Each step does its duties in a new order, and some models are far slower than others.
-fn Member.take_steps(self, seed: u32, edit calls: List<Call>, edit last_step: Duration) {
+fn Member.take_steps(self, seed: u32, edit calls: List<Call>, edit steps: List<Step>) {
   var rng = random.new(Int(seed) + @position), duties = copy @duties, pauses = 0
   longest_pause = [1, 10, 1000][rng.below(3)]
   @model.run(step => {
-    last_step = step.start
+    steps.push(step)
     rng.shuffle(edit duties)
     for at in 0..=duties.size {
       _ = tasks.sleep(rng.below(longest_pause) * 1ms)
@@ -122,17 +122,29 @@ fn Member.take_steps(self, seed: u32, edit calls: List<Call>, edit last_step: Du
         if not @is_stubborn { fail error }
       }
     }
+
+    if not step.is_last or calls.any(call => call.cell is none) { return }
+    for duty in duties {
+      :read_amount(need, input) = duty else continue
+      @read_remainder(need, input, step, edit calls) catch error {
+        if not @is_stubborn { fail error }
+      }
+    }
   }) catch BlewUp(_) {}
 }
 
 fn Member.play(self, seed: u32) -> Diary {
-  var calls = List<Call>(), last_step = 0s
+  var calls = List<Call>(), steps = List<Step>()
   var failure: RunError? = none
-  @take_steps(seed, edit calls, edit last_step) catch error {
+  @take_steps(seed, edit calls, edit steps) catch error {
     failure = error
     if @forgotten.is_empty() {
       expect calls.any(call => call.cell is none)
-      expect if @is_stubborn { error is :skipped(_) } else { error is :publisher_stopped(_) }
+      expect if @is_stubborn {
+        error is :skipped(_) | :unread_remainder(_, _)
+      } else {
+        error is :publisher_stopped(_)
+      }
     }
   }
 
@@ -143,25 +155,32 @@ fn Member.play(self, seed: u32) -> Diary {
     none
   }
 
+  // A model that stopped in its last step may still come for the remainders that it's due.
+  last_step = steps[steps.size - 1]
   for duty in @duties {
     :read_amount(need, input) = duty else continue
-    if not @forgotten.has(need) { @read_remainder(need, input, edit calls) }
+    @read_remainder(need, input, last_step, edit calls) catch :publisher_stopped(_) {}
   }
 
-  Diary { calls, stopped_at, last_step, first_failed, failure }
+  Diary { calls, stopped_at, last_step: last_step.start, first_failed, failure }
 }
 
-fn Member.read_remainder(self, need: Size, input: AmountInput, edit calls: List<Call>) {
+// Does nothing if it has been asked for already.
+fn Member.read_remainder(self, need: Size, input: AmountInput, step: Step, edit calls: List<Call>) {
+  if @forgotten.has(need) or calls.count(call => call.act == :read(need)) > @model.step_count {
+    return
+  }
+
   var amounts = [0]
   if calls.count(call => call.act == :read(need) and call.cell is not none) < @model.step_count {
-    expect input.read_remainder(edit amounts) fails :out_of_turn("amount")
+    expect input.read_remainder(step, edit amounts) fails :out_of_turn("amount")
     return
   }
 
   record(edit calls, :read(need), () => {
-    input.read_remainder(edit amounts)
+    input.read_remainder(step, edit amounts)
     F64(amounts[0])
-  }) catch :publisher_stopped(_) {}
+  })
 }
 
 fn expect_plain_readings(world: World, diaries: [Diary]) {
@@ -342,7 +361,8 @@ fn try_forgetful_world(seed: u32) -> Int {
   // Just those fail that left something behind a lag, whatever it was.
   for model, diary in diaries {
     has_left_some = members[model].forgotten.any(at => world.needs[at].lag > 0)
-    expect (diary.failure is not none) == has_left_some
+    expect diary.failure
+      == if has_left_some { some(:unread_remainder("{model}", "amount")) } else { none }
   }
 
   diaries.count(diary => diary.failure is not none)
