@@ -149,6 +149,9 @@ fn Input.check_step(self, step: Step) fails RunError {
 }
 
 fn Input.read(self, turn: Int, combine: fn([Grid]) fails RunError) fails RunError {
+  // A read uses up its turn if it succeeds, and not if it fails.
+  claim succeeds == (Exchange.finish_read(@reader.key, @tap, turn) returned _)
+
   model = @reader.key
 
   // The references have to be dropped before the read is finished. A publisher that reused a grid

@@ -57,3 +57,18 @@ test "an overflow names its cell" {
     expect soil.run(step => rain_on_soil.read(step, edit cells)) fails :overflow("rain", 2)
   }
 }
+
+test "a read that overflows doesn't use up its turn, so its rain can't be skipped" {
+  var setup = Setup.new(1h), cells = [0]
+  air = setup.model("air", 20m)
+  soil = setup.model("soil", 1h)
+  rain = setup.amount(air, "rain", 1)
+  rain_on_soil = setup.accumulate(soil, rain)
+  with Exchange = setup.start() {
+    air.run(step => rain.publish(step, [[Int.max_value(), 1, 0][step.index]]))
+    expect soil.run(step => {
+      expect rain_on_soil.read(step, edit cells) fails :overflow("rain", 0)
+      expect rain_on_soil.read(step, edit cells) fails :overflow("rain", 0)
+    }) fails :skipped("rain")
+  }
+}
