@@ -186,7 +186,12 @@ fn mean_of_block(
 
 // Scales the weights to add up to less than a half, so that no weighted sum can overflow. It's a
 // power of two, so their proportions stay exact.
-fn scale_for(weights: [Int]) -> F64 { 0.5 / F64(1 << weights.sum().bit_width()) }
+fn scale_for(weights: [Int]) -> F64 {
+  // The extra hundredth allows for rounding.
+  claim if weights.sum() > 0 { F64(weights.sum()) * result < 0.51 }
+
+  0.5 / F64(1 << weights.sum().bit_width())
+}
 
 // Whether a value is below what every grid has in a cell, or above it.
 pub spec fn is_out_of_range(grids: [Frozen<List<F64>>], cell: Int, value: F64) -> Bool {

@@ -64,6 +64,20 @@ test "a mean is as good for huge or tiny numbers as for ordinary ones" (seed: u3
   }
 }
 
+// Numbers of one sign can't cancel, so these come the nearest to overflowing.
+test "that holds for numbers of one sign, right up to the largest" (seed: u32, is_negative: Bool) {
+  var rng = random.new(seed)
+  top = (if is_negative { -2.0 } else { 2.0 }).nextafter(0.0)
+  spread = (0.5).powi(1 + rng.below(40))
+  grids = List.filled_by(
+    2 + rng.below(8),
+    _ => List.filled_by(5, _ => top * (1.0 - spread * rng.float())),
+  )
+  shares = grids.map(_ => 1 + rng.below(1 << rng.below(57)))
+  scaled = grids.map(grid => grid.map(cell => cell.ldexp(1023)))
+  expect mean_of(scaled, shares) == mean_of(grids, shares).map(cell => cell.ldexp(1023))
+}
+
 test "a mean stays between the least and the greatest of its numbers" (seed: u32, level: F64) {
   var rng = random.new(seed)
   levels = [level, level.nextafter(0.0)]

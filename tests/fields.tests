@@ -149,6 +149,11 @@ test "the mean of huge numbers isn't infinite" {
   expect average_of([1e308, 1e308, -1e308, -1e308]) == 0.0
 }
 
+// An overflow would be hidden by the clamp, and give the greatest of them.
+test "the mean of huge numbers that differ is as near as any other" {
+  expect (average_of([1.7e308, 1.6e308, 1.5e308]) - 1.6e308).abs() <= 1.6e308 / 1e15
+}
+
 test "a steady field arrives unchanged" {
   level = each(-1.8, 0.45, -999.9, 1e20, F64.max_value())
   expect average_of(List.filled(each(3, 12, 144), level)) == level
