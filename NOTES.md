@@ -1,25 +1,7 @@
 # Notes
 
 ## Open questions
-- **Should the coupler move a field between grids of different shapes?** SPEC.md only speaks of
-  time, so it doesn't. A reader gets the publisher's cells, in the publisher's order.
-- **What does a lag count back from?** Here, from the step that the reader is about to compute. With
-  no lag, a reader waits for the publisher to reach the *end* of that step.
-- **May a publisher be held up?** SPEC.md only has readers wait, but a publisher that outruns its
-  readers would fill the memory. So it waits too, though never in a way that could deadlock.
-- **Does a run have a known end?** Here it does, and every model's step has to divide its length, so
-  that all the clocks stop together and no rain falls after a reader's last step.
-- **Should a long window be summed as its grids arrive?** Here they're all kept until the read, so a
-  daily total of 10-minute grids of a million cells takes 1.2 GB. A running sum would take one grid
-  for each input, but the adding would fall on the publisher's thread.
-- **Should a reader get the last of a failed publisher's rain?** Here a read gets its whole window
-  or fails, so what was published in a window that was never finished isn't delivered. A last call
-  could hand that over, as `read_remainder` does.
-- **May a model publish before it reads, to break a circle?** Here the deadlock check assumes that
-  all that a step publishes depends on all that it reads, so such a circle is refused. Allowing it
-  would take a declared order for each model's calls.
-- **Should the coupler start the threads?** Here the program does. So a model that's never run keeps
-  the others waiting, and a reader's `:publisher_stopped` may be reported in place of its cause.
+None.
 
 ## Rules that always hold
 1. Each reader of an accumulated field gets exactly what was published. No rain is lost, and no

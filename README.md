@@ -67,8 +67,9 @@ of its steps. A reader's *window* is the step that it's about to compute, moved 
 With no lag, a reader follows its publisher. With a lag of its own step, it only needs the past, so
 the two can compute at the same time, and models that all read that way never deadlock.
 
-- Call `run` once for every model, each on its own thread or task. A model that's never run keeps
-  the others waiting, until a cancel or a deadline such as `tasks.within`.
+- Your program starts the threads. Call `run` once for every model, each on its own thread or task.
+  A model that's never run keeps the others waiting, until a cancel or a deadline such as
+  `tasks.within`.
 - In each step, read every input and publish every grid once, in any order. Anything else fails
   with a `RunError`.
 - In the last step (`step.is_last`), after its reads and publishes, call `read_remainder` on each
@@ -88,6 +89,18 @@ the two can compute at the same time, and models that all read that way never de
   read. Any other is its own cause, even if it panicked, was canceled or passed a deadline.
   `cores.each` only reports the first failure that reaches it, which may be a reader's. That says
   which model failed but not why, so log a model's own failure on its thread.
+
+## Limits
+
+- A run has a known end, and every model's step has to divide its length.
+- A reader gets the publisher's own cells, in their order. Nothing is moved between grids of
+  different shapes.
+- A window's grids are all kept until it's read, so a daily total of 10-minute grids of a million
+  cells takes 1.2 GB. A lag as long as the run keeps every grid.
+- A read gets its whole window or fails, also when its publisher has failed. What was published in a
+  window that was never finished isn't delivered.
+- All that a step publishes counts as depending on all that it reads. So a circle is refused even if
+  one of its models could break it by publishing first.
 
 ## What's proved
 
