@@ -128,8 +128,9 @@ These hold for any models, steps and lags. The numbers are those of the rules in
    part of the window in which it holds. An interpolation has one grid or two, and the weighted mean
    of their times is its instant. Each cell is the plain weighted sum divided by the total weight,
    to the last bit, but held between the least and the greatest of its numbers. So a steady field
-   can't arrive as some other number. How near that is to the exact mean is only tested, and so is
-   that finite numbers never overflow or give a NaN.
+   can't arrive as some other number. The weights' total is scaled to less than 0.51, to leave room
+   for the sum. That finite numbers then never overflow or give a NaN is only tested, and so is how
+   near a cell is to the exact mean.
 6. **Once the hub has been told that a model ended, it holds nobody up** (hub.stet). Its fields are
    closed, so a read of a grid that never came fails. It has no steps left to read in, and such a
    reader leaves room for every grid. A wake is called for every model. No other model's field is
@@ -142,23 +143,24 @@ These hold for any models, steps and lags. The numbers are those of the rules in
    `run_ahead` steps are added. A publisher is only told to make a new grid when there's no spare.
 8. **A read that fails for a stopped publisher names where that began** (hub.stet). It gives the
    grid, the publisher, and the publisher's cause or else the publisher itself. However long the
-   chain, that's a model which has ended without taking on a cause, and the time is the start of the
-   first step that the hub didn't see it finish. A running model takes on the cause of its first
-   read that fails that way, and of no other. Once it has ended, its step and its cause never change.
-9. **A model's `run` only succeeds once its remainders have been checked** (running.stet, hub.stet).
-   For a model that has read in all of its steps, the check passes just when no grid bears on a read
-   that it has yet to make, and otherwise names it and such an amount. A running model may only wait
-   for a remainder once it has made all of its last step's reads and publishes. That the reads then
-   add up is rule 1. The whole way from a published unit to a successful `run` is only tested.
+   chain, that's a model which has ended without taking on a cause, and the time is its step times
+   the steps that the hub saw it finish. A running model takes on the cause of its first read that
+   fails that way, and of no other. Once it has ended, its step and its cause never change.
+9. **A model's `run` only succeeds if the check of its remainders passes** (running.stet, hub.stet).
+   For a model that has read in all of its steps, that's just when no grid bears on a read that it
+   has yet to make, and otherwise the error names it and such an amount. A read uses up its turn
+   just when it succeeds. The claim on `run` is proved for the step functions in this package. The
+   whole way from a published unit to a successful `run` is only tested.
 
 ## Where the proofs stop
 
 Each proof is about one call, or about counts of steps, and none is about threads. These parts join
 them up, and are only tested:
 
-- **Nearly all of running.stet:** waiting, passing the lent grids on to be combined, filling the spare that
-  was offered, and telling the hub when a model finishes a step, fails, panics or is canceled. So
-  are the lock, and that a wake reaches its thread.
+- **Nearly all of running.stet:** waiting, passing the lent grids on to be combined, filling the
+  spare that was offered, asking whether a remainder is due, and telling the hub when a model
+  finishes a step, fails, panics or is canceled. So are the lock, and that a wake reaches its
+  thread.
 - **Parts of setup.stet.** It's proved that the check is given consistent steps, and that a feed's
   readers are its inputs, with their timings and the leads that it's handed, and that it has its
   own publisher and initial grid. Recording each declaration as it was made, and passing the
@@ -170,8 +172,8 @@ The tests run random networks of models beside a plain coupler (tests/worlds.tes
 every value, every circle, every failed read's cause, and the moment at which each read and publish
 is let go, with and without models that stop at random points. They also try threads in simulated
 orders, and count the grids that a run allocates. On real threads, test/full_size.stet passes 2.3 GB
-of grids through about 130 MB of memory, and test/first_failure.stet has a failure race its
-readers'.
+of grids through about 130 MB of memory, and test/first_failure.stet checks that a program's error
+points to the model that failed, even when a reader's failure is reported first.
 
 ## What's checked as it runs
 

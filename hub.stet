@@ -142,7 +142,9 @@ spec fn Feed.has_only_lost(self, model: Notify, before: Feed) -> Bool {
 }
 
 internal fn Hub.new(take models: Map<Notify, Progress>, take feeds: List<Feed>) -> Hub {
-  require models.all((_, progress) => progress.phase == :not_begun and progress.cause is none)
+  require models.all(
+    (_, progress) => progress.phase == :not_begun and progress.turn == 0 and progress.cause is none
+  )
   require feeds.all(feed => not feed.history.is_closed)
 
   Hub { models, feeds }
@@ -352,8 +354,7 @@ internal fn Hub.lend(edit self, model: Notify, tap: Tap, turn: Int) -> List<Grid
     succeeds and result is none
   }
 
-  // That failure names the publisher's cause, or else the publisher, and the step that it stopped
-  // in.
+  // That failure names the publisher's cause, or else the publisher, and where that stopped.
   spec source = (old @feeds)[tap.feed]
   claim if fails :publisher_stopped(stoppage) {
     cause = (old @models)[source.publisher].cause else source.publisher
