@@ -12,12 +12,20 @@ None.
 5. An averaged or interpolated grid is made from the right steps with the right weights, however the
    threads are scheduled. No cell leaves the range of the numbers that it's made from.
 6. Nobody waits forever for a model that has stopped.
-7. Memory is limited by the steps, the lags and `run_ahead`, however long the run is. Apart from
-   `run_ahead`, a publisher's lead over a reader is only more than a step if the run needs that.
+7. Memory is limited by the steps, the lags, the maps and `run_ahead`, however long the run is.
+   Apart from `run_ahead`, a publisher's lead over a reader is only more than a step if the run
+   needs that.
 8. When a read fails because a publisher stopped, it names the model and the step at which that
    began, however long the chain of readers is.
 9. If every model ends without a failure, every reader of an amount has received exactly what was
    published.
+10. With a map, every read of an amount adds up to exactly what it would without one.
+11. However long the run, rain never drifts: an overlap's shares so far are fewer units from its
+    exact proportion than its publisher's cell has overlaps. No share has the opposite sign to what
+    its cell delivered.
+12. A field that's the same everywhere, and steady, arrives unchanged in every cell that has an
+    overlap.
+13. A map changes no wait, no refusal for deadlock, and no history's length.
 
 ## Other rules
 - Times are exact to a microsecond. A lag can't be negative, but may be longer than the run.
@@ -31,10 +39,16 @@ None.
   for it, with a `Step` that it kept.
 - A remainder whose read failed still counts as unread. If several are unread, one is named. With no
   lag, a remainder may be asked for, and is all zeros.
-- A call that fails doesn't use up its turn, so an interrupted one can be made again. After an
-  overflow, the reader's own cells are partly overwritten.
+- A call that fails doesn't use up its turn, and changes nothing that a later one gets, so an
+  interrupted one can be made again. After an overflow, the reader's own cells are partly
+  overwritten.
+- If several cells overflow in a read through a map, the error names the publisher's lowest, or if
+  all of those fit, the reader's lowest.
 - A model that fails after it has published in a step has stopped in that step, not the next.
-- A NaN or an infinity is passed on like any number, and only affects its own cell.
+- A NaN or an infinity is passed on like any number, and only affects its own cell, or through a
+  map, the cells that it overlaps.
 - A mean of numbers below about 1e-300 may lose some of its last digits.
 - A model may read its own grids, and may read one grid several times, by other rules or lags.
 - Models' names are unique, and so are the names of each model's grids.
+- A map belongs to no setup, so it may serve several. One that's for another number of publisher's
+  cells is refused for that, before any cell that it leaves out.
