@@ -4,6 +4,7 @@ part of coupler
 
 import tasks { Notify }
 import ./core/history { History, Reader }
+import ./core/overlaps { Layout }
 import ./core/rehearsal { Link, Stall }
 import ./core/timing { Rule, Timing }
 import ./hub { Feed, Progress, Tap }
@@ -54,6 +55,13 @@ pub type FieldInput { input: Input }
 // One model's view of an Amount, accumulated over its own steps.
 pub type AmountInput { input: Input }
 
+// Says how a publisher's cells overlap a reader's. Its copies, and all the inputs that are declared
+// with it, share one store of those overlaps.
+pub type GridMap { layout: Frozen<Layout> }
+
+pub type Overlap = overlaps.Overlap
+pub type MapError = overlaps.MapError
+
 type Output { position: Size, publisher: Model, name: Text, cells: Size }
 type Input { source: Output, reader: Model, timing: Timing, tap: Tap }
 
@@ -102,6 +110,13 @@ Deadlock is Shown {
     waits = @circle.map(wait => "{wait}")
     "these models would wait for each other forever: {waits.join("; ")}"
   }
+}
+
+// Makes a map between two grids. The overlaps may come in any order, and a pair of cells that's
+// listed twice counts twice.
+pub fn GridMap.new(publisher_cells: Size, reader_cells: Size, overlaps: [Overlap]) -> GridMap
+    fails MapError {
+  GridMap { layout: Frozen.of(Layout(publisher_cells, reader_cells, overlaps)) }
 }
 
 // Begins the declarations for a run that covers `length` of model time.
