@@ -3,6 +3,7 @@
 part of coupler
 
 import ./core/blend
+import ./core/gathering
 import ./core/totals
 import ./hub { Grid, Room }
 
@@ -78,9 +79,16 @@ pub fn Amount.publish_by(self, step: Step, amount_of: pure fn(Int) -> Int) fails
 // Waits until the publisher has taken the steps that this one needs, and then sets `cells`.
 pub fn FieldInput.read(self, step: Step, edit cells: [F64]) fails RunError uses Exchange, tasks {
   @input.check_step(step)
-  @input.source.check_size(cells.size)
+  @input.check_size(cells.size)
   @input.read(step.index, grids => {
-    blend.mean(grids.map(reals_of), blend.weights(@input.timing, step.index), edit cells)
+    weights = blend.weights(@input.timing, step.index)
+    if @input.map is some(map) {
+      var delivered = List.filled(@input.source.cells, 0.0)
+      blend.mean(grids.map(reals_of), weights, edit delivered)
+      gathering.gather(map.layout, delivered, edit cells)
+    } else {
+      blend.mean(grids.map(reals_of), weights, edit cells)
+    }
   })
 }
 
@@ -101,7 +109,7 @@ pub fn AmountInput.read_remainder(self, step: Step, edit cells: [Int]) fails Run
 }
 
 fn AmountInput.read_turn(self, turn: Int, edit cells: [Int]) fails RunError {
-  @input.source.check_size(cells.size)
+  @input.check_size(cells.size)
   @input.read(turn, grids => {
     totals.accumulate(@input.timing, turn, grids.map(amounts_of), edit cells) catch overflow {
       fail RunError.overflow(@input.source.name, overflow.cell)
@@ -146,6 +154,10 @@ fn Output.publish(self, step: Step, make: fn(take Grid?) -> Grid) fails RunError
 
 fn Input.check_step(self, step: Step) fails RunError {
   if step.model != @reader.key { fail :wrong_model(@source.name) }
+}
+
+fn Input.check_size(self, cells: Size) fails RunError {
+  if cells != (@map?.layout.reader.size else @source.cells) { fail :wrong_size(@source.name) }
 }
 
 fn Input.read(self, turn: Int, combine: fn([Grid]) fails RunError) fails RunError {

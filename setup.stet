@@ -63,7 +63,7 @@ pub type Overlap = overlaps.Overlap
 pub type MapError = overlaps.MapError
 
 type Output { position: Size, publisher: Model, name: Text, cells: Size }
-type Input { source: Output, reader: Model, timing: Timing, tap: Tap }
+type Input { source: Output, reader: Model, timing: Timing, tap: Tap, map: GridMap? }
 
 // Each case that has a Text holds the name of the model or grid that's at fault.
 pub type SetupError =
@@ -72,6 +72,7 @@ pub type SetupError =
   | name_in_use(Text)
   | negative_lag(Text)
   | from_another_setup(Text)
+  | wrong_map(Text)
 
 SetupError is Shown {
   fn text(self) -> Text {
@@ -81,6 +82,7 @@ SetupError is Shown {
       :name_in_use(name) => "{name} is declared twice"
       :negative_lag(name) => "{name} can't be read with a negative lag"
       :from_another_setup(name) => "{name} was declared in another setup"
+      :wrong_map(name) => "{name} has another number of cells than its map is for"
     }
   }
 }
@@ -156,24 +158,37 @@ pub fn Setup.amount(edit self, publisher: Model, name: Str, cells: Size) -> Amou
 
 // Has `reader` get the field's mean over each of its steps, moved back by `lag`. A published grid
 // counts as the field's value throughout the publisher's step.
-pub fn Setup.average(edit self, reader: Model, field: Field, lag: Duration = 0s) -> FieldInput
-    fails SetupError {
-  FieldInput { input: @add_input(reader, field.output, :average, lag) }
+//
+// With a `map`, each of the reader's cells gets the mean of the cells that it overlaps, weighted by
+// the overlaps' sizes. One that has no overlap is left as it was.
+pub fn Setup.average(
+  edit self,
+  reader: Model,
+  field: Field,
+  lag: Duration = 0s,
+  map: GridMap? = none,
+) -> FieldInput fails SetupError {
+  FieldInput { input: @add_input(reader, field.output, :average, lag, map) }
 }
 
 // Has `reader` get the field's value at the end of each of its steps, moved back by `lag`. A
 // published grid counts as the value at the end of the publisher's step, with straight lines
-// between.
-pub fn Setup.interpolate(edit self, reader: Model, field: Field, lag: Duration = 0s) -> FieldInput
-    fails SetupError {
-  FieldInput { input: @add_input(reader, field.output, :interpolate, lag) }
+// between. A `map` works as it does for an average.
+pub fn Setup.interpolate(
+  edit self,
+  reader: Model,
+  field: Field,
+  lag: Duration = 0s,
+  map: GridMap? = none,
+) -> FieldInput fails SetupError {
+  FieldInput { input: @add_input(reader, field.output, :interpolate, lag, map) }
 }
 
 // Has `reader` get all that fell during each of its steps, moved back by `lag`. A published grid
 // counts as falling evenly through the publisher's step.
 pub fn Setup.accumulate(edit self, reader: Model, amount: Amount, lag: Duration = 0s) -> AmountInput
     fails SetupError {
-  AmountInput { input: @add_input(reader, amount.output, :accumulate, lag) }
+  AmountInput { input: @add_input(reader, amount.output, :accumulate, lag, none) }
 }
 
 // Fails if the models would ever wait for each other in a circle.
@@ -255,11 +270,18 @@ fn Setup.add_output(
   output
 }
 
-fn Setup.add_input(edit self, reader: Model, source: Output, rule: Rule, lag: Duration) -> Input
-    fails SetupError {
+fn Setup.add_input(
+  edit self,
+  reader: Model,
+  source: Output,
+  rule: Rule,
+  lag: Duration,
+  map: GridMap?,
+) -> Input fails SetupError {
   @check_is_mine(reader)
   @check_is_mine(source.publisher)
   if lag < 0s { fail :negative_lag(source.name) }
+  if map is some(given) { given.check_suits(source) }
 
   timing = Timing {
     rule,
@@ -271,9 +293,13 @@ fn Setup.add_input(edit self, reader: Model, source: Output, rule: Rule, lag: Du
 
   feed = source.position
   tap = Tap { feed, reader: @inputs.count(other => other.tap.feed == feed) }
-  input = Input { source, reader, timing, tap }
+  input = Input { source, reader, timing, tap, map }
   @inputs.push(input)
   input
+}
+
+fn GridMap.check_suits(self, source: Output) fails SetupError {
+  if @layout.publisher.size != source.cells { fail :wrong_map(source.name) }
 }
 
 fn Setup.check_is_mine(self, model: Model) fails SetupError {

@@ -184,13 +184,19 @@ fn mean_of_block(
   divide_within(edit block, F64(weights.sum()) * scale, lows, highs)
 }
 
-// Scales the weights to add up to less than a half, so that no weighted sum can overflow. It's a
-// power of two, so their proportions stay exact.
 fn scale_for(weights: [Int]) -> F64 {
-  // The extra hundredth allows for rounding.
   claim if weights.sum() > 0 { F64(weights.sum()) * result < 0.51 }
 
-  0.5 / F64(1 << weights.sum().bit_width())
+  scale_for_total(weights.sum())
+}
+
+// Scales weights that add up to `total` to less than a half, so that no weighted sum can overflow.
+// It's a power of two, so their proportions stay exact.
+pub fn scale_for_total(total: Int) -> F64 {
+  // The extra hundredth allows for rounding.
+  claim if total > 0 { F64(total) * result < 0.51 }
+
+  0.5 / F64(u64(1) << total.bit_width())
 }
 
 // Whether a value is below what every grid has in a cell, or above it.
@@ -282,13 +288,13 @@ simd fn divide_within(edit sums: [F64], total: F64, lows: [F64], highs: [F64]) {
 
 // This and `greater` are one vector instruction each. `min` and `max` take several, to pass on a
 // NaN, and here the sum already does that.
-inline fn lesser(a: F64, b: F64) -> F64 {
+pub inline fn lesser(a: F64, b: F64) -> F64 {
   claim not (a < result or b < result)
 
   if b < a { b } else { a }
 }
 
-inline fn greater(a: F64, b: F64) -> F64 {
+pub inline fn greater(a: F64, b: F64) -> F64 {
   claim not (a > result or b > result)
 
   if b > a { b } else { a }

@@ -1,6 +1,6 @@
 // Making a map, and declaring inputs with it.
 
-import coupler { GridMap, MapError, Overlap }
+import coupler { GridMap, MapError, Overlap, Setup }
 
 const most = Int.max_value()
 
@@ -32,4 +32,16 @@ test "a map is refused for the overlap that takes either cell's size past the la
 test "a map may leave cells out" {
   expect GridMap(3, 2, [Overlap(0, 0, 1), Overlap(2, 1, 1)]) succeeds
   expect GridMap(each(0, 3), each(0, 2), []) succeeds
+}
+
+test "an input is refused if its map is for another number of the publisher's cells" {
+  var setup = Setup.new(1h)
+  air = setup.model("air", 1h)
+  map = GridMap(3, 2, [Overlap(0, 0, 1), Overlap(2, 1, 1)])
+  wind = setup.field(air, "wind", List.filled(each(2, 4), 0.0))
+  expect setup.average(air, wind, map: map) fails :wrong_map("wind")
+  expect setup.interpolate(air, wind, map: map) fails :wrong_map("wind")
+
+  // Either of those would have had the air wait for itself.
+  expect setup.check() succeeds
 }
