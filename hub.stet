@@ -8,9 +8,15 @@ pub module
 
 import tasks { Notify }
 import ./core/history { History, is_wanted }
+import ./core/overlaps
+
+pub type Side = overlaps.Side
 
 // A reader combines grids outside the lock, through references of its own.
 internal type Grid = reals(Frozen<List<F64>>) | amounts(Frozen<List<Int>>)
+
+// What an amount's reads through a map have left over, for each of the publisher's cells.
+internal type Carries = Frozen<List<Int>>
 
 // Where a publisher should put its next grid.
 internal type Room = not_needed | new | spare(Grid)
@@ -33,12 +39,14 @@ Stoppage is Shown {
   }
 }
 
-// Each case that has a Text holds the name of the grid. `overflow` also has the cell, and
+// Each case that has a Text holds the name of the grid. `overflow` also has the cell. A read
+// through a map fails with `mapped_overflow` instead, which says whose cell it is.
 // `unread_remainder` has the reader's name first.
 pub type RunError =
   | interrupted
   | publisher_stopped(Stoppage)
   | overflow(Text, Int)
+  | mapped_overflow(Text, Side, Int)
   | wrong_size(Text)
   | wrong_model(Text)
   | out_of_turn(Text)
@@ -53,6 +61,8 @@ RunError is Shown {
       :interrupted => "the model was canceled, or passed its deadline"
       :publisher_stopped(stoppage) => "{stoppage}"
       :overflow(name, cell) => "the total of {name} in cell {cell} doesn't fit in an Int"
+      :mapped_overflow(name, side, cell) =>
+        "the total of {name} in the {side}'s cell {cell} doesn't fit in an Int"
       :wrong_size(name) => "{name} was declared with another number of cells"
       :wrong_model(name) => "this handle for {name} belongs to another model"
       :out_of_turn(name) => "{name} was read or published twice, or before it was due"
@@ -77,7 +87,11 @@ internal data Progress {
   cause: Notify? = none,
 }
 
-pub port type Hub { models: Map<Notify, Progress>, feeds: List<Feed> }
+pub port type Hub {
+  models: Map<Notify, Progress>,
+  feeds: List<Feed>,
+  carries: Map<Tap, Carries> = Map(),
+}
   // A model that has ended holds nobody up, from then on.
   claim every model, progress in @models {
     progress.phase != :ended or every feed in @feeds { feed.is_free_of(model) }
@@ -399,8 +413,15 @@ internal fn Hub.lend(edit self, model: Notify, tap: Tap, turn: Int) -> List<Grid
   fail :publisher_stopped(stoppage)
 }
 
-internal fn Hub.finish_read(edit self, model: Notify, tap: Tap, turn: Int) fails RunError
-    uses tasks {
+// Returns the carries that the read before this one left, if any.
+internal fn Hub.carries_for(self, model: Notify, tap: Tap, turn: Int) -> Carries? fails RunError {
+  @check_read(model, tap, turn)
+  @carries.get(tap)
+}
+
+// The carries only change along with the turn, so a read that fails can't affect a later one.
+internal fn Hub.finish_read(edit self, model: Notify, tap: Tap, turn: Int, take carries: Carries?)
+    fails RunError uses tasks {
   // Each read counts once, and uses up no other reader's turn.
   spec before = (old @feeds)[tap.feed].history
   claim succeeds == (@models.has(model) and before.readers[tap.reader].turn == turn)
@@ -421,6 +442,7 @@ internal fn Hub.finish_read(edit self, model: Notify, tap: Tap, turn: Int) fails
   }
 
   @check_read(model, tap, turn)
+  if take carries is some(left) { @carries[tap] = left }
   edit feed = @feeds[tap.feed]
   had_room = feed.history.has_room()
   feed.history.finish_read(tap.reader)

@@ -3,9 +3,10 @@
 part of coupler
 
 import ./core/blend
+import ./core/dividing
 import ./core/gathering
 import ./core/totals
-import ./hub { Grid, Room }
+import ./hub { Carries, Grid, Room }
 
 // Connects the models' threads. Provide it around the call that starts them, as in
 // `with coupler.Exchange = setup.start() { cores.each(…) }`.
@@ -13,6 +14,7 @@ pub locked port Exchange = Hub
 
 pub type Hub = hub.Hub
 pub type RunError = hub.RunError
+pub type Side = hub.Side
 pub type Stoppage = hub.Stoppage
 
 // One step of one model's clock. Steps are numbered from 0.
@@ -89,6 +91,8 @@ pub fn FieldInput.read(self, step: Step, edit cells: [F64]) fails RunError uses 
     } else {
       blend.mean(grids.map(reals_of), weights, edit cells)
     }
+
+    none
   })
 }
 
@@ -111,10 +115,31 @@ pub fn AmountInput.read_remainder(self, step: Step, edit cells: [Int]) fails Run
 fn AmountInput.read_turn(self, turn: Int, edit cells: [Int]) fails RunError {
   @input.check_size(cells.size)
   @input.read(turn, grids => {
+    if @input.map is some(map) { return @divide(map, turn, grids, edit cells) }
     totals.accumulate(@input.timing, turn, grids.map(amounts_of), edit cells) catch overflow {
       fail RunError.overflow(@input.source.name, overflow.cell)
     }
+
+    none
   })
+}
+
+// Sets `cells` to a read's shares, and returns the carries for the next one.
+fn AmountInput.divide(self, map: GridMap, turn: Int, grids: [Grid], edit cells: [Int]) -> Carries
+    fails RunError {
+  source = @input.source
+  var delivered = List.filled(source.cells, 0)
+  totals.accumulate(@input.timing, turn, grids.map(amounts_of), edit delivered) catch overflow {
+    fail RunError.mapped_overflow(source.name, :publisher, overflow.cell)
+  }
+
+  carries = Exchange.carries_for(@input.reader.key, @input.tap, turn)
+    else Frozen.of(List.filled(source.cells, 0))
+  next = dividing.divide(map.layout, carries, delivered, edit cells) catch overflow {
+    fail RunError.mapped_overflow(source.name, :reader, overflow.cell)
+  }
+
+  Frozen.of(next)
 }
 
 fn Output.check_size(self, cells: Size) fails RunError {
@@ -160,16 +185,17 @@ fn Input.check_size(self, cells: Size) fails RunError {
   if cells != (@map?.layout.reader.size else @source.cells) { fail :wrong_size(@source.name) }
 }
 
-fn Input.read(self, turn: Int, combine: fn([Grid]) fails RunError) fails RunError {
+// `combine` returns the carries for the next read, if this is an amount with a map.
+fn Input.read(self, turn: Int, combine: fn([Grid]) -> Carries? fails RunError) fails RunError {
   // A read uses up its turn if it succeeds, and not if it fails.
-  claim succeeds == (Exchange.finish_read(@reader.key, @tap, turn) returned _)
+  claim succeeds == (Exchange.finish_read(@reader.key, @tap, turn, _) returned _)
 
   model = @reader.key
 
   // The references have to be dropped before the read is finished. A publisher that reused a grid
   // while it was still shared would have to copy it first.
-  combine(wait_for(model, () => Exchange.lend(model, @tap, turn)))
-  Exchange.finish_read(model, @tap, turn)
+  carries = combine(wait_for(model, () => Exchange.lend(model, @tap, turn)))
+  Exchange.finish_read(model, @tap, turn, carries)
 }
 
 fn wait_for<T: Owned>(model: Notify, pick: nonblocking fn() -> T? fails RunError) -> T

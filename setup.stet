@@ -65,7 +65,8 @@ pub type MapError = overlaps.MapError
 type Output { position: Size, publisher: Model, name: Text, cells: Size }
 type Input { source: Output, reader: Model, timing: Timing, tap: Tap, map: GridMap? }
 
-// Each case that has a Text holds the name of the model or grid that's at fault.
+// Each case that has a Text holds the name of the model or grid that's at fault. `unmapped_cell`
+// also has the lowest of the publisher's cells that has no overlap.
 pub type SetupError =
   | empty_run
   | uneven_step(Text)
@@ -73,6 +74,7 @@ pub type SetupError =
   | negative_lag(Text)
   | from_another_setup(Text)
   | wrong_map(Text)
+  | unmapped_cell(Text, Int)
 
 SetupError is Shown {
   fn text(self) -> Text {
@@ -83,6 +85,8 @@ SetupError is Shown {
       :negative_lag(name) => "{name} can't be read with a negative lag"
       :from_another_setup(name) => "{name} was declared in another setup"
       :wrong_map(name) => "{name} has another number of cells than its map is for"
+      :unmapped_cell(name, cell) =>
+        "{name} in cell {cell} would be lost, as its map has no overlap there"
     }
   }
 }
@@ -186,9 +190,17 @@ pub fn Setup.interpolate(
 
 // Has `reader` get all that fell during each of its steps, moved back by `lag`. A published grid
 // counts as falling evenly through the publisher's step.
-pub fn Setup.accumulate(edit self, reader: Model, amount: Amount, lag: Duration = 0s) -> AmountInput
-    fails SetupError {
-  AmountInput { input: @add_input(reader, amount.output, :accumulate, lag, none) }
+//
+// With a `map`, each of the publisher's cells is divided among its overlaps by their sizes, so each
+// has to have one. Whatever one read rounds off is made up in later ones.
+pub fn Setup.accumulate(
+  edit self,
+  reader: Model,
+  amount: Amount,
+  lag: Duration = 0s,
+  map: GridMap? = none,
+) -> AmountInput fails SetupError {
+  AmountInput { input: @add_input(reader, amount.output, :accumulate, lag, map) }
 }
 
 // Fails if the models would ever wait for each other in a circle.
@@ -281,7 +293,7 @@ fn Setup.add_input(
   @check_is_mine(reader)
   @check_is_mine(source.publisher)
   if lag < 0s { fail :negative_lag(source.name) }
-  if map is some(given) { given.check_suits(source) }
+  if map is some(given) { given.check_suits(source, rule) }
 
   timing = Timing {
     rule,
@@ -298,8 +310,12 @@ fn Setup.add_input(
   input
 }
 
-fn GridMap.check_suits(self, source: Output) fails SetupError {
+fn GridMap.check_suits(self, source: Output, rule: Rule) fails SetupError {
   if @layout.publisher.size != source.cells { fail :wrong_map(source.name) }
+  if rule == :accumulate
+      and @layout.publisher.find_where(cell => cell.parts.is_empty()) is some(at) {
+    fail :unmapped_cell(source.name, at)
+  }
 }
 
 fn Setup.check_is_mine(self, model: Model) fails SetupError {

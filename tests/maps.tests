@@ -45,3 +45,21 @@ test "an input is refused if its map is for another number of the publisher's ce
   // Either of those would have had the air wait for itself.
   expect setup.check() succeeds
 }
+
+test "an amount is refused if its map leaves out a publisher's cell, though a field isn't" {
+  var setup = Setup.new(1h)
+  air = setup.model("air", 1h)
+  soil = setup.model("soil", 1h)
+  rain = setup.amount(air, "rain", 3)
+  map = GridMap(3, 2, [Overlap(0, 0, 1), Overlap(2, 1, 1)])
+  expect setup.average(soil, setup.field(air, "warmth", [0.0, 0.0, 0.0]), map: map) succeeds
+  expect setup.accumulate(air, rain, map: map) fails :unmapped_cell("rain", 1)
+  expect setup.accumulate(air, rain, map: GridMap(3, 2, [Overlap(1, 0, 1)])) fails :unmapped_cell(
+    "rain",
+    0,
+  )
+  expect setup.accumulate(air, setup.amount(air, "snow", 4), map: map) fails :wrong_map("snow")
+
+  // Any of those would have had the air wait for itself.
+  expect setup.check() succeeds
+}
