@@ -1,5 +1,6 @@
 // Reading an amount on the reader's own grid.
 
+import cores
 import coupler { AmountInput, Exchange, GridMap, Model, Overlap, RunError, Setup }
 import tasks
 
@@ -178,4 +179,26 @@ test "a read that fails changes nothing that a later one gets" {
   }
 
   expect reads == [[0, 1], [1, 0], [0, 1], [1, 0]]
+}
+
+test "when two threads race to make the same read, it counts once" {
+  var setup = Setup.new(3m), reads = List<List<Int>>()
+  air = setup.model("air", 1m)
+  soil = setup.model("soil", 1m)
+  rain = setup.amount(air, "rain", 1)
+  rain_on_soil = setup.accumulate(soil, rain, map: halves())
+  with Exchange = setup.start() {
+    air.run(step => rain.publish(step, [1]))
+    simulate(only: [], () => soil.run(step => {
+      tries = cores.map([0, 1], _ => {
+        var cells = List.filled(2, 0)
+        rain_on_soil.read(step, edit cells) catch :out_of_turn(_) { return none }
+        some(cells)
+      })
+
+      reads += tries.filter_map(cells => cells)
+    }))
+  }
+
+  expect reads == [[0, 1], [1, 0], [0, 1]]
 }

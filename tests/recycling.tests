@@ -1,6 +1,6 @@
 // Counts all the memory that a run asks for, freed or not, to see that its grids are used again.
 
-import coupler { Exchange, Setup }
+import coupler { Exchange, GridMap, Overlap, Setup }
 import sim
 import tasks
 
@@ -81,4 +81,44 @@ test "a publisher doesn't pile up grids for a reader that's held up elsewhere" {
   }
 
   expect made == 3
+}
+
+fn one_to_one() -> GridMap {
+  GridMap(cells, cells, List.filled_by(cells, cell => Overlap(cell, cell, 1)))
+}
+
+test "a map is stored once, however many inputs it serves" {
+  map = one_to_one()
+  bytes = sim.bytes_allocated(() => {
+    var setup = Setup.new(1h)
+    air = setup.model("air", 1h)
+    soil = setup.model("soil", 1h)
+    rain = setup.amount(air, "rain", cells)
+    for _ in 0..5 { _ = setup.accumulate(soil, rain, map: map) }
+    _ = setup.start()
+  })
+
+  expect bytes < grid_bytes
+}
+
+// The air's rain comes back to it two steps later, so three grids are in use at once.
+fn grids_published_into(map: GridMap?) -> Int {
+  var setup = Setup.new(8h), fallen = List.filled(cells, 0), bytes = 0
+  air = setup.model("air", 1h)
+  rain = setup.amount(air, "rain", cells)
+  earlier_rain = setup.accumulate(air, rain, lag: 2h, map: map)
+  with Exchange = setup.start() {
+    air.run(step => {
+      bytes += sim.bytes_allocated(() => rain.publish_by(step, _ => 1))
+      earlier_rain.read(step, edit fallen)
+      if step.is_last { earlier_rain.read_remainder(step, edit fallen) }
+    })
+  }
+
+  bytes / grid_bytes
+}
+
+test "a map doesn't make a history any longer" {
+  expect grids_published_into(none) == 3
+  expect grids_published_into(one_to_one()) == 3
 }

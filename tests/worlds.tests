@@ -2,7 +2,8 @@
 
 import cores
 import coupler {
-  Amount, AmountInput, Exchange, Field, FieldInput, Model, RunError, Setup, Step, Stoppage, Wait,
+  Amount, AmountInput, Exchange, Field, FieldInput, GridMap, Model, Overlap, RunError, Setup, Step,
+  Stoppage, Wait,
 }
 import random
 import sim
@@ -19,11 +20,12 @@ type Duty =
 
 // A model with a `last_pause` blows up after that many pauses. There's one before each duty, and
 // one at the end of each step. A stubborn one carries on with its step after a read has failed.
-// `forgotten` has the Needs whose remainders it never asks for.
+// `forgotten` has the Needs whose remainders it never asks for. Its reads have `cells` cells.
 data Member {
   position: Size,
   model: Model,
   duties: List<Duty>,
+  cells: Size,
   last_pause: Int? = none,
   is_stubborn: Bool = false,
   forgotten: List<Size> = [],
@@ -45,7 +47,11 @@ fn random_world(seed: u32) -> World {
   World { steps, needs, length: cycle * (1 + rng.below(3)) }
 }
 
-fn declare(edit setup: Setup, world: World) -> List<Member> {
+// With maps, every read spreads its publisher's one cell over three. That should change no wait,
+// no refusal, no field's value and no amount's sum, so the plain coupler needn't know about it.
+fn declare(edit setup: Setup, world: World, has_maps: Bool = false) -> List<Member> {
+  spread = GridMap(1, 3, [Overlap(0, 2, 4), Overlap(0, 0, 2), Overlap(0, 1, 1)])
+  map = if has_maps { some(spread) } else { none }
   var members = List<Member>(), fields = List<Field>(), amounts = List<Amount>()
   for position, step in world.steps {
     model = setup.model("{position}", step * 1s)
@@ -55,6 +61,7 @@ fn declare(edit setup: Setup, world: World) -> List<Member> {
       position,
       model,
       duties: [:publish_field(field), :publish_amount(amount)],
+      cells: if has_maps { 3 } else { 1 },
     })
 
     fields.push(field)
@@ -64,9 +71,9 @@ fn declare(edit setup: Setup, world: World) -> List<Member> {
   for at, need in world.needs {
     (reader, lag) = (members[need.reader].model, need.lag * 1s)
     members[need.reader].duties.push(match need.rule {
-      :average => :read_field(at, setup.average(reader, fields[need.publisher], lag))
-      :interpolate => :read_field(at, setup.interpolate(reader, fields[need.publisher], lag))
-      :accumulate => :read_amount(at, setup.accumulate(reader, amounts[need.publisher], lag))
+      :average => :read_field(at, setup.average(reader, fields[need.publisher], lag, map))
+      :interpolate => :read_field(at, setup.interpolate(reader, fields[need.publisher], lag, map))
+      :accumulate => :read_amount(at, setup.accumulate(reader, amounts[need.publisher], lag, map))
     })
   }
 
@@ -74,7 +81,7 @@ fn declare(edit setup: Setup, world: World) -> List<Member> {
 }
 
 fn Member.perform(self, duty: Duty, step: Step, edit calls: List<Call>) {
-  var reals = [0.0], amounts = [0]
+  var reals = List.filled(@cells, 0.0), amounts = List.filled(@cells, 0)
   published = value(@position, step.index + 1)
   match duty {
     :publish_field(field) => record(edit calls, :publish_field(@position), () => {
@@ -87,11 +94,12 @@ fn Member.perform(self, duty: Duty, step: Step, edit calls: List<Call>) {
     })
     :read_field(need, input) => record(edit calls, :read(need), () => {
       input.read(step, edit reals)
+      expect reals.all(real => real == reals[0])
       reals[0]
     })
     :read_amount(need, input) => record(edit calls, :read(need), () => {
       input.read(step, edit amounts)
-      F64(amounts[0])
+      F64(amounts.sum())
     })
   }
 }
@@ -171,7 +179,7 @@ fn Member.read_remainder(self, need: Size, input: AmountInput, step: Step, edit 
     return
   }
 
-  var amounts = [0]
+  var amounts = List.filled(@cells, 0)
   if calls.count(call => call.act == :read(need) and call.cell is not none) < @model.step_count {
     expect input.read_remainder(step, edit amounts) fails :out_of_turn("amount")
     return
@@ -179,7 +187,7 @@ fn Member.read_remainder(self, need: Size, input: AmountInput, step: Step, edit 
 
   record(edit calls, :read(need), () => {
     input.read_remainder(step, edit amounts)
-    F64(amounts[0])
+    F64(amounts.sum())
   })
 }
 
@@ -264,10 +272,10 @@ fn expect_true_circle(world: World, circle: [Wait]) {
 }
 
 // Returns whether the world was accepted.
-fn try_world(seed: u32) -> Bool {
+fn try_world(seed: u32, has_maps: Bool = false) -> Bool {
   world = random_world(seed)
   var setup = Setup.new(world.length * 1s)
-  members = declare(edit setup, world)
+  members = declare(edit setup, world, has_maps)
 
   // With no room to spare, a lead that was too short would leave these tasks waiting forever.
   hub = setup.start(run_ahead: if seed % 4 == 0 { 2 } else { 0 }) catch deadlock {
@@ -294,11 +302,11 @@ test "that holds for 500 worlds, with plenty of each kind" {
 
 // Runs a world with no delays but the models' own, so that the length of every wait is known.
 // Returns the calls that were made, which are none if it was refused.
-fn time_world(seed: u32, has_stops: Bool = false) -> List<Call> {
+fn time_world(seed: u32, has_stops: Bool = false, has_maps: Bool = false) -> List<Call> {
   sim.set_max_delay(0ms)
   world = random_world(seed)
   var setup = Setup.new(world.length * 1s)
-  var members = declare(edit setup, world)
+  var members = declare(edit setup, world, has_maps)
   if has_stops { doom_some(edit members, seed) }
   run_ahead = [0, 0, 1, 2][seed % 4]
   hub = setup.start(run_ahead) catch _ { return [] }
@@ -337,6 +345,14 @@ test "that holds for 1,000 worlds, in which plenty of readers are waiting as the
   }
 
   expect released > 50
+}
+
+test "maps change no refusal, no amount's sum and no uniform field" (seed: u32) {
+  _ = try_world(seed, has_maps: true)
+}
+
+test "maps change no wait, whether or not models stop" (seed: u32, has_stops: Bool) {
+  _ = time_world(seed, has_stops, has_maps: true)
 }
 
 // Each remainder has an even chance of being forgotten. Returns how many models failed.
@@ -453,7 +469,7 @@ fn race(members: [Member], take setup: Setup) -> List<Diary> {
 
 test "the answers are the same whichever thread gets the lock first" {
   var setup = Setup.new(12s)
-  members = declare(edit setup, triangle)
+  members = declare(edit setup, triangle, has_maps: each(false, true))
   expect_plain_readings(triangle, race(members, setup))
 }
 
