@@ -39,5 +39,9 @@ fn add_shares(cell: Cell, before: i128, after: i128, edit sums: [i128]) {
   }
 }
 
-// A carry and a read's amount add up to less than 2^64, so the product fits.
-fn proportion(amount: i128, size: Int, whole: Int) -> i128 { (amount * size).floor_div(whole) }
+inline fn proportion(amount: i128, size: Int, whole: Int) -> i128 {
+  if size == whole { return amount }  // This saves a division for each cell's last overlap.
+
+  // A carry and a read's amount add up to less than 2^64, so the product fits.
+  (amount * size).floor_div(whole)
+}
