@@ -196,7 +196,8 @@ pub fn scale_for_total(total: Int) -> F64 {
   // The extra hundredth allows for rounding.
   claim if total > 0 { F64(total) * result < 0.51 }
 
-  0.5 / F64(u64(1) << total.bit_width())
+  // The power of two that's above the total may not fit in an Int, so this uses half of it.
+  0.25 / F64(1 << (total / 2).bit_width())
 }
 
 // Whether a value is below what every grid has in a cell, or above it.
