@@ -30,12 +30,31 @@ pub data Part { other: Size, size: Extent }
 
 // One cell's overlaps, in the order that they were listed, and the sum of their sizes.
 pub type Cell { pub readonly parts: List<Part>, pub readonly size: Int }
+  claim @size == @parts.sum(part => part.size)
 
 // Amounts are divided by the publisher's cells, and fields are gathered by the reader's.
 pub type Layout { pub readonly publisher: List<Cell>, pub readonly reader: List<Cell> }
 
 pub fn Layout.new(publisher_cells: Size, reader_cells: Size, overlaps: [Overlap]) -> Layout
     fails MapError {
+  // It's refused just if an overlap is at fault, and then for the first one.
+  claim succeeds == are_sound(publisher_cells, reader_cells, overlaps, overlaps.size)
+  claim if fails :no_such_cell(at) | :size_below_one(at) | :cell_too_large(at) {
+    are_sound(publisher_cells, reader_cells, overlaps, at)
+      and is_fault(publisher_cells, reader_cells, overlaps, at)
+  }
+
+  // Each cell has just the overlaps that name it, in their order.
+  claim if succeeds {
+    result.publisher.size == publisher_cells
+      and every at, cell in result.publisher { cell.listing() == listing(overlaps, :publisher, at) }
+  }
+
+  claim if succeeds {
+    result.reader.size == reader_cells
+      and every at, cell in result.reader { cell.listing() == listing(overlaps, :reader, at) }
+  }
+
   check(publisher_cells, reader_cells, overlaps)
   Layout {
     publisher: cells_of(:publisher, publisher_cells, overlaps),
@@ -43,9 +62,61 @@ pub fn Layout.new(publisher_cells: Size, reader_cells: Size, overlaps: [Overlap]
   }
 }
 
+// Whether none of the first `count` overlaps is at fault.
+pub spec fn are_sound(
+  publisher_cells: Int,
+  reader_cells: Int,
+  overlaps: [Overlap],
+  count: Int,
+) -> Bool {
+  every at in 0..count { not is_fault(publisher_cells, reader_cells, overlaps, at) }
+}
+
+pub spec fn is_fault(
+  publisher_cells: Int,
+  reader_cells: Int,
+  overlaps: [Overlap],
+  at: Int,
+) -> Bool {
+  overlap = overlaps.get(at) else return false
+  not 0 <= overlap.publisher_cell < publisher_cells
+    or not 0 <= overlap.reader_cell < reader_cells
+    or overlap.size < 1
+    or publisher_size(overlaps[..at + 1], overlap.publisher_cell) > Int.max_value()
+    or reader_size(overlaps[..at + 1], overlap.reader_cell) > Int.max_value()
+}
+
+pub spec fn publisher_size(overlaps: [Overlap], cell: Int) -> Int {
+  overlaps.sum(overlap => if overlap.publisher_cell == cell { overlap.size } else { 0 })
+}
+
+pub spec fn reader_size(overlaps: [Overlap], cell: Int) -> Int {
+  overlaps.sum(overlap => if overlap.reader_cell == cell { overlap.size } else { 0 })
+}
+
+// The other cell and the size of each overlap that names a cell.
+pub spec fn listing(overlaps: [Overlap], side: Side, cell: Int) -> [(Int, Int)] {
+  match side {
+    :publisher => overlaps
+      .filter(overlap => overlap.publisher_cell == cell)
+      .map(overlap => (overlap.reader_cell, overlap.size))
+    :reader => overlaps
+      .filter(overlap => overlap.reader_cell == cell)
+      .map(overlap => (overlap.publisher_cell, overlap.size))
+  }
+}
+
+pub spec fn Cell.listing(self) -> [(Int, Int)] {
+  @parts.map(part => (Int(part.other), Int(part.size)))
+}
+
 fn check(publisher_cells: Size, reader_cells: Size, overlaps: [Overlap]) fails MapError {
   var publisher_sizes = List.filled(publisher_cells, 0), reader_sizes = List.filled(reader_cells, 0)
   for at, overlap in overlaps {
+    invariant are_sound(publisher_cells, reader_cells, overlaps, at)
+    invariant every cell, sum in publisher_sizes { sum == publisher_size(overlaps[..at], cell) }
+    invariant every cell, sum in reader_sizes { sum == reader_size(overlaps[..at], cell) }
+
     Overlap { publisher_cell: from, reader_cell: to, size } = overlap
     if not (0 <= from < publisher_cells and 0 <= to < reader_cells) { fail :no_such_cell(at) }
     if size < 1 { fail :size_below_one(at) }
@@ -55,13 +126,21 @@ fn check(publisher_cells: Size, reader_cells: Size, overlaps: [Overlap]) fails M
 }
 
 fn cells_of(side: Side, count: Size, overlaps: [Overlap]) -> List<Cell> {
+  claim result.size == count
+  claim every at, cell in result { cell.listing() == listing(overlaps, side, at) }
+
   // Making just enough room, a cell at a time, keeps the parts close together and in the order that
   // a read visits them.
   var part_counts = List.filled(count, 0)
   for overlap in overlaps { part_counts[overlap.cell_on(side)] += 1 }
   var cells = part_counts.map(Cell.with_room)
 
-  for overlap in overlaps { cells[overlap.cell_on(side)].add(overlap.seen_from(side)) }
+  for done, overlap in overlaps {
+    invariant cells.size == count
+    invariant every at, cell in cells { cell.listing() == listing(overlaps[..done], side, at) }
+
+    cells[overlap.cell_on(side)].add(overlap.seen_from(side))
+  }
 
   cells
 }
