@@ -136,6 +136,9 @@ pub port type Hub {
     every at, feed in old @feeds { @feeds[at].history.is_closed == feed.history.is_closed }
   }
 
+  // Only a read that succeeds changes any carries.
+  claim every method except [finish_read] { identical(@carries, old @carries) }
+
 spec fn Progress.follows(self, before: Progress) -> Bool {
   @name == before.name and @step == before.step and (before.phase != :ended or self == before)
 }
@@ -415,6 +418,10 @@ internal fn Hub.lend(edit self, model: Notify, tap: Tap, turn: Int) -> List<Grid
 
 // Returns the carries that the read before this one left, if any.
 internal fn Hub.carries_for(self, model: Notify, tap: Tap, turn: Int) -> Carries? fails RunError {
+  claim succeeds
+    == (@models.has(model) and @feeds[tap.feed].history.readers[tap.reader].turn == turn)
+  claim if succeeds { identical(result, @carries.get(tap)) }
+
   @check_read(model, tap, turn)
   @carries.get(tap)
 }
@@ -435,6 +442,17 @@ internal fn Hub.finish_read(edit self, model: Notify, tap: Tap, turn: Int, take 
   }
 
   claim if fails { identical(self, old self) }
+
+  // Its carries are kept for its own input, and no other.
+  claim if succeeds {
+    every other: Tap {
+      is_replaced = other == tap and old carries is not none
+      identical(
+        @carries.get(other),
+        if is_replaced { old carries } else { (old @carries).get(other) },
+      )
+    }
+  }
 
   // If this makes room, the publisher is woken.
   claim if succeeds and not before.has_room() and @feeds[tap.feed].history.has_room() {

@@ -28,6 +28,11 @@ pub unique type Setup {
       and input.timing.length == @length.micros()
   }
 
+  // A map is for its input's grid, and gives each cell of an amount somewhere to go.
+  claim every input in @inputs {
+    if input.map is some(map) { map.suits(input.source, input.timing.rule) }
+  }
+
   // Each input has a place of its own among its feed's readers.
   claim every at, input in @inputs {
     input.tap.reader == @inputs[..at].count(other => other.tap.feed == input.tap.feed)
@@ -310,7 +315,14 @@ fn Setup.add_input(
   input
 }
 
+spec fn GridMap.suits(self, source: Output, rule: Rule) -> Bool {
+  @layout.publisher.size == source.cells
+    and (rule != :accumulate or every cell in @layout.publisher { cell.parts.size > 0 })
+}
+
 fn GridMap.check_suits(self, source: Output, rule: Rule) fails SetupError {
+  claim succeeds == @suits(source, rule)
+
   if @layout.publisher.size != source.cells { fail :wrong_map(source.name) }
   if rule == :accumulate
       and @layout.publisher.find_where(cell => cell.parts.is_empty()) is some(at) {
