@@ -61,13 +61,7 @@ pub fn divide(layout: Layout, carries: [Int], delivered: [Int], edit out: [Int])
     add_shares(cell, carries[at], total, edit sums)
   }
 
-  for cell, sum in sums {
-    invariant every done in 0..cell { out[done] == sums[done] }
-    invariant out[..cell].sum() == sums[..cell].sum()
-
-    out[cell] = Int.of(sum) else fail Overflow { cell }
-  }
-
+  for cell, sum in sums { out[cell] = Int.of(sum) else fail Overflow { cell } }
   next
 }
 
@@ -186,12 +180,9 @@ pub proof fn carries_are_enough(parts: [Part], amounts: [Int], reads: Int, at: I
   claim shares_so_far(parts, amounts, reads, at) == due(parts, amounts[..reads].sum(), at)
 
   if reads == 0 {
-    whole_rounds(parts, 0, 0, at)
-    left_keeps_order(parts, 0, 0, at)
     nothing_of_nothing(parts, at)
   } else {
     carries_are_enough(parts, amounts, reads - 1, at)
-    prove amounts[..reads].sum() == amounts[..reads - 1].sum() + amounts[reads - 1]
     carry_gives_same_share(parts, amounts[..reads - 1].sum(), amounts[reads - 1], at)
   }
 }

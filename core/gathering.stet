@@ -18,15 +18,6 @@ pub fn gather(layout: Layout, delivered: [F64], edit out: [F64]) {
   }
 
   for at, cell in layout.reader {
-    invariant every other in at..out.size { identical(out[other], (old out)[other]) }
-    invariant every done in 0..at {
-      if layout.reader[done].parts.is_empty() {
-        identical(out[done], (old out)[done])
-      } else {
-        is_mean(layout.reader[done], delivered, out[done])
-      }
-    }
-
     if not cell.parts.is_empty() { out[at] = mean(cell, delivered) }
   }
 }

@@ -113,7 +113,6 @@ pub spec fn Cell.listing(self) -> [(Int, Int)] {
 fn check(publisher_cells: Size, reader_cells: Size, overlaps: [Overlap]) fails MapError {
   var publisher_sizes = List.filled(publisher_cells, 0), reader_sizes = List.filled(reader_cells, 0)
   for at, overlap in overlaps {
-    invariant are_sound(publisher_cells, reader_cells, overlaps, at)
     invariant every cell, sum in publisher_sizes { sum == publisher_size(overlaps[..at], cell) }
     invariant every cell, sum in reader_sizes { sum == reader_size(overlaps[..at], cell) }
 

@@ -48,7 +48,6 @@ proof fn whole_rounds(parts: [Part], total: Int, rounds: Int, at: Int) {
   claim due(parts, more, at) == due(parts, total, at) + rounds * parts[at].size
 
   if at > 0 { whole_rounds(parts, total, rounds, at - 1) }
-  prove left(parts, more, at) == left(parts, total, at) + rounds * size_from(parts, at)
   rounds_divide_exactly(left(parts, total, at), rounds, parts[at].size, size_from(parts, at))
 }
 
@@ -61,7 +60,6 @@ proof fn carry_gives_same_share(parts: [Part], total: Int, amount: Int, at: Int)
   claim next_carry(parts, carry, amount) == (total + amount).floor_mod(whole)
 
   rounds = total.floor_div(whole)
-  prove total == carry + rounds * whole
   whole_rounds(parts, carry, rounds, at)
   whole_rounds(parts, carry + amount, rounds, at)
 }
@@ -114,12 +112,9 @@ proof fn excess_is_shared(
   claim 0 <= (rest - taken) * whole - total * (size_left - size) <= (units + 1) * whole
 
   excess = rest * whole - total * size_left
-  error = taken * whole - total * size
-  lost = rest * size - taken * size_left
-  prove 0 <= lost < size_left
-  prove error * size_left == excess * size - lost * whole
+
+  // The overlap's error is its proportion of the excess, less what's rounded off.
+  prove (taken * whole - total * size) * size_left
+    == excess * size - (rest * size - taken * size_left) * whole
   prove 0 <= excess * size <= excess * size_left
-  prove 0 <= lost * whole < size_left * whole
-  prove error <= excess
-  prove -whole < error
 }
