@@ -1,8 +1,9 @@
 # coupler
 
 A Stet package that lets models with different time steps, each on its own thread, exchange
-averaged, interpolated or accumulated grids. It refuses a setup that would deadlock, blocks a reader
-only until the steps that it needs exist, and recycles each grid as soon as nobody can need it.
+averaged, interpolated or accumulated grids. Each may read on a grid of its own. It refuses a setup
+that would deadlock, blocks a reader only until the steps that it needs exist, and recycles each
+grid as soon as nobody can need it.
 
 ## Start here
 
@@ -43,7 +44,7 @@ fn main() {
 ```
 
 That prints 2, 8, 7, 8 and 5, which add up to the 30 that fell. demo/main.stet couples the air, the
-sea and the soil by all three rules:
+sea and the soil by all three rules, each on its own grid:
 
     stet build demo/main.stet -o tmp/demo && tmp/demo
 
@@ -90,11 +91,64 @@ the two can compute at the same time, and models that all read that way never de
   `cores.each` only reports the first failure that reaches it, which may be a reader's. That says
   which model failed but not why, so log a model's own failure on its thread.
 
+## Reading on another grid
+
+A reader gets the publisher's own cells, unless its input is declared with a `map`. Then its reads
+and its remainder have the reader's number of cells. `GridMap(publisher_cells, reader_cells,
+overlaps)` makes one from a list of `Overlap(publisher_cell, reader_cell, size)`. Sizes are whole
+numbers, such as square meters. Overlaps may come in any order, and a pair of cells that's listed
+twice counts twice. One map may serve many inputs, and is stored once. It changes no wait, no
+refusal for deadlock and no history's length.
+
+A publisher's cell *delivers* what the same read would get for it without a map.
+
+- **A field:** each reader's cell gets the mean of what its overlaps' cells deliver, weighted by
+  their sizes. One with no overlap is left as it was, and a publisher's cell with none is ignored.
+- **An amount** is a cell's whole total, not a depth, so it's divided among that cell's overlaps.
+  Of all that the cell has delivered to this input so far, its first overlap in the list is due its
+  proportion by size, rounded down. The next is due its proportion of what's left, among the
+  overlaps that are left, and so on. An overlap's share of a read is the change in what it's due, so
+  even a drizzle is spread evenly. A reader's cell gets the sum of its overlaps' shares, or 0.
+
+| What fails | With | If |
+|-|-|-|
+| `GridMap` | `:no_such_cell(position)` | an overlap names a cell that doesn't exist |
+| | `:size_below_one(position)` | an overlap's size is 0 or less |
+| | `:cell_too_large(position)` | an overlap takes either of its cells' sizes past the largest Int |
+| A declaration | `:wrong_map(name)` | the map is for another number of publisher's cells |
+| | `:unmapped_cell(name, cell)` | a publisher's cell of an amount has no overlap |
+| A read | `:mapped_overflow(name, :publisher, cell)` | what that cell delivers doesn't fit in an Int |
+| | `:mapped_overflow(name, :reader, cell)` | that cell's sum doesn't |
+
+### A coast
+
+All of an amount has to go somewhere, so a model that covers only part of a grid sends the rest to a
+spare cell of its own. Here one cell of air lies over two of the sea's cells and two of the soil's.
+Each has a spare cell 2, for what falls on the other:
+
+```stet
+import weather/coupler { GridMap, Overlap }
+
+// From west to east, the air's cell is 2 parts sea, 1 soil, 3 sea and 1 soil.
+to_sea = GridMap(1, 3, [Overlap(0, 0, 2), Overlap(0, 2, 1), Overlap(0, 1, 3), Overlap(0, 2, 1)])
+to_soil = GridMap(1, 3, [Overlap(0, 2, 2), Overlap(0, 0, 1), Overlap(0, 2, 3), Overlap(0, 1, 1)])
+
+rain = setup.amount(air, "rain", cells: 1)
+rain_on_sea = setup.accumulate(sea, rain, map: to_sea)
+rain_on_soil = setup.accumulate(soil, rain, map: to_soil)
+```
+
+If the air publishes 10, the sea reads [2, 5, 3] and the soil reads [1, 2, 7]. Their four real cells
+hold just the 10.
+
+**List the same sizes in the same order in both maps,** and don't merge the spare's overlaps into
+one. Otherwise the two maps round differently, and a unit may land on both sides of the shore or on
+neither. The coupler checks each map by itself, so it can't tell.
+
 ## Limits
 
 - A run has a known end, and every model's step has to divide its length.
-- A reader gets the publisher's own cells, in their order. Nothing is moved between grids of
-  different shapes.
+- Your program works out a map's overlaps. The coupler knows nothing of the cells' shapes.
 - A window's grids are all kept until it's read, so a daily total of 10-minute grids of a million
   cells takes 1.2 GB. A lag as long as the run keeps every grid.
 - A read gets its whole window or fails, also when its publisher has failed. What was published in a
@@ -151,20 +205,40 @@ These hold for any models, steps and lags. The numbers are those of the rules in
    has yet to make, and otherwise the error names it and such an amount. A read uses up its turn
    just when it succeeds. The claim on `run` is proved for the step functions in this package. The
    whole way from a published unit to a successful `run` is only tested.
+10. **Dividing a read among overlaps loses and makes nothing** (core/dividing.stet). The reader's
+    cells add up to what the publisher's delivered. Each gets just its overlaps' shares, and is only
+    refused if their sum doesn't fit. That no step on the way to that sum overflows is only tested.
+11. **Rain never drifts** (core/dividing.stet). An input only keeps each cell's total modulo its
+    size, as a *carry*. If each read starts from the carries that the last one left, an overlap's
+    shares so far are just what it's due of the whole total, however large. That's fewer units from
+    its exact proportion than its cell has overlaps, and no share has the wrong sign. Only a read
+    that succeeds changes any carries, and only its own input's (hub.stet).
+12. **A mapped field's cell is made from its own overlaps alone** (core/gathering.stet). It's their
+    plain weighted sum divided by their total size, to the last bit, but held between the least and
+    the greatest of their numbers. So a field that's the same everywhere can't arrive as some other
+    number. A cell with no overlap is left alone. As in rule 5, that finite numbers never overflow
+    or give a NaN is only tested, and so is how near a cell is to the exact mean.
+
+It's also proved that a map is refused just when an overlap is at fault, with the first such
+position, and that otherwise each cell has just the overlaps that name it, in their order
+(core/overlaps.stet). No setup holds an input whose map is for another number of cells, or leaves
+out a cell of an amount (setup.stet). Rule 13, that a map changes no wait, refusal or history, is
+only tested.
 
 ## Where the proofs stop
 
 Each proof is about one call, or about counts of steps, and none is about threads. These parts join
 them up, and are only tested:
 
-- **Nearly all of running.stet:** waiting, passing the lent grids on to be combined, filling the
-  spare that was offered, asking whether a remainder is due, and telling the hub when a model
-  finishes a step, fails, panics or is canceled. So are the lock, and that a wake reaches its
-  thread.
+- **Nearly all of running.stet:** waiting, passing the lent grids on to be combined and mapped,
+  taking a read's carries from the hub and back, filling the spare that was offered, asking whether
+  a remainder is due, and telling the hub when a model finishes a step, fails, panics or is
+  canceled. So are the lock, and that a wake reaches its thread.
 - **Parts of setup.stet.** It's proved that the check is given consistent steps, and that a feed's
   readers are its inputs, with their timings and the leads that it's handed, and that it has its
   own publisher and initial grid. Recording each declaration as it was made, and passing the
   check's leads and the models' names and steps to the hub, are tested.
+- **Which error a refused map or input gets,** and that an error names the lowest cell.
 - **The circle as it's shown:** its names, and that its times are just where the models would stop.
 - **That the check plays the shortest cycle.** A longer one would only be slower.
 
@@ -174,6 +248,9 @@ is let go, with and without models that stop at random points. They also try thr
 orders, and count the grids that a run allocates. On real threads, test/full_size.stet passes 2.3 GB
 of grids through about 130 MB of memory, and test/first_failure.stet checks that a program's error
 points to the model that failed, even when a reader's failure is reported first.
+
+Those networks also run with maps, and random maps are compared with a plain one that keeps whole
+totals (tests/dividing.tests). test/full_size_map.stet reads through four million overlaps.
 
 ## What's checked as it runs
 
@@ -194,3 +271,8 @@ model, and a hundred cells take 1 to 2 µs. Dividing an amount between two reads
 slower once it's over 2³¹ / n, where the windows cut the publisher's step into nths. The deadlock
 check takes time in proportion to the steps in one cycle, which ends when all the clocks next agree.
 It plays the cycle once, and again for each pair of models whose lead may be too long.
+
+A map of a million cells a side, with four million overlaps, takes 200 MB, and under a second to
+make. Reading through it takes about 20 ms for a field and 70 ms for an amount, or five times as
+long if each cell's overlaps are scattered over the other grid. A read needs 8 MB more while it
+runs, or 32 MB for an amount, and each mapped input of an amount keeps 8 MB of carries.
