@@ -8,6 +8,7 @@ pub module
 
 import tasks { Notify }
 import ./core/history { History, is_wanted }
+import ./core/limiting { Waiting }
 import ./core/overlaps
 
 pub type Side = overlaps.Side
@@ -15,8 +16,11 @@ pub type Side = overlaps.Side
 // A reader combines grids outside the lock, through references of its own.
 internal type Grid = reals(Frozen<List<F64>>) | amounts(Frozen<List<Int>>)
 
-// What an amount's reads through a map have left over, for each of the publisher's cells.
+// What an amount's reads through a map have rounded off, for each of the publisher's cells.
 internal type Carries = Frozen<List<Int>>
+
+// What an amount's read leaves for the next one, if its input has a map or a limit.
+internal data Leftovers { carries: Carries? = none, waiting: Waiting? = none }
 
 // Where a publisher should put its next grid.
 internal type Room = not_needed | new | spare(Grid)
@@ -90,7 +94,7 @@ internal data Progress {
 pub port type Hub {
   models: Map<Notify, Progress>,
   feeds: List<Feed>,
-  carries: Map<Tap, Carries> = Map(),
+  leftovers: Map<Tap, Leftovers> = Map(),
 }
   // A model that has ended holds nobody up, from then on.
   claim every model, progress in @models {
@@ -136,8 +140,8 @@ pub port type Hub {
     every at, feed in old @feeds { @feeds[at].history.is_closed == feed.history.is_closed }
   }
 
-  // Only a read that succeeds changes any carries.
-  claim every method except [finish_read] { identical(@carries, old @carries) }
+  // Only a read that succeeds changes any leftovers.
+  claim every method except [finish_read] { identical(@leftovers, old @leftovers) }
 
 spec fn Progress.follows(self, before: Progress) -> Bool {
   @name == before.name and @step == before.step and (before.phase != :ended or self == before)
@@ -416,18 +420,19 @@ internal fn Hub.lend(edit self, model: Notify, tap: Tap, turn: Int) -> List<Grid
   fail :publisher_stopped(stoppage)
 }
 
-// Returns the carries that the read before this one left, if any.
-internal fn Hub.carries_for(self, model: Notify, tap: Tap, turn: Int) -> Carries? fails RunError {
+// Returns what the read before this one left, if anything.
+internal fn Hub.leftovers_for(self, model: Notify, tap: Tap, turn: Int) -> Leftovers?
+    fails RunError {
   claim succeeds
     == (@models.has(model) and @feeds[tap.feed].history.readers[tap.reader].turn == turn)
-  claim if succeeds { identical(result, @carries.get(tap)) }
+  claim if succeeds { identical(result, @leftovers.get(tap)) }
 
   @check_read(model, tap, turn)
-  @carries.get(tap)
+  @leftovers.get(tap)
 }
 
-// The carries only change along with the turn, so a read that fails can't affect a later one.
-internal fn Hub.finish_read(edit self, model: Notify, tap: Tap, turn: Int, take carries: Carries?)
+// The leftovers only change along with the turn, so a read that fails can't affect a later one.
+internal fn Hub.finish_read(edit self, model: Notify, tap: Tap, turn: Int, take left: Leftovers?)
     fails RunError uses tasks {
   // Each read counts once, and uses up no other reader's turn.
   spec before = (old @feeds)[tap.feed].history
@@ -443,13 +448,13 @@ internal fn Hub.finish_read(edit self, model: Notify, tap: Tap, turn: Int, take 
 
   claim if fails { identical(self, old self) }
 
-  // Its carries are kept for its own input, and no other.
+  // Its leftovers are kept for its own input, and no other.
   claim if succeeds {
     every other: Tap {
-      is_replaced = other == tap and old carries is not none
+      is_replaced = other == tap and old left is not none
       identical(
-        @carries.get(other),
-        if is_replaced { old carries } else { (old @carries).get(other) },
+        @leftovers.get(other),
+        if is_replaced { old left } else { (old @leftovers).get(other) },
       )
     }
   }
@@ -460,7 +465,7 @@ internal fn Hub.finish_read(edit self, model: Notify, tap: Tap, turn: Int, take 
   }
 
   @check_read(model, tap, turn)
-  if take carries is some(left) { @carries[tap] = left }
+  if take left is some(leftovers) { @leftovers[tap] = leftovers }
   edit feed = @feeds[tap.feed]
   had_room = feed.history.has_room()
   feed.history.finish_read(tap.reader)

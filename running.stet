@@ -5,8 +5,9 @@ part of coupler
 import ./core/blend
 import ./core/dividing
 import ./core/gathering
+import ./core/limiting
 import ./core/totals
-import ./hub { Carries, Grid, Room }
+import ./hub { Carries, Grid, Leftovers, Room }
 
 // Connects the models' threads. Provide it around the call that starts them, as in
 // `with coupler.Exchange = setup.start() { cores.each(…) }`.
@@ -99,47 +100,78 @@ pub fn FieldInput.read(self, step: Step, edit cells: [F64]) fails RunError uses 
 // Waits until the publisher has taken the steps that this one needs, and then sets `cells`.
 pub fn AmountInput.read(self, step: Step, edit cells: [Int]) fails RunError uses Exchange, tasks {
   @input.check_step(step)
-  @read_turn(step.index, edit cells)
+  @read_turn(step.index, @limit, edit cells)
 }
 
-// Sets `cells` to what the lag kept from the reader's last steps, so that all of its reads add up
-// to all that was published. Call it once, in the last step, after all of that step's reads and
-// publishes. It waits until the publisher has published the whole run.
+// Sets `cells` to what the lag and the limit kept from the reader's last steps, so that all of its
+// reads add up to all that was published. That may be more than the limit. Call it once, in the
+// last step, after all of that step's reads and publishes. It waits until the publisher has
+// published the whole run.
 pub fn AmountInput.read_remainder(self, step: Step, edit cells: [Int]) fails RunError
     uses Exchange, tasks {
   @input.check_step(step)
   Exchange.check_remainder_due(@input.reader.key, @input.tap, @input.reader.step_count - 1)
-  @read_turn(@input.reader.step_count, edit cells)
+  @read_turn(@input.reader.step_count, limit: none, edit cells)
 }
 
-fn AmountInput.read_turn(self, turn: Int, edit cells: [Int]) fails RunError {
+fn AmountInput.read_turn(self, turn: Int, limit: Limit?, edit cells: [Int]) fails RunError {
   @input.check_size(cells.size)
   @input.read(turn, grids => {
-    if @input.map is some(map) { return @divide(map, turn, grids, edit cells) }
-    totals.accumulate(@input.timing, turn, grids.map(amounts_of), edit cells) catch overflow {
-      fail RunError.overflow(@input.source.name, overflow.cell)
+    // An input that leaves nothing over needn't take the lock to ask for it.
+    if @input.map is none and @limit is none {
+      @add_up(turn, grids, edit cells)
+      return none
     }
 
-    none
+    before = Exchange.leftovers_for(@input.reader.key, @input.tap, turn) else Leftovers {}
+    carries: Carries? = if @input.map is some(map) {
+      @divide(map, turn, grids, before.carries, edit cells)
+    } else {
+      @add_up(turn, grids, edit cells)
+      none
+    }
+
+    waiting = limiting.apply(limit, before.waiting, edit cells) catch overflow {
+      fail @overflow_in(overflow.cell)
+    }
+
+    Leftovers { carries, waiting }
   })
 }
 
+fn AmountInput.add_up(self, turn: Int, grids: [Grid], edit cells: [Int]) fails RunError {
+  totals.accumulate(@input.timing, turn, grids.map(amounts_of), edit cells) catch overflow {
+    fail @overflow_in(overflow.cell)
+  }
+}
+
 // Sets `cells` to a read's shares, and returns the carries for the next one.
-fn AmountInput.divide(self, map: GridMap, turn: Int, grids: [Grid], edit cells: [Int]) -> Carries
-    fails RunError {
+fn AmountInput.divide(
+  self,
+  map: GridMap,
+  turn: Int,
+  grids: [Grid],
+  carries: Carries?,
+  edit cells: [Int],
+) -> Carries fails RunError {
   source = @input.source
   var delivered = List.filled(source.cells, 0)
   totals.accumulate(@input.timing, turn, grids.map(amounts_of), edit delivered) catch overflow {
     fail RunError.mapped_overflow(source.name, :publisher, overflow.cell)
   }
 
-  carries = Exchange.carries_for(@input.reader.key, @input.tap, turn)
-    else Frozen.of(List.filled(source.cells, 0))
-  next = dividing.divide(map.layout, carries, delivered, edit cells) catch overflow {
-    fail RunError.mapped_overflow(source.name, :reader, overflow.cell)
+  before = carries else Frozen.of(List.filled(source.cells, 0))
+  next = dividing.divide(map.layout, before, delivered, edit cells) catch overflow {
+    fail @overflow_in(overflow.cell)
   }
 
   Frozen.of(next)
+}
+
+// The error for one of the reader's cells, whose sum doesn't fit.
+fn AmountInput.overflow_in(self, cell: Int) -> RunError {
+  name = @input.source.name
+  if @input.map is none { :overflow(name, cell) } else { :mapped_overflow(name, :reader, cell) }
 }
 
 fn Output.check_size(self, cells: Size) fails RunError {
@@ -185,8 +217,8 @@ fn Input.check_size(self, cells: Size) fails RunError {
   if cells != (@map?.layout.reader.size else @source.cells) { fail :wrong_size(@source.name) }
 }
 
-// `combine` returns the carries for the next read, if this is an amount with a map.
-fn Input.read(self, turn: Int, combine: fn([Grid]) -> Carries? fails RunError) fails RunError {
+// `combine` returns what it leaves for the next read, if this is an amount with a map or a limit.
+fn Input.read(self, turn: Int, combine: fn([Grid]) -> Leftovers? fails RunError) fails RunError {
   // A read uses up its turn if it succeeds, and not if it fails.
   claim succeeds == (Exchange.finish_read(@reader.key, @tap, turn, _) returned _)
 
@@ -194,8 +226,8 @@ fn Input.read(self, turn: Int, combine: fn([Grid]) -> Carries? fails RunError) f
 
   // The references have to be dropped before the read is finished. A publisher that reused a grid
   // while it was still shared would have to copy it first.
-  carries = combine(wait_for(model, () => Exchange.lend(model, @tap, turn)))
-  Exchange.finish_read(model, @tap, turn, carries)
+  left = combine(wait_for(model, () => Exchange.lend(model, @tap, turn)))
+  Exchange.finish_read(model, @tap, turn, left)
 }
 
 fn wait_for<T: Owned>(model: Notify, pick: nonblocking fn() -> T? fails RunError) -> T

@@ -4,6 +4,7 @@ part of coupler
 
 import tasks { Notify }
 import ./core/history { History, Reader }
+import ./core/limiting { Limit }
 import ./core/overlaps { Layout }
 import ./core/rehearsal { Link, Stall }
 import ./core/timing { Rule, Timing }
@@ -58,7 +59,7 @@ pub type Amount { output: Output }
 pub type FieldInput { input: Input }
 
 // One model's view of an Amount, accumulated over its own steps.
-pub type AmountInput { input: Input }
+pub type AmountInput { input: Input, limit: Limit? }
 
 // Says how a publisher's cells overlap a reader's. Its copies, and all the inputs that are declared
 // with it, share one store of those overlaps.
@@ -80,6 +81,7 @@ pub type SetupError =
   | from_another_setup(Text)
   | wrong_map(Text)
   | unmapped_cell(Text, Int)
+  | limit_below_one(Text)
 
 SetupError is Shown {
   fn text(self) -> Text {
@@ -92,6 +94,7 @@ SetupError is Shown {
       :wrong_map(name) => "{name} has another number of cells than its map is for"
       :unmapped_cell(name, cell) =>
         "{name} in cell {cell} would be lost, as its map has no overlap there"
+      :limit_below_one(name) => "{name} can't be read with a limit below 1"
     }
   }
 }
@@ -198,14 +201,20 @@ pub fn Setup.interpolate(
 //
 // With a `map`, each of the publisher's cells is divided among its overlaps by their sizes, so each
 // has to have one. Whatever one read rounds off is made up in later ones.
+//
+// With a `limit`, no step's read gives any of the reader's cells more than that. The rest waits for
+// the cell's next read, and after the last step, for `read_remainder`.
 pub fn Setup.accumulate(
   edit self,
   reader: Model,
   amount: Amount,
   lag: Duration = 0s,
   map: GridMap? = none,
+  limit: Int? = none,
 ) -> AmountInput fails SetupError {
-  AmountInput { input: @add_input(reader, amount.output, :accumulate, lag, map) }
+  if limit is some(most) and most < 1 { fail :limit_below_one(amount.output.name) }
+  input = @add_input(reader, amount.output, :accumulate, lag, map)
+  AmountInput { input, limit: limit.map(most => Limit(most)) }
 }
 
 // Fails if the models would ever wait for each other in a circle.

@@ -1,0 +1,179 @@
+// Limiting what a step's read gives each cell.
+
+import coupler { Exchange, GridMap, Overlap, Setup, SetupError }
+
+const most = Int.max_value()
+
+// The air publishes one of `grids` in each of its steps.
+data Storm {
+  grids: List<List<Int>>,
+  limit: Int?,
+  map: GridMap? = none,
+  soil_cells: Size = 1,
+  air_step: Duration = 1m,
+  soil_step: Duration = 1m,
+  lag: Duration = 0s,
+}
+
+// Returns what the soil reads in each of its steps, and then its remainder if it asks for that.
+fn Storm.reads(self, with_remainder: Bool = false) -> List<List<Int>> {
+  var setup = Setup.new(@grids.size * @air_step)
+  var reads = List<List<Int>>(), cells = List.filled(@soil_cells, -1)
+  air = setup.model("air", @air_step)
+  soil = setup.model("soil", @soil_step)
+  rain = setup.amount(air, "rain", @grids[0].size)
+  rain_on_soil = setup.accumulate(soil, rain, @lag, @map, @limit)
+  with Exchange = setup.start(run_ahead: @grids.size) {
+    air.run(step => rain.publish(step, @grids[step.index]))
+    soil.run(step => {
+      rain_on_soil.read(step, edit cells)
+      reads.push(cells)
+      if step.is_last and with_remainder {
+        rain_on_soil.read_remainder(step, edit cells)
+        reads.push(cells)
+      }
+    })
+  }
+
+  reads
+}
+
+fn halves() -> GridMap { GridMap(1, 2, [Overlap(0, 0, 1), Overlap(0, 1, 1)]) }
+
+test "each input has its own limit, and its own rain waiting" {
+  var setup = Setup.new(4m), cells = [0, 0]
+  air = setup.model("air", 1m)
+  soil = setup.model("soil", 1m)
+  rain = setup.amount(air, "rain", 2)
+  published = [[12, 3], [1, 3], [0, 3], [0, 3]]
+  inputs = [
+    (setup.accumulate(soil, rain, limit: 5), [[5, 3], [5, 3], [3, 3], [0, 3]]),
+    (setup.accumulate(soil, rain, limit: 10), [[10, 3], [3, 3], [0, 3], [0, 3]]),
+    (setup.accumulate(soil, rain), published),
+  ]
+
+  with Exchange = setup.start(run_ahead: 4) {
+    air.run(step => rain.publish(step, published[step.index]))
+    soil.run(step => {
+      for (input, expected) in inputs {
+        input.read(step, edit cells)
+        expect cells == expected[step.index]
+      }
+    })
+  }
+}
+
+test "a negative amount is added to what's waiting, and has no limit" {
+  expect Storm { grids: [[9], [-1], [-20], [5]], limit: 5 }.reads() == [[5], [3], [-20], [5]]
+}
+
+test "the limit is for each of the reader's steps" {
+  storm = Storm {
+    grids: [[10], [10], [10], [0], [0], [0]],
+    limit: 12,
+    air_step: 20m,
+    soil_step: 30m,
+  }
+
+  expect storm.reads() == [[12], [12], [6], [0]]
+}
+
+test "a read is divided first, and the limit is for the reader's cells" {
+  map = GridMap(1, 2, [Overlap(0, 0, 1), Overlap(0, 1, 3)])
+  storm = Storm { grids: [[12], [0], [0]], limit: 4, map, soil_cells: 2 }
+  expect storm.reads() == [[3, 4], [0, 4], [0, 1]]
+}
+
+test "a limit that's never passed changes nothing" {
+  storm = Storm {
+    grids: [[7], [7], [7], [7], [7], [7]],
+    limit: each(none, some(6)),
+    map: halves(),
+    soil_cells: 2,
+    air_step: 20m,
+    soil_step: 30m,
+    lag: 20m,
+  }
+
+  expect storm.reads(with_remainder: true) == [[1, 2], [6, 5], [5, 5], [5, 6], [4, 3]]
+}
+
+test "the remainder has all that's still waiting, along with what the lag held back" {
+  storm = Storm { grids: [[30], [8]], limit: 5 }
+  expect storm.reads(with_remainder: true) == [[5], [5], [28]]
+  expect Storm { ..storm, lag: 1m }.reads(with_remainder: true) == [[0], [5], [33]]
+  expect Storm { ..storm, map: halves(), soil_cells: 2 }.reads(with_remainder: true)
+    == [[5, 5], [5, 5], [9, 9]]
+}
+
+test "a read that fails for its size changes nothing that's waiting" {
+  var setup = Setup.new(3m), cells = [0], two_cells = [0, 0]
+  air = setup.model("air", 1m)
+  soil = setup.model("soil", 1m)
+  rain = setup.amount(air, "rain", 1)
+  rain_on_soil = setup.accumulate(soil, rain, limit: 5)
+  with Exchange = setup.start() {
+    air.run(step => rain.publish(step, [[12, 0, 0][step.index]]))
+    soil.run(step => {
+      expect rain_on_soil.read(step, edit two_cells) fails :wrong_size("rain")
+      rain_on_soil.read(step, edit cells)
+      expect cells == [[5, 5, 2][step.index]]
+    })
+  }
+}
+
+test "a sum that doesn't fit fails the read, however often it's tried" {
+  var setup = Setup.new(2m), cells = [0]
+  air = setup.model("air", 1m)
+  soil = setup.model("soil", 1m)
+  rain = setup.amount(air, "rain", 1)
+  rain_on_soil = setup.accumulate(soil, rain, limit: 1)
+  with Exchange = setup.start() {
+    air.run(step => rain.publish(step, [[most, 2][step.index]]))
+    expect soil.run(step => {
+      if step.index == 0 {
+        rain_on_soil.read(step, edit cells)
+        expect cells == [1]
+      } else {
+        expect rain_on_soil.read(step, edit cells) fails :overflow("rain", 0)
+        expect rain_on_soil.read(step, edit cells) fails :overflow("rain", 0)
+      }
+    }) fails :skipped("rain")
+  }
+}
+
+test "through a map, that overflow is in the reader's cell" {
+  storm = Storm {
+    grids: [[most], [2]],
+    limit: 1,
+    map: GridMap(1, 2, [Overlap(0, 1, 1)]),
+    soil_cells: 2,
+  }
+
+  expect storm.reads() fails :mapped_overflow("rain", :reader, 1)
+}
+
+test "a remainder can overflow too" {
+  storm = Storm { grids: [[most], [2]], limit: 1, lag: 1m }
+  expect storm.reads(with_remainder: true) fails :overflow("rain", 0)
+}
+
+test "a read that would overflow without a limit fails with just that error" {
+  storm = Storm {
+    grids: [[most, 0], [0, 0], [2, most], [0, 1]],
+    limit: 1,
+    soil_cells: 2,
+    soil_step: 2m,
+  }
+
+  expect storm.reads() fails :overflow("rain", 1)
+}
+
+test "a limit below 1 is refused, and declares nothing" {
+  var setup = Setup.new(1h)
+  air = setup.model("air", 1h)
+  rain = setup.amount(air, "rain", 1)
+  expect setup.accumulate(air, rain, limit: each(0, -5)) fails :limit_below_one("rain")
+  expect setup.check() succeeds  // The air would have waited for its own rain.
+  expect "{SetupError.limit_below_one("rain")}" == "rain can't be read with a limit below 1"
+}
