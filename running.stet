@@ -32,7 +32,8 @@ unique type Running { model: Notify } cleanup Exchange.end_run(model)
 
 // Calls `take_step` for each of the model's steps. In each, it has to read all of the model's
 // inputs and publish all of its grids, once each and in any order. The last step then has to read
-// the remainder of each amount that has a lag, or this fails with `:unread_remainder`.
+// the remainder of each amount that has a lag, or has rain still waiting behind its limit.
+// Otherwise this fails with `:unread_remainder`.
 //
 // If a step fails, the model stops for good. Its readers still get each window that it had
 // finished, and fail with `:publisher_stopped` at the first that it hadn't. That names the model

@@ -1,6 +1,6 @@
 // Limiting what a step's read gives each cell.
 
-import coupler { Exchange, GridMap, Overlap, Setup, SetupError }
+import coupler { Exchange, GridMap, Overlap, Setup, SetupError, Step }
 
 const most = Int.max_value()
 
@@ -104,6 +104,66 @@ test "the remainder has all that's still waiting, along with what the lag held b
   expect Storm { ..storm, lag: 1m }.reads(with_remainder: true) == [[0], [5], [33]]
   expect Storm { ..storm, map: halves(), soil_cells: 2 }.reads(with_remainder: true)
     == [[5, 5], [5, 5], [9, 9]]
+}
+
+test "rain that's left waiting fails the run, if the remainder isn't read" {
+  storm = Storm { grids: [[0, 11], [0, 0]], limit: 5, soil_cells: 2 }
+  expect storm.reads() fails :unread_remainder("soil", "rain")
+  expect Storm {
+    ..storm,
+    map: GridMap(2, 2, [Overlap(0, 1, 1), Overlap(1, 0, 1)]),
+  }.reads() fails :unread_remainder("soil", "rain")
+}
+
+test "with nothing left waiting, a remainder is only needed for a lag" {
+  storm = Storm { grids: [[10], [0]], limit: 5 }
+  expect storm.reads() == [[5], [5]]
+  expect storm.reads(with_remainder: true) == [[5], [5], [0]]
+  expect Storm { ..storm, lag: 1us }.reads() fails :unread_remainder("soil", "rain")
+}
+
+test "only the model and the amount that have rain waiting are at fault" {
+  var setup = Setup.new(1m), cells = [0]
+  air = setup.model("air", 1m)
+  sea = setup.model("sea", 1m)
+  soil = setup.model("soil", 1m)
+  rain = setup.amount(air, "rain", 1)
+  snow = setup.amount(air, "snow", 1)
+  on_sea = [setup.accumulate(sea, rain, limit: 9), setup.accumulate(sea, snow, limit: 9)]
+  on_soil = [setup.accumulate(soil, rain, limit: 5), setup.accumulate(soil, snow, limit: 5)]
+  with Exchange = setup.start() {
+    air.run(step => {
+      rain.publish(step, [5])
+      snow.publish(step, [6])
+    })
+
+    expect soil.run(step => {
+      for input in on_soil { input.read(step, edit cells) }
+    }) fails :unread_remainder("soil", "snow")
+
+    sea.run(step => {
+      for input in on_sea { input.read(step, edit cells) }
+    })
+  }
+}
+
+test "a model that fails after its last read can still ask for what's waiting, once" {
+  var setup = Setup.new(1m), steps = List<Step>(), cells = [0]
+  air = setup.model("air", 1m)
+  soil = setup.model("soil", 1m)
+  rain = setup.amount(air, "rain", 1)
+  rain_on_soil = setup.accumulate(soil, rain, limit: 5)
+  with Exchange = setup.start() {
+    air.run(step => rain.publish(step, [12]))
+    expect soil.run(step => {
+      steps.push(step)
+      rain_on_soil.read(step, edit cells)
+    }) fails :unread_remainder("soil", "rain")
+
+    rain_on_soil.read_remainder(steps[0], edit cells)
+    expect cells == [7]
+    expect rain_on_soil.read_remainder(steps[0], edit cells) fails :out_of_turn("rain")
+  }
 }
 
 test "a read that fails for its size changes nothing that's waiting" {
