@@ -1,6 +1,9 @@
 // Limiting what a step's read gives each cell.
 
+import cores
 import coupler { Exchange, GridMap, Overlap, Setup, SetupError, Step }
+import random
+import tasks
 
 const most = Int.max_value()
 
@@ -227,6 +230,83 @@ test "a read that would overflow without a limit fails with just that error" {
   }
 
   expect storm.reads() fails :overflow("rain", 1)
+}
+
+test "a read that's interrupted or out of turn changes nothing that's waiting" {
+  var setup = Setup.new(3m), cells = [0]
+  air = setup.model("air", 1m)
+  soil = setup.model("soil", 1m)
+  rain = setup.amount(air, "rain", 1)
+  rain_on_soil = setup.accumulate(soil, rain, limit: 5)
+  with Exchange = setup.start() {
+    _ = tasks.all(
+      () => soil.run(step => {
+        expect tasks.limit_waits(1s, () => rain_on_soil.read(step, edit cells)) fails :interrupted
+        rain_on_soil.read(step, edit cells)
+        expect cells == [[5, 5, 2][step.index]]
+        expect rain_on_soil.read(step, edit cells) fails :out_of_turn("rain")
+      }),
+      () => air.run(step => {
+        _ = tasks.sleep(1m)
+        rain.publish(step, [[12, 0, 0][step.index]])
+      }),
+    )
+  }
+}
+
+test "when two threads race to make the same limited read, it counts once" {
+  var setup = Setup.new(3m), reads = List<List<Int>>()
+  air = setup.model("air", 1m)
+  soil = setup.model("soil", 1m)
+  rain = setup.amount(air, "rain", 1)
+  rain_on_soil = setup.accumulate(soil, rain, map: halves(), limit: 3)
+  with Exchange = setup.start() {
+    air.run(step => rain.publish(step, [[13, 1, 1][step.index]]))
+    simulate(only: [], () => soil.run(step => {
+      tries = cores.map([0, 1], _ => {
+        var cells = List.filled(2, 0)
+        rain_on_soil.read(step, edit cells) catch :out_of_turn(_) { return none }
+        some(cells)
+      })
+
+      reads += tries.filter_map(cells => cells)
+    }))
+  }
+
+  expect reads == [[3, 3], [3, 3], [1, 2]]
+}
+
+// It has six minutes of rain and evaporation on three cells, and a map to four half of the time.
+fn random_storm(edit rng: random.Rng) -> Storm {
+  overlaps = List.filled_by(3 + rng.below(6), at => Overlap(at % 3, rng.below(4), 1 + rng.below(9)))
+  has_map = rng.below(2) == 0
+  Storm {
+    grids: List.filled_by(6, _ => List.filled_by(3, _ => rng.below(40) - 12)),
+    limit: none,
+    map: if has_map { GridMap(3, 4, overlaps) } else { none },
+    soil_cells: if has_map { 4 } else { 3 },
+    soil_step: [30s, 1m, 90s, 6m][rng.below(4)],
+    lag: [0s, 0s, 20s, 2m][rng.below(4)],
+  }
+}
+
+test "each cell gets just what it would without a limit, as soon as that allows" (seed: u32) {
+  var rng = random.new(seed)
+  storm = random_storm(edit rng)
+  limit = 1 + rng.below(20)
+  unlimited = storm.reads(with_remainder: true)
+  limited = Storm { ..storm, limit }.reads(with_remainder: true)
+  for cell in 0..storm.soil_cells {
+    var waiting = 0
+    for turn, cells in limited {
+      waiting += unlimited[turn][cell] - cells[cell]
+      if turn == limited.size - 1 { continue }
+      expect cells[cell] <= limit and waiting >= 0
+      expect cells[cell] == limit or waiting == 0
+    }
+
+    expect waiting == 0
+  }
 }
 
 test "a limit below 1 is refused, and declares nothing" {

@@ -4,7 +4,7 @@
 pub type Rule = average | interpolate | accumulate
 
 // Each model publishes one field and one amount. All times are in seconds.
-pub data Need { reader: Size, publisher: Size, rule: Rule, lag: Int }
+pub data Need { reader: Size, publisher: Size, rule: Rule, lag: Int, limit: Int? = none }
 pub data World { steps: List<Int>, needs: List<Need>, length: Int }
 
 // What a model publishes in its nth step, or its initial value if n is 0.
@@ -44,6 +44,15 @@ pub fn World.expected(self, need: Need) -> List<F64> {
       :accumulate => F64(@fallen(need.publisher, from + step) - @fallen(need.publisher, from))
     }
   })
+
+  if need.limit is some(limit) {
+    var waiting = 0.0
+    for edit amount in reads {
+      sum = amount + waiting
+      amount = min(sum, F64(limit))
+      waiting = sum - amount
+    }
+  }
 
   if need.rule == :accumulate {
     reads.push(F64(@fallen(need.publisher, @length)) - reads.sum())

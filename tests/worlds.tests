@@ -33,18 +33,25 @@ data Member {
 
 data BlewUp {}
 
-fn random_world(seed: u32) -> World {
+fn random_world(seed: u32, has_limits: Bool = false) -> World {
   var rng = random.new(seed)
   (cycle, choices) = if rng.below(2) == 0 { (12, [1, 2, 3, 4, 12]) } else { (30, [2, 3, 5, 6, 15]) }
   steps = List.filled_by(1 + rng.below(4), _ => choices[rng.below(choices.size)])
-  needs = List.filled_by(1 + rng.below(7), _ => Need {
+  var needs = List.filled_by(1 + rng.below(7), _ => Need {
     reader: rng.below(steps.size),
     publisher: rng.below(steps.size),
     rule: Rule.all[rng.below(3)],
     lag: rng.below([1, 8, 20, 100][rng.below(4)]),
   })
 
-  World { steps, needs, length: cycle * (1 + rng.below(3)) }
+  length = cycle * (1 + rng.below(3))
+  for edit need in needs {
+    if has_limits and need.rule == :accumulate {
+      need.limit = 1 + rng.below([10, 100][rng.below(2)])
+    }
+  }
+
+  World { steps, needs, length }
 }
 
 // With maps, every read spreads its publisher's one cell over three. That should change no wait,
@@ -73,7 +80,8 @@ fn declare(edit setup: Setup, world: World, has_maps: Bool = false) -> List<Memb
     members[need.reader].duties.push(match need.rule {
       :average => :read_field(at, setup.average(reader, fields[need.publisher], lag, map))
       :interpolate => :read_field(at, setup.interpolate(reader, fields[need.publisher], lag, map))
-      :accumulate => :read_amount(at, setup.accumulate(reader, amounts[need.publisher], lag, map))
+      :accumulate =>
+        :read_amount(at, setup.accumulate(reader, amounts[need.publisher], lag, map, need.limit))
     })
   }
 
@@ -272,8 +280,8 @@ fn expect_true_circle(world: World, circle: [Wait]) {
 }
 
 // Returns whether the world was accepted.
-fn try_world(seed: u32, has_maps: Bool = false) -> Bool {
-  world = random_world(seed)
+fn try_world(seed: u32, has_maps: Bool = false, has_limits: Bool = false) -> Bool {
+  world = random_world(seed, has_limits)
   var setup = Setup.new(world.length * 1s)
   members = declare(edit setup, world, has_maps)
 
@@ -302,9 +310,14 @@ test "that holds for 500 worlds, with plenty of each kind" {
 
 // Runs a world with no delays but the models' own, so that the length of every wait is known.
 // Returns the calls that were made, which are none if it was refused.
-fn time_world(seed: u32, has_stops: Bool = false, has_maps: Bool = false) -> List<Call> {
+fn time_world(
+  seed: u32,
+  has_stops: Bool = false,
+  has_maps: Bool = false,
+  has_limits: Bool = false,
+) -> List<Call> {
   sim.set_max_delay(0ms)
-  world = random_world(seed)
+  world = random_world(seed, has_limits)
   var setup = Setup.new(world.length * 1s)
   var members = declare(edit setup, world, has_maps)
   if has_stops { doom_some(edit members, seed) }
@@ -355,9 +368,17 @@ test "maps change no wait, whether or not models stop" (seed: u32, has_stops: Bo
   _ = time_world(seed, has_stops, has_maps: true)
 }
 
+test "limits give the plain coupler's answers, and change no refusal" (seed: u32) {
+  _ = try_world(seed, has_limits: true)
+}
+
+test "limits change no wait, whether or not models stop" (seed: u32, has_stops: Bool) {
+  _ = time_world(seed, has_stops, has_limits: true)
+}
+
 // Each remainder has an even chance of being forgotten. Returns how many models failed.
-fn try_forgetful_world(seed: u32) -> Int {
-  world = random_world(seed)
+fn try_forgetful_world(seed: u32, has_limits: Bool = false) -> Int {
+  world = random_world(seed, has_limits)
   var setup = Setup.new(world.length * 1s), rng = random.new(~seed)
   var members = declare(edit setup, world)
   for at, need in world.needs {
@@ -374,9 +395,12 @@ fn try_forgetful_world(seed: u32) -> Int {
     expect diary.cells_read(at).sum() == F64(published)
   }
 
-  // Just those fail that left something behind a lag, whatever it was.
+  // Just those fail that left something behind a lag, whatever it was, or rain behind a limit.
   for model, diary in diaries {
-    has_left_some = members[model].forgotten.any(at => world.needs[at].lag > 0)
+    has_left_some = members[model].forgotten.any(at => {
+      world.needs[at].lag > 0 or world.expected(world.needs[at]).last() != 0.0
+    })
+
     expect diary.failure
       == if has_left_some { some(:unread_remainder("{model}", "amount")) } else { none }
   }
@@ -393,6 +417,16 @@ test "that holds for 500 worlds, in which plenty of models forget a remainder" {
   var failed = 0
   for seed in 0..500 { failed += try_forgetful_world(u32(seed)) }
   expect failed > 30
+}
+
+test "that holds for 1,500 worlds with limits, which make more of those models fail" {
+  set_time_limit(120s)
+  var more_failed = 0
+  for seed in 0..1500 {
+    more_failed += try_forgetful_world(u32(seed), has_limits: true) - try_forgetful_world(u32(seed))
+  }
+
+  expect more_failed > 5
 }
 
 // Each model reads the one before it, and maybe some other earlier ones, so failures travel far.
