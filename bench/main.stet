@@ -13,6 +13,7 @@ data Trial {
   reader_step: Int,
   level: Int = 1000,
   map: GridMap? = none,
+  limit: Int? = none,
 }
 
 fn main() {
@@ -26,13 +27,17 @@ fn main() {
       Trial { rule: :accumulate, cells, publisher_step: 10, reader_step: 15, level: 1 << 40 },
       Trial { rule: :average, cells, publisher_step: 10, reader_step: 10, map },
       Trial { rule: :accumulate, cells, publisher_step: 10, reader_step: 10, map },
+      Trial { rule: :accumulate, cells, publisher_step: 10, reader_step: 10 },
+      Trial { rule: :accumulate, cells, publisher_step: 10, reader_step: 10, limit: 1000 },
+      Trial { rule: :accumulate, cells, publisher_step: 10, reader_step: 10, limit: 900 },
     ] {
       hours = if cells == 100 { 20_000 } else if trial.map is none { 100 } else { 20 }
       micros = trial.time(hours * 1h).float_seconds() * 1e6 / F64(hours * 6)
       steps = "{trial.publisher_step}m to {trial.reader_step}m"
       route = if trial.map is none { "" } else { ", through a map" }
+      limit = if trial.limit is some(most) { ", limited to {most}" } else { "" }
       Console.print(
-        "{trial.rule}, {steps}, {cells} cells of {trial.level}{route}: {micros.to_fixed(1)} us"
+        "{trial.rule}, {steps}, {cells} cells of {trial.level}{route}{limit}: {micros.to_fixed(1)} us"
       )
     }
   }
@@ -57,14 +62,17 @@ fn Trial.time(self, length: Duration) -> Duration {
   began = Clock.monotonic()
   if @rule == :accumulate {
     amount = setup.amount(publisher, "amount", @cells)
-    input = setup.accumulate(reader, amount, map: @map)
+    input = setup.accumulate(reader, amount, map: @map, limit: @limit)
     with Exchange = setup.start() {
       cores.each(2, core => {
         var cells = List.filled(@cells, @level)
         if core == 0 {
           publisher.run(step => amount.publish(step, cells))
         } else {
-          reader.run(step => input.read(step, edit cells))
+          reader.run(step => {
+            input.read(step, edit cells)
+            if step.is_last { input.read_remainder(step, edit cells) }
+          })
         }
       })
     }
