@@ -100,6 +100,20 @@ pub fn FieldInput.read(self, step: Step, edit cells: [F64]) fails RunError uses 
 
 // Waits until the publisher has taken the steps that this one needs, and then sets `cells`.
 pub fn AmountInput.read(self, step: Step, edit cells: [Int]) fails RunError uses Exchange, tasks {
+  // No cell gets more than the limit.
+  claim if succeeds and @limit is some(most) {
+    every amount in cells { amount <= most }
+  }
+
+  // A cell only gets less if the hub is told that nothing is waiting there.
+  claim if succeeds and @limit is some(most) {
+    Exchange.finish_read.calls.size == 1 and every call in Exchange.finish_read.calls {
+      every cell, amount in cells {
+        amount == most or limiting.waiting_in(call.args.left?.waiting, cell) == 0
+      }
+    }
+  }
+
   @input.check_step(step)
   @read_turn(step.index, @limit, edit cells)
 }

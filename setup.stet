@@ -212,6 +212,10 @@ pub fn Setup.accumulate(
   map: GridMap? = none,
   limit: Int? = none,
 ) -> AmountInput fails SetupError {
+  claim if succeeds { result.limit == limit }
+  claim (fails :limit_below_one(name) and name == amount.output.name)
+    == (limit is some(most) and most < 1)
+
   if limit is some(most) and most < 1 { fail :limit_below_one(amount.output.name) }
   input = @add_input(reader, amount.output, :accumulate, lag, map)
   AmountInput { input, limit: limit.map(most => Limit(most)) }
