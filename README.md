@@ -75,7 +75,8 @@ the two can compute at the same time, and models that all read that way never de
   with a `RunError`.
 - In the last step (`step.is_last`), after its reads and publishes, call `read_remainder` on each
   amount that has a lag, to get what the lag held back. Otherwise `run` fails with
-  `:unread_remainder`, which names the reader and the amount, even if no rain fell.
+  `:unread_remainder`, which names the reader and the amount, even if no rain fell. Call it on each
+  amount that has a limit too.
 - `publish` copies your cells, and `publish_by` computes them straight into a recycled grid. Both
   wait if the publisher is too far ahead of a reader. `setup.start(run_ahead: n)` allows `n` steps
   more than the check found necessary, and the default is 2.
@@ -100,7 +101,7 @@ numbers, such as square meters. Overlaps may come in any order, and a pair of ce
 twice counts twice. One map may serve many inputs, and is stored once. It changes no wait, no
 refusal for deadlock and no history's length.
 
-A publisher's cell *delivers* what the same read would get for it without a map.
+A publisher's cell *delivers* what the same read would get for it without a map or a limit.
 
 - **A field:** each reader's cell gets the mean of what its overlaps' cells deliver, weighted by
   their sizes. One with no overlap is left as it was, and a publisher's cell with none is ignored.
@@ -145,6 +146,29 @@ hold just the 10.
 one. Otherwise the two maps round differently, and a unit may land on both sides of the shore or on
 neither. The coupler checks each map by itself, so it can't tell.
 
+## Limiting the rain in a step
+
+A cloudburst can put more in a cell than a model can take in one step. An input that accumulates may
+have a `limit`, which is the most that a step's read gives any one of its cells:
+
+```stet
+rain_on_soil = setup.accumulate(soil, rain, limit: 5)
+```
+
+Each read adds what's waiting in a cell to what it would give that cell without a limit. The cell
+gets that sum or the limit, whichever is less, and the rest waits for its next read. So if a cell
+publishes 12, 1 and 0, the soil reads 5, 5 and 3. There's no lower limit, and a negative amount is
+added like any other. Each input has its own limit, and its own rain waiting.
+
+- **With a map,** a read is divided first, and the limit is for the reader's cells, including any
+  spare one. Nothing moves from one cell to another.
+- **Call `read_remainder` in the last step, even with no lag.** It gives all that's still waiting,
+  along with what any lag held back, so **it may be more than the limit.** If rain is left waiting,
+  `run` fails with `:unread_remainder`.
+- A limit below 1 is refused with `:limit_below_one(name)`.
+- If a cell's sum doesn't fit in an Int, the read fails with `:overflow(name, cell)`, or through a
+  map with `:mapped_overflow(name, :reader, cell)`. A read that fails changes no waiting rain.
+
 ## Limits
 
 - A run has a known end, and every model's step has to divide its length.
@@ -158,7 +182,8 @@ neither. The coupler checks each map by itself, so it can't tell.
 
 ## What's proved
 
-These hold for any models, steps and lags. The numbers are those of the rules in NOTES.md.
+These hold for any models, steps and lags. The numbers are those of the rules in NOTES.md. Rules 1,
+10 and 11 are about a read before any limit is applied.
 
 1. **No rain is lost or counted twice** (core/totals.stet, core/portions.stet). Given the grids that
    it draws on, a read gets just what fell in its window, in every cell and on every path through
@@ -202,9 +227,10 @@ These hold for any models, steps and lags. The numbers are those of the rules in
    fails that way, and of no other. Once it has ended, its step and its cause never change.
 9. **A model's `run` only succeeds if the check of its remainders passes** (running.stet, hub.stet).
    For a model that has read in all of its steps, that's just when no grid bears on a read that it
-   has yet to make, and otherwise the error names it and such an amount. A read uses up its turn
-   just when it succeeds. The claim on `run` is proved for the step functions in this package. The
-   whole way from a published unit to a successful `run` is only tested.
+   has yet to make, and the hub holds no rain that's waiting for it. Otherwise the error names it
+   and such an amount. A read uses up its turn just when it succeeds. The claim on `run` is proved
+   for the step functions in this package. The whole way from a published unit to a successful `run`
+   is only tested.
 10. **Dividing a read among overlaps loses and makes nothing** (core/dividing.stet). The reader's
     cells add up to what the publisher's delivered. Each gets just its overlaps' shares, and is only
     refused if their sum doesn't fit. That no step on the way to that sum overflows is only tested.
@@ -225,15 +251,23 @@ position, and that otherwise each cell has just the overlaps that name it, in th
 out a cell of an amount (setup.stet). Rule 13, that a map changes no wait, refusal or history, is
 only tested.
 
+Rules 14 and 15 are proved of `read` itself (running.stet). **A step's read gives no cell more than
+its input's limit, and only gives one less if it leaves nothing waiting there.** Given a read and
+what was waiting, each cell gets just their sum or the limit, whichever is less, and just the rest
+waits in that cell. It's only refused if a sum doesn't fit (core/limiting.stet). Only a read that
+succeeds changes what's waiting, and only its own input's (hub.stet). An input has the limit that it
+was declared with, and one is refused just when it's below 1 (setup.stet). That each read starts
+from what the last one left waiting, and that the remainder gives all of that, are only tested.
+
 ## Where the proofs stop
 
 Each proof is about one call, or about counts of steps, and none is about threads. These parts join
 them up, and are only tested:
 
 - **Nearly all of running.stet:** waiting, passing the lent grids on to be combined and mapped,
-  taking a read's carries from the hub and back, filling the spare that was offered, asking whether
-  a remainder is due, and telling the hub when a model finishes a step, fails, panics or is
-  canceled. So are the lock, and that a wake reaches its thread.
+  taking a read's carries and its waiting rain from the hub and back, filling the spare that was
+  offered, asking whether a remainder is due, and telling the hub when a model finishes a step,
+  fails, panics or is canceled. So are the lock, and that a wake reaches its thread.
 - **Parts of setup.stet.** It's proved that the check is given consistent steps, and that a feed's
   readers are its inputs, with their timings and the leads that it's handed, and that it has its
   own publisher and initial grid. Recording each declaration as it was made, and passing the
@@ -246,11 +280,13 @@ The tests run random networks of models beside a plain coupler (tests/worlds.tes
 every value, every circle, every failed read's cause, and the moment at which each read and publish
 is let go, with and without models that stop at random points. They also try threads in simulated
 orders, and count the grids that a run allocates. On real threads, test/full_size.stet passes 2.3 GB
-of grids through about 130 MB of memory, and test/first_failure.stet checks that a program's error
+of grids through about 140 MB of memory, and test/first_failure.stet checks that a program's error
 points to the model that failed, even when a reader's failure is reported first.
 
 Those networks also run with maps, and random maps are compared with a plain one that keeps whole
-totals (tests/dividing.tests). test/full_size_map.stet reads through four million overlaps.
+totals (tests/dividing.tests). test/full_size_map.stet reads through four million overlaps. The
+networks run with limits too, and tests/limits.tests compares limited reads with unlimited ones,
+with and without maps.
 
 ## What's checked as it runs
 
@@ -276,3 +312,6 @@ A map of a million cells a side, with four million overlaps, takes 200 MB, and u
 make. Reading through it takes about 20 ms for a field and 70 ms for an amount, or five times as
 long if each cell's overlaps are scattered over the other grid. A read needs 8 MB more while it
 runs, or 32 MB for an amount, and each mapped input of an amount keeps 8 MB of carries.
+
+On a million cells, a limit adds under 1 ms to a read, or about 4 ms while any rain is waiting. Its
+input then keeps 8 MB, and a read needs 8 MB more while it runs.
