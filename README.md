@@ -182,96 +182,83 @@ added like any other. Each input has its own limit, and its own rain waiting.
 
 ## What's proved
 
-These hold for any models, steps and lags. The numbers are those of the rules in NOTES.md. Rules 1,
-10 and 11 are about a read before any limit is applied.
+These hold for any models, steps and lags, and have the numbers of the rules in NOTES.md. Each is
+proved of one part of the coupler, such as its arithmetic or the *hub*, which keeps track of the
+models and their grids. **That the parts are joined up correctly is only tested,** as the next
+section says. Rules 1, 10 and 11 are about a read before any limit is applied.
 
-1. **No rain is lost or counted twice** (core/totals.stet, core/portions.stet). Given the grids that
-   it draws on, a read gets just what fell in its window, in every cell and on every path through
-   the vector code. It's only refused if a total doesn't fit in an Int. A reader's reads and its
-   remainder add up to all that was published, and so do its portions of each amount. No portion has
-   the wrong sign, or is a whole unit from its exact share.
-2. **A grid is kept exactly as long as some read that's still to come draws on it**
-   (core/history.stet). Nothing that's done to a history changes a grid that stays, and a read is
-   lent just the grids that it draws on, in order. Those are the ones whose time overlaps its
-   window, or that are less than a step from the instant that it interpolates.
+1. **No rain is lost or counted twice** (core/totals.stet, core/portions.stet). Given the right
+   grids, each cell gets just what fell in the read's window, and is only refused if that doesn't
+   fit in an Int. A reader's reads and its remainder add up to all that was published. Where a
+   window cuts a step, its part has the right sign, and is less than a unit from its exact share.
+2. **A grid is kept, unchanged, just as long as some future read needs it** (core/history.stet). A
+   read is handed just the grids that it needs, in order.
 3. **The deadlock check is right, and always ends without a panic** (core/rehearsal.stet). If it
-   accepts a setup, then however many steps each model has taken, some unfinished model has all the
-   grids and all the room for its next one, until the whole run is over. That's with publishers held
-   to the leads that it found, or any longer ones. If it refuses, each model in its circle needs a
-   grid that the next one can't make until it has got past its own wait.
-4. **Nobody is told to wait without cause** (hub.stet). A reader is only held until its grids exist,
-   and a publisher only while its grid is needed and would pass a reader's lead. The publish that
-   completes a read calls for its reader to be woken, and the read that makes room does that for its
-   publisher.
-5. **The weights are the right ones** (core/blend.stet). In an average, each grid counts for the
-   part of the window in which it holds. An interpolation has one grid or two, and the weighted mean
-   of their times is its instant. Each cell is the plain weighted sum divided by the total weight,
-   to the last bit, but held between the least and the greatest of its numbers. So a steady field
-   can't arrive as some other number. The weights' total is scaled to less than 0.51, to leave room
-   for the sum. That finite numbers then never overflow or give a NaN is only tested, and so is how
-   near a cell is to the exact mean.
-6. **Once the hub has been told that a model ended, it holds nobody up** (hub.stet). Its fields are
-   closed, so a read of a grid that never came fails. It has no steps left to read in, and such a
-   reader leaves room for every grid. A wake is called for every model. No other model's field is
-   closed, and no other reader loses a turn, then or by anyone else's read or publish.
-7. **A history's grids have a limit, whatever the length of the run** (core/history.stet). Those
-   that are kept, spare or being filled are at most one more than the publisher's steps in some
-   reader's lag and lead, rounded up. A lead is how far the publisher may get ahead. The check
-   finds one that's at most a step of the publisher's, or else the models could get stuck if it
-   alone were any shorter. That's never more than the sum of all the models' steps, and at most
-   `run_ahead` steps are added. A publisher is only told to make a new grid when there's no spare.
-8. **A read that fails for a stopped publisher names where that began** (hub.stet). It gives the
-   grid, the publisher, and the publisher's cause or else the publisher itself. However long the
-   chain, that's a model which has ended without taking on a cause, and the time is its step times
-   the steps that the hub saw it finish. A running model takes on the cause of its first read that
-   fails that way, and of no other. Once it has ended, its step and its cause never change.
-9. **A model's `run` only succeeds if the check of its remainders passes** (running.stet, hub.stet).
-   For a model that has read in all of its steps, that's just when no grid bears on a read that it
-   has yet to make, and the hub holds no rain that's waiting for it. Otherwise the error names it
-   and such an amount. A read uses up its turn just when it succeeds. The claim on `run` is proved
-   for the step functions in this package. The whole way from a published unit to a successful `run`
-   is only tested.
-10. **Dividing a read among overlaps loses and makes nothing** (core/dividing.stet). The reader's
-    cells add up to what the publisher's delivered. Each gets just its overlaps' shares, and is only
-    refused if their sum doesn't fit. That no step on the way to that sum overflows is only tested.
-11. **Rain never drifts** (core/dividing.stet). An input only keeps each cell's total modulo its
-    size, as a *carry*. If each read starts from the carries that the last one left, an overlap's
-    shares so far are just what it's due of the whole total, however large. That's fewer units from
-    its exact proportion than its cell has overlaps, and no share has the wrong sign. Only a read
-    that succeeds changes any carries, and only its own input's (hub.stet).
-12. **A mapped field's cell is made from its own overlaps alone** (core/gathering.stet). It's their
-    plain weighted sum divided by their total size, to the last bit, but held between the least and
-    the greatest of their numbers. So a field that's the same everywhere can't arrive as some other
-    number. A cell with no overlap is left alone. As in rule 5, that finite numbers never overflow
-    or give a NaN is only tested, and so is how near a cell is to the exact mean.
+   accepts a setup, some model can always take its next step, until all have taken their last. If
+   it refuses, each model in its circle needs a grid that the next can't make until its own wait is
+   over. That waiting for a remainder never deadlocks is only tested.
+4. **Nobody is told to wait without cause** (hub.stet). A reader only waits until its grids exist.
+   A publisher only waits while a grid that's needed would put it too far ahead of a reader. The
+   call that ends either wait asks for that model to be woken.
+5. **Averages and interpolations use the right weights** (core/blend.stet). In an average, each grid
+   counts for the part of the window in which it holds. An interpolation weights one grid or two by
+   how near they are to its instant. No cell is below all of the numbers that it's made from, or
+   above them all.
+6. **Once the hub has been told that a model ended, that model holds nobody up** (hub.stet). A read
+   of a grid that it never made fails, and no publisher waits for it. Every other model keeps its
+   own grids and reads.
+7. **The number of grids has a limit, however long the run is** (core/history.stet). A *lead* is how
+   far a publisher may get ahead of a reader. A field or an amount has at most one grid more than it
+   takes to cover some reader's lag and lead, counting those that wait to be reused. The check only
+   makes a lead longer than the publisher's step if a shorter one could leave the models stuck, and
+   never longer than all the models' steps added up. At most `run_ahead` steps are added to it.
+8. **A read that fails for a stopped publisher names where that began** (hub.stet). However long the
+   chain of readers, it names a model that stopped with none of its own reads failing that way, and
+   the start of the step in which it stopped. A model passes on the cause of its first such read.
+9. **A model's `run` only succeeds if a last check passes** (running.stet, hub.stet). Once the model
+   has read in every step, that check fails just when the hub still owes it a remainder, for a lag
+   or a limit. The error names the model and such an amount. The proof about `run` covers the
+   models in this package, and isn't repeated for yours.
+10. **Dividing a read among overlaps loses and makes no rain** (core/dividing.stet). Each of the
+    reader's cells gets just its overlaps' shares, and is only refused if their sum doesn't fit.
+11. **Rain never drifts** (core/dividing.stet). However long the run, an overlap's shares so far are
+    just what it's due of its cell's whole total. That's fewer units from its exact proportion than
+    the cell has overlaps, and no share has the wrong sign.
+12. **A mapped field's cell is made from its own overlaps alone** (core/gathering.stet). It isn't
+    below all of their numbers, or above them all, and a cell with no overlap is left alone.
+13. That a map changes no wait, refusal or history is only tested.
+14. **A step's read that succeeds gives no cell more than its input's limit** (running.stet). A
+    remainder isn't limited. An input has the limit that it was declared with, and a limit is
+    refused just when it's below 1 (setup.stet).
+15. **A cell only gets less than the limit if nothing is left waiting there** (core/limiting.stet).
+    Given a read and what was waiting, each cell gets their sum or the limit, whichever is less, and
+    all the rest waits in that cell. It's only refused if the sum doesn't fit. That the waiting rain
+    then arrives just once, in a later read or the remainder, is only tested.
 
-It's also proved that a map is refused just when an overlap is at fault, with the first such
-position, and that otherwise each cell has just the overlaps that name it, in their order
-(core/overlaps.stet). No setup holds an input whose map is for another number of cells, or leaves
-out a cell of an amount (setup.stet). Rule 13, that a map changes no wait, refusal or history, is
-only tested.
+It's also proved that:
 
-Rules 14 and 15 are proved of `read` itself (running.stet). **A step's read gives no cell more than
-its input's limit, and only gives one less if it leaves nothing waiting there.** Given a read and
-what was waiting, each cell gets just their sum or the limit, whichever is less, and just the rest
-waits in that cell. It's only refused if a sum doesn't fit (core/limiting.stet). Only a read that
-succeeds changes what's waiting, and only its own input's (hub.stet). An input has the limit that it
-was declared with, and one is refused just when it's below 1 (setup.stet). That each read starts
-from what the last one left waiting, and that the remainder gives all of that, are only tested.
+- A map is refused just when an overlap is at fault, and gives the position of the first. Otherwise
+  it keeps every overlap, in order (core/overlaps.stet).
+- No input is accepted if its map is for another number of cells, or leaves out a cell of an amount
+  (setup.stet).
+- A read that fails doesn't use up its turn. Only one that succeeds changes what's waiting behind a
+  limit or was rounded off by a map, and only for its own input (running.stet, hub.stet).
 
 ## Where the proofs stop
 
-Each proof is about one call, or about counts of steps, and none is about threads. These parts join
-them up, and are only tested:
+Each proof is about one call, or about counts of steps, and none is about threads. Most don't rule
+out a panic. These are only tested:
 
-- **Nearly all of running.stet:** waiting, passing the lent grids on to be combined and mapped,
-  taking a read's carries and its waiting rain from the hub and back, filling the spare that was
-  offered, asking whether a remainder is due, and telling the hub when a model finishes a step,
-  fails, panics or is canceled. So are the lock, and that a wake reaches its thread.
-- **Parts of setup.stet.** It's proved that the check is given consistent steps, and that a feed's
-  readers are its inputs, with their timings and the leads that it's handed, and that it has its
-  own publisher and initial grid. Recording each declaration as it was made, and passing the
-  check's leads and the models' names and steps to the hub, are tested.
+- **The whole way from a `publish` to a `read`** (nearly all of running.stet). That includes
+  combining the right grids, reusing old ones, and starting each read from the rain that the last
+  one left waiting or rounded off. So it's only tested that a reader whose `run` succeeds has
+  received all the rain.
+- **Threads:** the lock, waiting, waking, and telling the hub when a model finishes a step, fails,
+  panics or is canceled.
+- **Most of the way from your declarations to the run** (setup.stet). That includes recording each
+  one as it was made, giving them all to the deadlock check, and acting on its answer.
+- **That a mean is near the exact one** (rules 5 and 12), and that finite numbers never give a NaN.
+  So a steady field is proved not to arrive as some other number, but only tested not to be a NaN.
 - **Which error a refused map or input gets,** and that an error names the lowest cell.
 - **The circle as it's shown:** its names, and that its times are just where the models would stop.
 - **That the check plays the shortest cycle.** A longer one would only be slower.
