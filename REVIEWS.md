@@ -63,3 +63,75 @@ All of it was from a separate project that imports the package, built with `stet
   - One that leaves the old rain waiting after giving it all. That breaks rule 15. Tests catch it.
   - A mean whose weights are all scaled to 0. Tests catch it.
   - A `setup.check()` that accepts every setup of up to two inputs. **No test catches it.**
+
+## 2027-01-08, a second look, of d68dc2d
+
+I looked where the review above didn't. I found two more bugs, both of speed, and another way into
+its slow start. I found no wrong value, hang, panic or leak.
+
+### Bug 1: reading a few cells of a large field takes minutes
+
+**Input.** A run of 7 days has two models, on two threads. The air steps by an hour, and publishes a
+field of a million cells. A harbor steps by 10 seconds, and interpolates 100 of those cells with no
+lag, through a `GridMap(1_000_000, 100, …)` of `Overlap(i, i, 1)` for each i below 100.
+
+**Right answer.** It should take about a second. Each read needs 100 cells, and README.md says that
+a publisher's cell with no overlap is ignored. If the air also publishes those cells as a field of
+their own, and the harbor reads that through the same overlaps, its values add up to just the same
+total, and the run takes 0.4 s.
+
+**What it did.** It took 147 and 156 s, in two runs. With the same 100 overlaps, one day took 0.01,
+0.2 and 24 s for a field of a hundred, ten thousand and a million cells.
+
+### Bug 2: each step slows down as other models are added
+
+**Input.** A river has 2,000 catchments, each a model that's run as a task, for 365 days. Each steps
+by an hour, and publishes an amount of one cell. For each i above 0, catchment (i - 1) / 2
+accumulates catchment i's amount, with no lag. So no model has more than two inputs or one reader.
+
+**Right answer.** It should take about 12 s. A river of 100 takes 0.6 s, and this one makes 20 times
+as many reads and publishes.
+
+**What it did.** `start` returned at once, and the run took 105 and 122 s. A river of 1,000 took
+30 s, and one of 4,000 took 454 s. The flow at the mouth was right each time. README.md's "Speed"
+doesn't say that a step's cost depends on the number of models.
+
+### The slow start doesn't need a long cycle
+
+The review above says that a short cycle starts at once, but with enough models it doesn't. Take the
+same river for one day, with a lag of an hour on every input, and let catchment i step by
+`[15m, 1h, 3h, 24h][(i * 7 + i / 3) % 4]`. The run takes 0.6 s, so `start` should take seconds at
+most. It took 107 and 121 s. With 500 catchments it took 2 s, and with 1,000 it took 15 s.
+
+### For the owner to decide
+
+The seven gaps above are still open. I saw these three as well.
+
+1. **With threads started as README.md shows, one failure stops every model.** README.md says that
+   a failed model's publishers go on, and that its readers only fail at the first window that it
+   didn't finish. But `cores.each` cancels the others. An hourly air publishes 100 three times and
+   fails. An hourly soil that's behind it got none of the 300, in 20 runs of 20, and fails with
+   `:interrupted`. If the soil fails, the air is interrupted too. The program does report the right
+   failure. If each thread catches its own failure and doesn't pass it on, README.md is right.
+2. **A lag of its own step doesn't always let two models compute at the same time,** as README.md
+   says that it does. The air steps by 10 minutes and the sea by an hour, and each averages the
+   other's field that way. Alone, each needs 1.44 s for a day. Together they took 2.7 s, mostly in
+   turns. With an hour's lag for both they took 1.5 s.
+3. **A long circle is cut short when `main` fails with it.** The message ends in "..." at about
+   1,000 bytes, which was a circle of 19 models with names like "reach 18". So the wait that closes
+   the circle isn't shown.
+
+### What I tried
+
+All of it was from a separate project that imports the package. Apart from the above, all was right.
+
+- **Models that are stopped from outside,** in a chain of three on real threads, with a map and a
+  limit. About 100 runs stopped one by `tasks.isolated`'s limit on processor time or memory, some in
+  the middle of a read or a publish. Nobody hung or got a wrong amount.
+- **Models with tasks of their own,** which make all of a step's reads and publishes at once, with
+  lags, limits and `run_ahead: 0`. No rain was lost in five million steps, in a steady 14 MB. On one
+  processor the totals were the same, and it was seven times slower.
+- **One coupling inside another:** both threads set up and ran a whole coupling in each of their
+  steps, 1.5 million in all. Every total was right, and memory didn't grow.
+- **README.md's first example,** copied into a new project. It prints what it says, and
+  `stet release` passes there.
