@@ -118,6 +118,19 @@ test "rain that's left waiting fails the run, if the remainder isn't read" {
   }.reads() fails :unread_remainder("soil", "rain")
 }
 
+test "a limit's remainder has to be read in any weather" {
+  (rain, reads, remainder) =
+    each(([9, 0, 0], [5, 4, 0], 0), ([0, 0, 0], [0, 0, 0], 0), ([0, 0, 100], [0, 0, 5], 95))
+
+  storm = Storm { grids: rain.map(amount => [amount]), limit: 5, air_step: 1h, soil_step: 1h }
+  expect storm.reads() fails :unread_remainder("soil", "rain")
+  expect storm.reads(with_remainder: true).flatten() == reads[..] + [remainder]
+
+  unlimited = Storm { ..storm, limit: none }
+  expect unlimited.reads().flatten() == rain
+  expect unlimited.reads(with_remainder: true).flatten() == rain[..] + [0]
+}
+
 test "with nothing left waiting, a remainder is only needed for a lag" {
   storm = Storm { grids: [[10], [0]], limit: 5 }
   expect storm.reads() == [[5], [5]]
