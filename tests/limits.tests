@@ -1,7 +1,7 @@
 // Limiting what a step's read gives each cell.
 
 import cores
-import coupler { Exchange, GridMap, Overlap, Setup, SetupError, Step }
+import coupler { Exchange, GridMap, Overlap, RunError, Setup, SetupError, Step }
 import random
 import tasks
 
@@ -320,6 +320,27 @@ test "each cell gets just what it would without a limit, as soon as that allows"
 
     expect waiting == 0
   }
+}
+
+// What the soil's run fails with, if anything.
+fn Storm.failure(self, with_remainder: Bool) -> RunError? {
+  _ = @reads(with_remainder) catch RunError(error) { return error }
+  none
+}
+
+test "whether a run fails for its remainder never depends on the rain that fell" (
+  seed: u32,
+  has_limit: Bool,
+  with_remainder: Bool,
+) {
+  var rng = random.new(seed)
+  storm = Storm {
+    ..random_storm(edit rng),
+    limit: if has_limit { 1 + rng.below(40) } else { none },
+  }
+
+  drought = Storm { ..storm, grids: storm.grids.map(grid => grid.map(_ => 0)) }
+  expect storm.failure(with_remainder) == drought.failure(with_remainder)
 }
 
 test "a limit below 1 is refused, and declares nothing" {

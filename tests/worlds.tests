@@ -395,10 +395,10 @@ fn try_forgetful_world(seed: u32, has_limits: Bool = false) -> Int {
     expect diary.cells_read(at).sum() == F64(published)
   }
 
-  // Just those fail that left something behind a lag, whatever it was, or rain behind a limit.
+  // Just those fail that forgot an input with a lag or a limit, whatever it held back.
   for model, diary in diaries {
     has_left_some = members[model].forgotten.any(at => {
-      world.needs[at].lag > 0 or world.expected(world.needs[at]).last() != 0.0
+      world.needs[at].lag > 0 or world.needs[at].limit is not none
     })
 
     expect diary.failure
