@@ -1,12 +1,7 @@
 # Notes
 
 ## Open questions
-- **What becomes of rain that's still waiting behind a limit after the last step?** The ticket
-  doesn't say, and rules 1 and 9 forbid dropping it. So the remainder gives all of it, and isn't
-  limited, since it's no step's read and there's no later one.
-- **Should an input with a limit and no lag always have to read its remainder?** Today its `run`
-  only fails for that if some rain is still waiting, since the ticket's cases read none. So a
-  program that forgets it passes until a run ends in a cloudburst.
+None.
 
 ## Rules that always hold
 1. Each reader of an accumulated field gets exactly what was published. No rain is lost, and no
@@ -34,6 +29,7 @@
 13. A map changes no wait, no refusal for deadlock, and no history's length.
 14. No step's read gives a cell more than its input's limit.
 15. A step's read only gives a cell less than the limit if it leaves nothing waiting there.
+16. Whether a run fails for an unread remainder never depends on the rain that fell.
 
 ## Other rules
 - Times are exact to a microsecond. A lag can't be negative, but may be longer than the run.

@@ -74,9 +74,8 @@ the two can compute at the same time, and models that all read that way never de
 - In each step, read every input and publish every grid once, in any order. Anything else fails
   with a `RunError`.
 - In the last step (`step.is_last`), after its reads and publishes, call `read_remainder` on each
-  amount that has a lag, to get what the lag held back. Otherwise `run` fails with
-  `:unread_remainder`, which names the reader and the amount, even if no rain fell. Call it on each
-  amount that has a limit too.
+  amount that has a lag or a limit, to get what those held back. Otherwise `run` fails with
+  `:unread_remainder`, which names the reader and the amount, even if no rain fell.
 - `publish` copies your cells, and `publish_by` computes them straight into a recycled grid. Both
   wait if the publisher is too far ahead of a reader. `setup.start(run_ahead: n)` allows `n` steps
   more than the check found necessary, and the default is 2.
@@ -163,8 +162,10 @@ added like any other. Each input has its own limit, and its own rain waiting.
 - **With a map,** a read is divided first, and the limit is for the reader's cells, including any
   spare one. Nothing moves from one cell to another.
 - **Call `read_remainder` in the last step, even with no lag.** It gives all that's still waiting,
-  along with what any lag held back, so **it may be more than the limit.** If rain is left waiting,
-  `run` fails with `:unread_remainder`.
+  along with what any lag held back, so **it may be more than the limit.** Otherwise `run` fails with
+  `:unread_remainder`, even if no rain is waiting, or none fell.
+- **If the publisher fails partway, rain that's still waiting is never delivered.** The reads of its
+  finished windows are limited as usual, the next one fails, and the remainder can't be had.
 - A limit below 1 is refused with `:limit_below_one(name)`.
 - If a cell's sum doesn't fit in an Int, the read fails with `:overflow(name, cell)`, or through a
   map with `:mapped_overflow(name, :reader, cell)`. A read that fails changes no waiting rain.
@@ -176,7 +177,7 @@ added like any other. Each input has its own limit, and its own rain waiting.
 - A window's grids are all kept until it's read, so a daily total of 10-minute grids of a million
   cells takes 1.2 GB. A lag as long as the run keeps every grid.
 - A read gets its whole window or fails, also when its publisher has failed. What was published in a
-  window that was never finished isn't delivered.
+  window that was never finished isn't delivered, and nor is rain that's waiting behind a limit.
 - All that a step publishes counts as depending on all that it reads. So a circle is refused even if
   one of its models could break it by publishing first.
 
@@ -216,9 +217,9 @@ section says. Rules 1, 10 and 11 are about a read before any limit is applied.
    chain of readers, it names a model that stopped with none of its own reads failing that way, and
    the start of the step in which it stopped. A model passes on the cause of its first such read.
 9. **A model's `run` only succeeds if a last check passes** (running.stet, hub.stet). Once the model
-   has read in every step, that check fails just when the hub still owes it a remainder, for a lag
-   or a limit. The error names the model and such an amount. The proof about `run` covers the
-   models in this package, and isn't repeated for yours.
+   has read in every step, that check fails just when it hasn't read the remainder of an input with
+   a lag or a limit, whatever rain fell. The error names the model and such an amount. The proof
+   about `run` covers the models in this package, and isn't repeated for yours.
 10. **Dividing a read among overlaps loses and makes no rain** (core/dividing.stet). Each of the
     reader's cells gets just its overlaps' shares, and is only refused if their sum doesn't fit.
 11. **Rain never drifts** (core/dividing.stet). However long the run, an overlap's shares so far are

@@ -233,34 +233,30 @@ internal fn Hub.check_remainder_due(self, model: Notify, tap: Tap, last_turn: In
   @check_step(model, last_turn) catch _ { fail :out_of_turn(@feeds[tap.feed].name) }
 }
 
-// Fails if a model that has taken all of its steps has left anything behind a lag or a limit.
+// Fails if a model that has taken all of its steps hasn't read the remainder of a lag or a limit.
 internal fn Hub.check_remainders(self, model: Notify) fails RunError {
   require @models.has(model)
 
-  // It passes just when none of the model's inputs has rain waiting, or a read left that any grid
-  // bears on.
+  // It passes just when none of the model's inputs has a read left that could bring anything. What
+  // really fell makes no difference.
   claim if @has_read_in_every_step(model) {
-    succeeds == not any feed in 0..@feeds.size { @owes(feed, model) }
+    succeeds == not any feed in @feeds { feed.owes(model) }
   }
 
   claim if fails and @has_read_in_every_step(model) {
     fails :unread_remainder(reader, name)
       and reader == @models[model].name
-      and any position, feed in @feeds { feed.name == name and @owes(position, model) }
+      and any feed in @feeds { feed.name == name and feed.owes(model) }
   }
 
-  for position, feed in @feeds {
+  for feed in @feeds {
     for at, key in feed.readers {
-      reader = feed.history.readers[at]
-      if key == model
-          and (reader.has_unread_remainder() or @has_waiting(Tap { feed: position, reader: at })) {
+      if key == model and feed.history.readers[at].has_unread_remainder() {
         fail :unread_remainder(@models[model].name, feed.name)
       }
     }
   }
 }
-
-fn Hub.has_waiting(self, tap: Tap) -> Bool { @leftovers.get(tap)?.waiting is not none }
 
 spec fn Hub.has_read_in_every_step(self, model: Notify) -> Bool {
   every feed in @feeds {
@@ -270,12 +266,8 @@ spec fn Hub.has_read_in_every_step(self, model: Notify) -> Bool {
   }
 }
 
-spec fn Hub.owes(self, position: Int, model: Notify) -> Bool {
-  feed = @feeds.get(position) else return false
-  any at, reader in feed.history.readers {
-    waiting = @leftovers.get(Tap { feed: position, reader: at })?.waiting
-    feed.readers.get(at) == model and (reader.is_owed() or waiting is not none)
-  }
+spec fn Feed.owes(self, model: Notify) -> Bool {
+  any at, reader in @history.readers { @readers.get(at) == model and reader.is_owed() }
 }
 
 // Moves a model on to its next step, unless it has left something out of this one.

@@ -32,12 +32,13 @@ unique type Running { model: Notify } cleanup Exchange.end_run(model)
 
 // Calls `take_step` for each of the model's steps. In each, it has to read all of the model's
 // inputs and publish all of its grids, once each and in any order. The last step then has to read
-// the remainder of each amount that has a lag, or has rain still waiting behind its limit.
-// Otherwise this fails with `:unread_remainder`.
+// the remainder of each amount that has a lag or a limit. Otherwise this fails with
+// `:unread_remainder`, whatever rain fell.
 //
 // If a step fails, the model stops for good. Its readers still get each window that it had
 // finished, and fail with `:publisher_stopped` at the first that it hadn't. That names the model
-// with which the failure began, which is this one unless one of its own reads failed that way.
+// with which the failure began, which is this one unless one of its own reads failed that way. They
+// get no part of that window, nor any rain that's still waiting behind a limit.
 pub fn Model.run<E>(self, take_step: fn(Step) fails E | RunError) fails E | RunError uses Exchange {
   claim if succeeds { Exchange.check_remainders(@key) returned _ }
 
@@ -101,12 +102,12 @@ pub fn FieldInput.read(self, step: Step, edit cells: [F64]) fails RunError uses 
 // Waits until the publisher has taken the steps that this one needs, and then sets `cells`.
 pub fn AmountInput.read(self, step: Step, edit cells: [Int]) fails RunError uses Exchange, tasks {
   // No cell gets more than the limit.
-  claim if succeeds and @limit is some(most) {
+  claim if succeeds and @input.limit is some(most) {
     every amount in cells { amount <= most }
   }
 
   // A cell only gets less if the hub is told that nothing is waiting there.
-  claim if succeeds and @limit is some(most) {
+  claim if succeeds and @input.limit is some(most) {
     Exchange.finish_read.calls.size == 1 and every call in Exchange.finish_read.calls {
       every cell, amount in cells {
         amount == most or limiting.waiting_in(call.args.left?.waiting, cell) == 0
@@ -115,7 +116,7 @@ pub fn AmountInput.read(self, step: Step, edit cells: [Int]) fails RunError uses
   }
 
   @input.check_step(step)
-  @read_turn(step.index, @limit, edit cells)
+  @read_turn(step.index, @input.limit, edit cells)
 }
 
 // Sets `cells` to what the lag and the limit kept from the reader's last steps, so that all of its
@@ -133,7 +134,7 @@ fn AmountInput.read_turn(self, turn: Int, limit: Limit?, edit cells: [Int]) fail
   @input.check_size(cells.size)
   @input.read(turn, grids => {
     // An input that leaves nothing over needn't take the lock to ask for it.
-    if @input.map is none and @limit is none {
+    if @input.map is none and @input.limit is none {
       @add_up(turn, grids, edit cells)
       return none
     }

@@ -59,7 +59,7 @@ pub type Amount { output: Output }
 pub type FieldInput { input: Input }
 
 // One model's view of an Amount, accumulated over its own steps.
-pub type AmountInput { input: Input, limit: Limit? }
+pub type AmountInput { input: Input }
 
 // Says how a publisher's cells overlap a reader's. Its copies, and all the inputs that are declared
 // with it, share one store of those overlaps.
@@ -69,7 +69,7 @@ pub type Overlap = overlaps.Overlap
 pub type MapError = overlaps.MapError
 
 type Output { position: Size, publisher: Model, name: Text, cells: Size }
-type Input { source: Output, reader: Model, timing: Timing, tap: Tap, map: GridMap? }
+type Input { source: Output, reader: Model, timing: Timing, tap: Tap, map: GridMap?, limit: Limit? }
 
 // Each case that has a Text holds the name of the model or grid that's at fault. `unmapped_cell`
 // also has the lowest of the publisher's cells that has no overlap.
@@ -203,7 +203,8 @@ pub fn Setup.interpolate(
 // has to have one. Whatever one read rounds off is made up in later ones.
 //
 // With a `limit`, no step's read gives any of the reader's cells more than that. The rest waits for
-// the cell's next read, and after the last step, for `read_remainder`.
+// the cell's next read, and after the last step, for `read_remainder`, which has to be called
+// whether or not any rain is waiting.
 pub fn Setup.accumulate(
   edit self,
   reader: Model,
@@ -212,13 +213,13 @@ pub fn Setup.accumulate(
   map: GridMap? = none,
   limit: Int? = none,
 ) -> AmountInput fails SetupError {
-  claim if succeeds { result.limit == limit }
+  claim if succeeds { result.input.limit == limit }
   claim (fails :limit_below_one(name) and name == amount.output.name)
     == (limit is some(most) and most < 1)
 
   if limit is some(most) and most < 1 { fail :limit_below_one(amount.output.name) }
-  input = @add_input(reader, amount.output, :accumulate, lag, map)
-  AmountInput { input, limit: limit.map(most => Limit(most)) }
+  checked = limit.map(most => Limit(most))
+  AmountInput { input: @add_input(reader, amount.output, :accumulate, lag, map, checked) }
 }
 
 // Fails if the models would ever wait for each other in a circle.
@@ -265,19 +266,24 @@ fn Setup.feed_for(self, output: Output, leads: [Int], run_ahead: Size) -> Feed {
 
     if input.tap.feed != output.position { continue }
     keys.push(input.reader.key)
-    readers.push(Reader { timing: input.timing, lead: leads[at] + extra_lead })
+    readers.push(Reader {
+      timing: input.timing,
+      lead: leads[at] + extra_lead,
+      has_limit: input.limit is not none,
+    })
   }
 
   history = History.new(readers, @initial_grids[output.position])
   Feed { name: output.name, publisher: output.publisher.key, readers: keys, history }
 }
 
-// Whether an input's place has its model and its timing, and a lead that's up to `extra` longer
-// than the one that the check found.
+// Whether an input's place has its model, its timing and any limit, and a lead that's up to `extra`
+// longer than the one that the check found.
 spec fn Input.is_among(self, keys: [Notify], readers: [Reader], lead: Int, extra: Int) -> Bool {
   reader = readers.get(@tap.reader) else return false
   keys.get(@tap.reader) == @reader.key
     and reader.timing == @timing
+    and reader.has_limit == (@limit is not none)
     and reader.turn == 0
     and lead <= reader.lead <= lead + extra
 }
@@ -307,6 +313,7 @@ fn Setup.add_input(
   rule: Rule,
   lag: Duration,
   map: GridMap?,
+  limit: Limit? = none,
 ) -> Input fails SetupError {
   @check_is_mine(reader)
   @check_is_mine(source.publisher)
@@ -323,7 +330,7 @@ fn Setup.add_input(
 
   feed = source.position
   tap = Tap { feed, reader: @inputs.count(other => other.tap.feed == feed) }
-  input = Input { source, reader, timing, tap, map }
+  input = Input { source, reader, timing, tap, map, limit }
   @inputs.push(input)
   input
 }

@@ -8,7 +8,7 @@ pub type Lead = Int where it >= 0
 
 // `lead` is how far the publisher's clock may get ahead of this reader's, and `turn` is the number
 // of its next read.
-pub data Reader { timing: Timing, lead: Lead, turn: Count = 0 }
+pub data Reader { timing: Timing, lead: Lead, has_limit: Bool = false, turn: Count = 0 }
 
 // `is_filling` is true from when the publisher is given room for a grid until it publishes it.
 pub type History<Grid: Owned + Copy> {
@@ -46,7 +46,7 @@ pub spec fn History.keeps_grids_of(self, before: History<Grid>) -> Bool {
 
 pub spec fn History.keeps_readers_of(self, before: History<Grid>) -> Bool {
   @readers.size == before.readers.size and every at, reader in @readers {
-    reader.timing == before.readers[at].timing and reader.lead == before.readers[at].lead
+    reader == Reader { ..before.readers[at], turn: reader.turn }
   }
 }
 
@@ -85,7 +85,7 @@ pub fn Reader.has_steps_left(self) -> Bool {
   @turn < @timing.length / @timing.reader_step
 }
 
-// After a reader's last step, whether it has yet to read what its lag held back.
+// After a reader's last step, whether it has yet to read what a lag or a limit held back.
 pub fn Reader.has_unread_remainder(self) -> Bool {
   claim if @is_past_its_steps() { result == @is_owed() }
 
@@ -93,12 +93,12 @@ pub fn Reader.has_unread_remainder(self) -> Bool {
     @timing.draws_on(@turn, @timing.length.ceil_div(@timing.publisher_step))
   }
 
-  @timing.lag > 0 and not @is_done()
+  (@timing.lag > 0 or @has_limit) and not @is_done()
 }
 
-// Whether any grid has a bearing on a read that's still to come.
+// Whether a read that's still to come could bring anything, from a grid or from behind a limit.
 pub spec fn Reader.is_owed(self) -> Bool {
-  any grid: Int { @wants(grid) }
+  (@has_limit and @turn < @timing.read_count()) or any grid: Int { @wants(grid) }
 }
 
 pub spec fn Reader.is_past_its_steps(self) -> Bool {

@@ -36,7 +36,7 @@ pub fn apply(limit: Limit?, waiting: Waiting?, edit cells: [Int]) -> Waiting? fa
     }
   }
 
-  // The hub takes anything that's returned as rain that's still owed.
+  // A grid is only kept while some rain is waiting.
   claim if succeeds and result is some(left) {
     limit is not none and left.size == cells.size and any amount in left { amount > 0 }
   }

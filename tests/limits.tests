@@ -1,7 +1,7 @@
 // Limiting what a step's read gives each cell.
 
 import cores
-import coupler { Exchange, GridMap, Overlap, RunError, Setup, SetupError, Step }
+import coupler { AmountInput, Exchange, GridMap, Overlap, RunError, Setup, SetupError, Step }
 import random
 import tasks
 
@@ -19,7 +19,7 @@ data Storm {
 }
 
 // Returns what the soil reads in each of its steps, and then its remainder if it asks for that.
-fn Storm.reads(self, with_remainder: Bool = false) -> List<List<Int>> {
+fn Storm.reads(self, with_remainder: Bool = true) -> List<List<Int>> {
   var setup = Setup.new(@grids.size * @air_step)
   var reads = List<List<Int>>(), cells = List.filled(@soil_cells, -1)
   air = setup.model("air", @air_step)
@@ -43,6 +43,12 @@ fn Storm.reads(self, with_remainder: Bool = false) -> List<List<Int>> {
 
 fn halves() -> GridMap { GridMap(1, 2, [Overlap(0, 0, 1), Overlap(0, 1, 1)]) }
 
+fn expect_no_remainder(input: AmountInput, step: Step, size: Size) {
+  var cells = List.filled(size, -1)
+  input.read_remainder(step, edit cells)
+  expect cells.all(amount => amount == 0)
+}
+
 test "each input has its own limit, and its own rain waiting" {
   var setup = Setup.new(4m), cells = [0, 0]
   air = setup.model("air", 1m)
@@ -62,12 +68,16 @@ test "each input has its own limit, and its own rain waiting" {
         input.read(step, edit cells)
         expect cells == expected[step.index]
       }
+
+      for (input, _) in inputs {
+        if step.is_last { expect_no_remainder(input, step, cells.size) }
+      }
     })
   }
 }
 
 test "a negative amount is added to what's waiting, and has no limit" {
-  expect Storm { grids: [[9], [-1], [-20], [5]], limit: 5 }.reads() == [[5], [3], [-20], [5]]
+  expect Storm { grids: [[9], [-1], [-20], [5]], limit: 5 }.reads() == [[5], [3], [-20], [5], [0]]
 }
 
 test "the limit is for each of the reader's steps" {
@@ -78,13 +88,13 @@ test "the limit is for each of the reader's steps" {
     soil_step: 30m,
   }
 
-  expect storm.reads() == [[12], [12], [6], [0]]
+  expect storm.reads() == [[12], [12], [6], [0], [0]]
 }
 
 test "a read is divided first, and the limit is for the reader's cells" {
   map = GridMap(1, 2, [Overlap(0, 0, 1), Overlap(0, 1, 3)])
   storm = Storm { grids: [[12], [0], [0]], limit: 4, map, soil_cells: 2 }
-  expect storm.reads() == [[3, 4], [0, 4], [0, 1]]
+  expect storm.reads() == [[3, 4], [0, 4], [0, 1], [0, 0]]
 }
 
 test "a limit that's never passed changes nothing" {
@@ -98,24 +108,22 @@ test "a limit that's never passed changes nothing" {
     lag: 20m,
   }
 
-  expect storm.reads(with_remainder: true) == [[1, 2], [6, 5], [5, 5], [5, 6], [4, 3]]
+  expect storm.reads() == [[1, 2], [6, 5], [5, 5], [5, 6], [4, 3]]
 }
 
 test "the remainder has all that's still waiting, along with what the lag held back" {
   storm = Storm { grids: [[30], [8]], limit: 5 }
-  expect storm.reads(with_remainder: true) == [[5], [5], [28]]
-  expect Storm { ..storm, lag: 1m }.reads(with_remainder: true) == [[0], [5], [33]]
-  expect Storm { ..storm, map: halves(), soil_cells: 2 }.reads(with_remainder: true)
-    == [[5, 5], [5, 5], [9, 9]]
+  expect storm.reads() == [[5], [5], [28]]
+  expect Storm { ..storm, lag: 1m }.reads() == [[0], [5], [33]]
+  expect Storm { ..storm, map: halves(), soil_cells: 2 }.reads() == [[5, 5], [5, 5], [9, 9]]
 }
 
 test "rain that's left waiting fails the run, if the remainder isn't read" {
   storm = Storm { grids: [[0, 11], [0, 0]], limit: 5, soil_cells: 2 }
-  expect storm.reads() fails :unread_remainder("soil", "rain")
-  expect Storm {
-    ..storm,
-    map: GridMap(2, 2, [Overlap(0, 1, 1), Overlap(1, 0, 1)]),
-  }.reads() fails :unread_remainder("soil", "rain")
+  expect storm.reads(with_remainder: false) fails :unread_remainder("soil", "rain")
+  expect Storm { ..storm, map: GridMap(2, 2, [Overlap(0, 1, 1), Overlap(1, 0, 1)]) }.reads(
+    with_remainder: false
+  ) fails :unread_remainder("soil", "rain")
 }
 
 test "a limit's remainder has to be read in any weather" {
@@ -123,22 +131,25 @@ test "a limit's remainder has to be read in any weather" {
     each(([9, 0, 0], [5, 4, 0], 0), ([0, 0, 0], [0, 0, 0], 0), ([0, 0, 100], [0, 0, 5], 95))
 
   storm = Storm { grids: rain.map(amount => [amount]), limit: 5, air_step: 1h, soil_step: 1h }
-  expect storm.reads() fails :unread_remainder("soil", "rain")
-  expect storm.reads(with_remainder: true).flatten() == reads[..] + [remainder]
+  expect storm.reads(with_remainder: false) fails :unread_remainder("soil", "rain")
+  expect storm.reads().flatten() == reads[..] + [remainder]
 
   unlimited = Storm { ..storm, limit: none }
-  expect unlimited.reads().flatten() == rain
-  expect unlimited.reads(with_remainder: true).flatten() == rain[..] + [0]
+  expect unlimited.reads(with_remainder: false).flatten() == rain
+  expect unlimited.reads().flatten() == rain[..] + [0]
 }
 
-test "with nothing left waiting, a remainder is only needed for a lag" {
+test "a remainder is needed even with nothing left waiting, with or without a lag" {
   storm = Storm { grids: [[10], [0]], limit: 5 }
-  expect storm.reads() == [[5], [5]]
-  expect storm.reads(with_remainder: true) == [[5], [5], [0]]
-  expect Storm { ..storm, lag: 1us }.reads() fails :unread_remainder("soil", "rain")
+  expect storm.reads(with_remainder: false) fails :unread_remainder("soil", "rain")
+  expect storm.reads() == [[5], [5], [0]]
+  expect Storm { ..storm, lag: 1us }.reads(with_remainder: false) fails :unread_remainder(
+    "soil",
+    "rain",
+  )
 }
 
-test "only the model and the amount that have rain waiting are at fault" {
+test "only the model and the amount whose remainder is unread are at fault" {
   var setup = Setup.new(1m), cells = [0]
   air = setup.model("air", 1m)
   sea = setup.model("sea", 1m)
@@ -155,10 +166,12 @@ test "only the model and the amount that have rain waiting are at fault" {
 
     expect soil.run(step => {
       for input in on_soil { input.read(step, edit cells) }
+      expect_no_remainder(on_soil[0], step, 1)
     }) fails :unread_remainder("soil", "snow")
 
     sea.run(step => {
       for input in on_sea { input.read(step, edit cells) }
+      for input in on_sea { expect_no_remainder(input, step, 1) }
     })
   }
 }
@@ -182,6 +195,30 @@ test "a model that fails after its last read can still ask for what's waiting, o
   }
 }
 
+test "rain that's waiting isn't delivered when its publisher fails" {
+  var setup = Setup.new(4m), reads = List<Int>(), cells = [0]
+  air = setup.model("air", 1m)
+  soil = setup.model("soil", 1m)
+  rain = setup.amount(air, "rain", 1)
+  rain_on_soil = setup.accumulate(soil, rain, limit: 5)
+  with Exchange = setup.start() {
+    expect air.run(step => {
+      if step.index < 2 { rain.publish(step, [[100, 0][step.index]]) }
+    }) fails :skipped("rain")
+
+    expect soil.run(step => {
+      rain_on_soil.read(step, edit cells) catch error {
+        expect rain_on_soil.read_remainder(step, edit cells) fails :out_of_turn("rain")
+        fail error
+      }
+
+      reads.push(cells[0])
+    }) fails :publisher_stopped(_)
+  }
+
+  expect reads == [5, 5]
+}
+
 test "a read that fails for its size changes nothing that's waiting" {
   var setup = Setup.new(3m), cells = [0], two_cells = [0, 0]
   air = setup.model("air", 1m)
@@ -194,6 +231,7 @@ test "a read that fails for its size changes nothing that's waiting" {
       expect rain_on_soil.read(step, edit two_cells) fails :wrong_size("rain")
       rain_on_soil.read(step, edit cells)
       expect cells == [[5, 5, 2][step.index]]
+      if step.is_last { expect_no_remainder(rain_on_soil, step, 1) }
     })
   }
 }
@@ -231,7 +269,7 @@ test "through a map, that overflow is in the reader's cell" {
 
 test "a remainder can overflow too" {
   storm = Storm { grids: [[most], [2]], limit: 1, lag: 1m }
-  expect storm.reads(with_remainder: true) fails :overflow("rain", 0)
+  expect storm.reads() fails :overflow("rain", 0)
 }
 
 test "a read that would overflow without a limit fails with just that error" {
@@ -258,6 +296,7 @@ test "a read that's interrupted or out of turn changes nothing that's waiting" {
         rain_on_soil.read(step, edit cells)
         expect cells == [[5, 5, 2][step.index]]
         expect rain_on_soil.read(step, edit cells) fails :out_of_turn("rain")
+        if step.is_last { expect_no_remainder(rain_on_soil, step, 1) }
       }),
       () => air.run(step => {
         _ = tasks.sleep(1m)
@@ -283,6 +322,7 @@ test "when two threads race to make the same limited read, it counts once" {
       })
 
       reads += tries.filter_map(cells => cells)
+      if step.is_last { expect_no_remainder(rain_on_soil, step, 2) }
     }))
   }
 
@@ -307,8 +347,8 @@ test "each cell gets just what it would without a limit, as soon as that allows"
   var rng = random.new(seed)
   storm = random_storm(edit rng)
   limit = 1 + rng.below(20)
-  unlimited = storm.reads(with_remainder: true)
-  limited = Storm { ..storm, limit }.reads(with_remainder: true)
+  unlimited = storm.reads()
+  limited = Storm { ..storm, limit }.reads()
   for cell in 0..storm.soil_cells {
     var waiting = 0
     for turn, cells in limited {
