@@ -1,6 +1,7 @@
 // Reading a field on the reader's own grid.
 
 import coupler { Exchange, GridMap, Overlap, Setup }
+import random
 
 const nan = 0.0 / 0.0
 
@@ -79,4 +80,51 @@ test "the initial grid comes through the map too" {
   last_warmth = setup.average(soil, warmth, lag: 1h, map: patchwork())
   with Exchange = setup.start() { soil.run(step => last_warmth.read(step, edit cells)) }
   expect cells == [12.5, 25.0, -1.0]
+}
+
+// Returns the bits of an average and an interpolation in each of the soil's steps. The air's cell
+// `places[at]` holds the same numbers wherever it is, and all of its other cells hold `filler`.
+fn bits_read(seed: u32, places: [Size], air_cells: Size, filler: F64) -> List<u64> {
+  var rng = random.new(seed), setup = Setup.new(12m), bits = List<u64>()
+  air = setup.model("air", [1m, 2m, 3m, 12m][rng.below(4)])
+  soil = setup.model("soil", [1m, 3m, 4m][rng.below(3)])
+  grids = List.filled_by(air.step_count + 1, _ => {
+    var grid = List.filled(air_cells, filler)
+    for place in places { grid[place] = rng.float() - 0.5 }
+    grid
+  })
+
+  var cells = List.filled(1 + rng.below(places.size), -1.0)
+  var overlaps = (places + places.filter(_ => rng.below(2) == 0)).map(place => {
+    Overlap(place, rng.below(cells.size), 1 + rng.below(9))
+  })
+
+  rng.shuffle(edit overlaps)
+  (lag, map) = (rng.below(200) * 1s, GridMap(air_cells, cells.size, overlaps))
+  warmth = setup.field(air, "warmth", grids[0])
+  inputs = [setup.average(soil, warmth, lag, map), setup.interpolate(soil, warmth, lag, map)]
+  with Exchange = setup.start(run_ahead: air.step_count) {
+    air.run(step => warmth.publish(step, grids[step.index + 1]))
+    soil.run(step => {
+      for input in inputs {
+        input.read(step, edit cells)
+        bits += cells.map(cell => cell.bits())
+      }
+    })
+  }
+
+  bits
+}
+
+test "a publisher's cell that the map doesn't name changes no bit of a read" (
+  seed: u32,
+  filler: F64,
+) {
+  var rng = random.new(~seed)
+  named = 1 + rng.below([5, 1200][rng.below(2)])
+  var places = List.filled_by(named + 1 + rng.below([3, 3000][rng.below(2)]), at => Size(at))
+  in_order = copy places[..named]
+  rng.shuffle(edit places)
+  expect bits_read(seed, places[..named], places.size, each(filler, nan))
+    == bits_read(seed, in_order, named, 0.0)
 }
