@@ -30,6 +30,7 @@ None.
 14. No step's read gives a cell more than its input's limit.
 15. A step's read only gives a cell less than the limit if it leaves nothing waiting there.
 16. Whether a run fails for an unread remainder never depends on the rain that fell.
+17. A publisher's cell that a field's map doesn't name has no effect on a read.
 
 ## Other rules
 - Times are exact to a microsecond. A lag can't be negative, but may be longer than the run.

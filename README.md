@@ -227,6 +227,8 @@ section says. Rules 1, 10 and 11 are about a read before any limit is applied.
     the cell has overlaps, and no share has the wrong sign.
 12. **A mapped field's cell is made from its own overlaps alone** (core/gathering.stet). It isn't
     below all of their numbers, or above them all, and a cell with no overlap is left alone.
+    Each number that it's made from comes from one of the publisher's cells, as it would without a
+    map, so a cell that the map doesn't name has no effect (rule 17).
 13. That a map changes no wait, refusal or history is only tested.
 14. **A step's read that succeeds gives no cell more than its input's limit** (running.stet). A
     remainder isn't limited. An input has the limit that it was declared with, and a limit is
@@ -300,6 +302,9 @@ A map of a million cells a side, with four million overlaps, takes 200 MB, and u
 make. Reading through it takes about 20 ms for a field and 70 ms for an amount, or five times as
 long if each cell's overlaps are scattered over the other grid. A read needs 8 MB more while it
 runs, or 32 MB for an amount, and each mapped input of an amount keeps 8 MB of carries.
+
+If a field's map names less than a third of either grid's cells, a read never visits the others. So
+100 cells of a million take a few microseconds. A read of an amount visits every cell.
 
 On a million cells, a limit adds under 1 ms to a read, or about 4 ms while any rain is waiting. Its
 input then keeps 8 MB, and a read needs 8 MB more while it runs.

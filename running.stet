@@ -88,8 +88,7 @@ pub fn FieldInput.read(self, step: Step, edit cells: [F64]) fails RunError uses 
   @input.read(step.index, grids => {
     weights = blend.weights(@input.timing, step.index)
     if @input.map is some(map) {
-      var delivered = List.filled(@input.source.cells, 0.0)
-      blend.mean(grids.map(reals_of), weights, edit delivered)
+      delivered = gathering.deliver(map.layout, grids.map(reals_of), weights)
       gathering.gather(map.layout, delivered, edit cells)
     } else {
       blend.mean(grids.map(reals_of), weights, edit cells)

@@ -109,12 +109,7 @@ pub fn mean(grids: [Frozen<List<F64>>], weights: [Int], edit out: [F64]) {
   // Rounding never takes a field out of its range, so a steady one arrives unchanged.
   claim every cell, value in out { not is_out_of_range(grids, cell, value) }
 
-  claim every cell, value in out {
-    identical(
-      value,
-      if grids.size == 1 { cell_of(grids, 0, cell) } else { clamped_mean(grids, weights, cell) },
-    )
-  }
+  claim every cell, value in out { identical(value, blended(grids, weights, cell)) }
 
   if grids is [only] {
     out.copy_from(only.value)
@@ -143,6 +138,30 @@ pub fn mean(grids: [Frozen<List<F64>>], weights: [Int], edit out: [F64]) {
   prove every cell, value in out { not is_out_of_range(grids, cell, value) } by {
     ends_are_cells(grids, cell, grids.size)
   }
+}
+
+// Like `mean`, but only for these cells, in their order. It doesn't look at any other.
+pub fn mean_of_cells(grids: [Frozen<List<F64>>], weights: [Int], cells: [Size]) -> List<F64> {
+  require grids.size > 0, weights.size == grids.size, 0 < weights.sum() <= Int.max_value()
+
+  claim result.size == cells.size
+  claim every at, value in result { identical(value, blended(grids, weights, cells[at])) }
+
+  var means = List.filled(cells.size, 0.0)
+  for start in 0..cells.size by block_size {
+    invariant means.size == cells.size and every at in 0..min(start, cells.size) {
+      identical(means[at], blended(grids, weights, cells[at]))
+    }
+
+    end = min(start + block_size, cells.size)
+    picked = grids.map(grid => Frozen.of(cells[start..end].map(cell => grid[cell])))
+    mean(picked, weights, edit means[start..end])
+    prove every at in start..end { identical(means[at], blended(grids, weights, cells[at])) } by {
+      same_numbers_same_mean(picked, at - start, grids, cells[at], weights, grids.size)
+    }
+  }
+
+  means
 }
 
 // `lows` and `highs` are room for the least and the greatest number in each cell.
@@ -204,6 +223,10 @@ pub fn scale_for_total(total: Int) -> F64 {
 pub spec fn is_out_of_range(grids: [Frozen<List<F64>>], cell: Int, value: F64) -> Bool {
   every at in 0..grids.size { value < cell_of(grids, at, cell) }
     or every at in 0..grids.size { value > cell_of(grids, at, cell) }
+}
+
+pub spec fn blended(grids: [Frozen<List<F64>>], weights: [Int], cell: Int) -> F64 {
+  if grids.size == 1 { cell_of(grids, 0, cell) } else { clamped_mean(grids, weights, cell) }
 }
 
 pub spec fn clamped_mean(grids: [Frozen<List<F64>>], weights: [Int], cell: Int) -> F64 {

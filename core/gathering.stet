@@ -5,9 +5,28 @@ part proofs/gathering
 import ./blend { greater, lesser }
 import ./overlaps { Cell, Layout, Part }
 
-// Sets each cell of `out` that has an overlap, given what the publisher's cells deliver.
+// Returns what each of the layout's sources delivers to a read, or if it lists none, each of the
+// publisher's cells.
+pub fn deliver(layout: Layout, grids: [Frozen<List<F64>>], weights: [Int]) -> List<F64> {
+  require grids.size > 0, weights.size == grids.size, 0 < weights.sum() <= Int.max_value()
+
+  // Each number is made from one of the publisher's cells alone, just as it is without a map.
+  claim result.size == (layout.sources?.size else layout.publisher.size)
+  claim every at, value in result {
+    cell = if layout.sources is some(cells) { cells[at] } else { at }
+    identical(value, blend.blended(grids, weights, cell))
+  }
+
+  if layout.sources is some(cells) { return blend.mean_of_cells(grids, weights, cells) }
+  var delivered = List.filled(layout.publisher.size, 0.0)
+  blend.mean(grids, weights, edit delivered)
+  delivered
+}
+
+// Sets each cell of `out` that has an overlap, given what `deliver` returned.
 pub fn gather(layout: Layout, delivered: [F64], edit out: [F64]) {
-  require delivered.size == layout.publisher.size, out.size == layout.reader.size
+  require delivered.size == (layout.sources?.size else layout.publisher.size),
+    out.size == layout.reader.size
 
   claim every at, cell in layout.reader {
     if cell.parts.is_empty() {
@@ -17,7 +36,18 @@ pub fn gather(layout: Layout, delivered: [F64], edit out: [F64]) {
     }
   }
 
-  for at, cell in layout.reader {
+  for visit in 0..(layout.targets?.size else out.size) {
+    invariant every at, cell in layout.reader {
+      is_done = if layout.targets is some(targets) { targets[..visit].has(at) } else { at < visit }
+      if cell.parts.is_empty() {
+        identical(out[at], (old out)[at])
+      } else {
+        not is_done or is_mean(cell, delivered, out[at])
+      }
+    }
+
+    at = if layout.targets is some(targets) { targets[visit] } else { visit }
+    cell = layout.reader[at]
     if not cell.parts.is_empty() { out[at] = mean(cell, delivered) }
   }
 }

@@ -33,7 +33,24 @@ pub type Cell { pub readonly parts: List<Part>, pub readonly size: Int }
   claim @size == @parts.sum(part => part.size)
 
 // Amounts are divided by the publisher's cells, and fields are gathered by the reader's.
-pub type Layout { pub readonly publisher: List<Cell>, pub readonly reader: List<Cell> }
+//
+// Where few of a grid's cells have an overlap, they're listed, so that a field's read needn't visit
+// the others. `sources` lists the publisher's, and `targets` the reader's. If there are `sources`,
+// the reader's parts know each of the publisher's cells by its position in that list.
+pub type Layout {
+  pub readonly publisher: List<Cell>,
+  pub readonly reader: List<Cell>,
+  pub readonly sources: List<Size>?,
+  pub readonly targets: List<Size>?,
+}
+  claim if @sources is some(sources) { are_named(@publisher, sources) }
+  claim if @targets is some(targets) { are_named(@reader, targets) }
+
+// Whether these are the positions of just the cells that have an overlap.
+pub spec fn are_named(cells: [Cell], positions: [Size]) -> Bool {
+  every at in positions { at < cells.size and cells[at].parts.size > 0 }
+    and every at, cell in cells { cell.parts.size == 0 or positions.has(at) }
+}
 
 pub fn Layout.new(publisher_cells: Size, reader_cells: Size, overlaps: [Overlap]) -> Layout
     fails MapError {
@@ -51,15 +68,18 @@ pub fn Layout.new(publisher_cells: Size, reader_cells: Size, overlaps: [Overlap]
   }
 
   claim if succeeds {
-    result.reader.size == reader_cells
-      and every at, cell in result.reader { cell.listing() == listing(overlaps, :reader, at) }
+    result.reader.size == reader_cells and every at, cell in result.reader {
+      cell.listing_among(result.sources) == listing(overlaps, :reader, at)
+    }
   }
 
   check(publisher_cells, reader_cells, overlaps)
-  Layout {
-    publisher: cells_of(:publisher, publisher_cells, overlaps),
-    reader: cells_of(:reader, reader_cells, overlaps),
-  }
+  publisher = cells_of(:publisher, publisher_cells, overlaps)
+  var reader = cells_of(:reader, reader_cells, overlaps)
+  sources = named_if_few(publisher)
+  if sources is some(cells) { renumber(edit reader, cells, publisher_cells) }
+  targets = named_if_few(reader)
+  Layout { publisher, reader, sources, targets }
 }
 
 // Whether none of the first `count` overlaps is at fault.
@@ -110,6 +130,14 @@ pub spec fn Cell.listing(self) -> [(Int, Int)] {
   @parts.map(part => (Int(part.other), Int(part.size)))
 }
 
+// The same for a reader's cell, whose parts may have positions in `sources`.
+pub spec fn Cell.listing_among(self, sources: [Size]?) -> [(Int, Int)] {
+  cells = sources else return @listing()
+  @parts.map(
+    part => (if part.other < cells.size { Int(cells[part.other]) } else { -1 }, Int(part.size))
+  )
+}
+
 fn check(publisher_cells: Size, reader_cells: Size, overlaps: [Overlap]) fails MapError {
   var publisher_sizes = List.filled(publisher_cells, 0), reader_sizes = List.filled(reader_cells, 0)
   for at, overlap in overlaps {
@@ -142,6 +170,49 @@ fn cells_of(side: Side, count: Size, overlaps: [Overlap]) -> List<Cell> {
   }
 
   cells
+}
+
+// Once a third of a grid's cells have an overlap, it's as quick to go straight through them all.
+fn named_if_few(cells: [Cell]) -> List<Size>? {
+  claim if result is some(positions) { are_named(cells, positions) }
+
+  var positions = List<Size>()
+  for at, cell in cells {
+    invariant are_named(cells[..at], positions)
+
+    if not cell.parts.is_empty() { positions.push(at) }
+    if positions.size * 3 >= cells.size { return none }
+  }
+
+  positions
+}
+
+// Has each of the reader's parts know its publisher's cell by its position in `sources`.
+fn renumber(edit reader: [Cell], sources: [Size], publisher_cells: Size) {
+  proved require every cell in reader {
+    every part in cell.parts { sources.has(part.other) }
+  }
+
+  claim every at, cell in reader { cell.listing_among(sources) == (old reader)[at].listing() }
+
+  var positions = List.filled(publisher_cells, Size(0))
+  for at, source in sources {
+    invariant every earlier in sources[..at] {
+      earlier < positions.size and sources.get(positions[earlier]) == earlier
+    }
+
+    positions[source] = at
+  }
+
+  for edit cell in reader { cell.renumber(positions) }
+}
+
+fn Cell.renumber(edit self, positions: [Size]) {
+  claim @parts.size == (old @parts).size and every at, part in old @parts {
+    positions.get(part.other) == @parts[at].other and @parts[at].size == part.size
+  }
+
+  for edit part in @parts { part.other = positions[part.other] }
 }
 
 fn Overlap.cell_on(self, side: Side) -> Int {

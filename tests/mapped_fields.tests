@@ -62,6 +62,12 @@ test "a publisher's cell that has no overlap is ignored" {
   expect read_through(map, 2, [1.0, nan, 3.0]) == [1.0, 3.0]
 }
 
+test "on a large grid, only the few cells that have an overlap are set" {
+  map = GridMap(9, 7, [Overlap(7, 5, 3), Overlap(4, 5, 1), Overlap(7, 1, 7)])
+  published = [nan, nan, nan, nan, 4.0, nan, nan, 8.0, nan]
+  expect read_through(map, 7, published) == [-1.0, 8.0, -1.0, -1.0, -1.0, 7.0, -1.0]
+}
+
 test "a pair of cells that's listed twice counts twice" {
   map = GridMap(2, 1, [Overlap(1, 0, 1), Overlap(0, 0, 2), Overlap(1, 0, 5)])
   expect read_through(map, 1, [0.0, 8.0]) == [6.0]

@@ -40,3 +40,31 @@ proof fn ends_are_cells(grids: [Frozen<List<F64>>], cell: Int, count: Int) {
 
   if count > 1 { ends_are_cells(grids, cell, count - 1) }
 }
+
+// A cell's mean depends on its own numbers, and not on where they are or what's around them.
+proof fn same_numbers_same_mean(
+  picked: [Frozen<List<F64>>],
+  place: Int,
+  grids: [Frozen<List<F64>>],
+  cell: Int,
+  weights: [Int],
+  count: Int,
+) {
+  require 1 <= count <= grids.size, picked.size == grids.size
+  require 0 < weights.sum() <= Int.max_value()
+  require every at in 0..count {
+    identical(cell_of(picked, at, place), cell_of(grids, at, cell))
+  }
+
+  spec factors = weights.map(weight => F64(weight) * scale_for(weights))
+  claim identical(least(picked, place, count), least(grids, cell, count))
+  claim identical(greatest(picked, place, count), greatest(grids, cell, count))
+  claim identical(
+    weighted_sum(picked, factors, place, count),
+    weighted_sum(grids, factors, cell, count),
+  )
+
+  if count > 1 {
+    same_numbers_same_mean(picked, place, grids, cell, weights, count - 1)
+  }
+}
