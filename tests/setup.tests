@@ -1,4 +1,4 @@
-import coupler { Deadlock, Setup }
+import coupler { Deadlock, Setup, Wait }
 
 // The air needs the soil, the soil needs the sea, and the sea needs the air.
 fn ring(air_lag: Duration) -> Setup {
@@ -28,6 +28,31 @@ test "a deadlock is refused with its circle of waits" {
 test "the shortest lag that breaks the circle is accepted" {
   expect ring(1h).check() succeeds
   expect ring(1h - 1us).check() fails Deadlock { .. }
+}
+
+// Each of these hourly models accumulates the next one's rain, and the last one the first one's.
+fn rain_ring(names: [Str]) -> Setup {
+  var setup = Setup.new(3h)
+  models = names.map(name => setup.model(name, 1h))
+  amounts = models.map(model => setup.amount(model, "rain", 1))
+  for at, model in models { _ = setup.accumulate(model, amounts[(at + 1) % models.size]) }
+  setup
+}
+
+fn first_wait(reader: Str, publisher: Str) -> Wait {
+  Wait { reader, stuck_at: 0s, publisher, grid: "rain", needs_until: 1h }
+}
+
+test "checking refuses two models that wait for each other, just as starting does" {
+  waits: List<Wait> = [first_wait("air", "sea"), first_wait("sea", "air")]
+  expect rain_ring(["air", "sea"]).check() fails Deadlock { circle } and circle == waits
+  expect rain_ring(["air", "sea"]).start() fails Deadlock { circle } and circle == waits
+}
+
+test "checking refuses a model that waits for itself, just as starting does" {
+  waits: List<Wait> = [first_wait("air", "air")]
+  expect rain_ring(["air"]).check() fails Deadlock { circle } and circle == waits
+  expect rain_ring(["air"]).start() fails Deadlock { circle } and circle == waits
 }
 
 test "only one cycle is checked, however long the run is" {

@@ -285,12 +285,17 @@ fn try_world(seed: u32, has_maps: Bool = false, has_limits: Bool = false) -> Boo
   var setup = Setup.new(world.length * 1s)
   members = declare(edit setup, world, has_maps)
 
+  var checked = List<Wait>()
+  setup.check() catch deadlock { checked = deadlock.circle }
+
   // With no room to spare, a lead that was too short would leave these tasks waiting forever.
   hub = setup.start(run_ahead: if seed % 4 == 0 { 2 } else { 0 }) catch deadlock {
     expect_true_circle(world, deadlock.circle)
+    expect checked == deadlock.circle
     return false
   }
 
+  expect checked.is_empty()
   expect world.final_clocks().all(clock => clock == world.length)
   diaries = with Exchange = hub { tasks.map(members, member => member.play(seed)) }
   expect_plain_readings(world, diaries)
