@@ -33,6 +33,42 @@ pub fn World.final_clocks(self, leads: [Int] = []) -> List<Int> {
   clocks
 }
 
+// The leads that the rules allow, in a world that doesn't deadlock. In the order that they were
+// declared, each is cut for as long as the run still ends, but not below its publisher's step.
+pub fn World.shortest_leads(self) -> List<Int> {
+  var leads = @free_leads()
+  for at, need in @needs {
+    while leads[at] > @steps[need.publisher] {
+      leads[at] -= 1
+      if @final_clocks(leads).all(clock => clock == @length) { continue }
+      leads[at] += 1
+      break
+    }
+  }
+
+  leads
+}
+
+// How far each publisher gets ahead, if the model that's furthest behind moves whenever it can.
+fn World.free_leads(self) -> List<Int> {
+  var clocks = List.filled(@steps.size, 0), leads = List.filled(@needs.size, 0)
+  loop {
+    free = List.filled_by(@steps.size, model => model).filter(model => {
+      end = clocks[model] + @steps[model]
+      end <= @length
+        and @needs.all(need => need.reader != model or end - need.lag <= clocks[need.publisher])
+    })
+
+    model = free.min_by(each => clocks[each]) else return leads
+    end = clocks[model] + @steps[model]
+    for at, need in @needs {
+      if need.publisher == model { leads[at] = max(leads[at], end - clocks[need.reader]) }
+    }
+
+    clocks[model] = end
+  }
+}
+
 // Returns what each of a reader's steps should get, and then its remainder if it accumulates.
 pub fn World.expected(self, need: Need) -> List<F64> {
   step = @steps[need.reader]

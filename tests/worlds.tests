@@ -488,6 +488,38 @@ test "no lead of more than a step could be shorter, in 3,000 worlds" {
   expect long_leads > 100
 }
 
+// Most models read later ones, with little or no lag, so that a publisher often has to get far
+// ahead of one reader for the sake of another.
+fn random_web(seed: Int) -> World {
+  var rng = random.new(seed)
+  steps = List.filled_by(3 + rng.below(6), _ => [1, 2, 3, 4, 6, 12][rng.below(6)])
+  needs = List.filled_by(steps.size + rng.below(2 * steps.size), _ => {
+    (reader, publisher) = (rng.below(steps.size), rng.below(steps.size))
+    lag = if publisher > reader { rng.below(3) } else { 8 + rng.below(16) }
+    Need { reader, publisher, rule: Rule.all[rng.below(3)], lag }
+  })
+
+  World { steps, needs, length: 12 }
+}
+
+test "the leads are the plain coupler's, which favors the first input, in 3,000 worlds and webs" {
+  set_time_limit(120s)
+  var accepted = 0
+  for seed in 0..3000 {
+    for world in [random_world(u32(seed)), random_web(seed)] {
+      leads = waits.rehearsed_leads(world) catch _ {
+        expect world.final_clocks().any(clock => clock < world.length)
+        continue
+      }
+
+      expect leads == world.shortest_leads()
+      accepted += 1
+    }
+  }
+
+  expect accepted > 2000
+}
+
 // Three models, two of which read the first one's amount.
 const triangle = World {
   steps: [2, 6, 3],
