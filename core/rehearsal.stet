@@ -4,7 +4,7 @@
 // later cycle, and every cycle has the same waits inside it as the first. So if the first can be
 // played, they all can.
 
-part tightening, proofs/stage, proofs/rehearsal, proofs/leads, proofs/tightening
+part queue, tightening, proofs/stage, proofs/rehearsal, proofs/leads, proofs/tightening
 
 import ./timing { Count, Period, Time, Timing }
 
@@ -153,8 +153,10 @@ fn play_freely(steps: [Period], links: [Link], length: Period) -> List<Int> fail
   claim never panics
 
   var stage = Stage.new(steps, links, length), leads = List.filled(links.size, 0)
-  while stage.next_to_move() is some(model) {
+  var queue = Queue.new(stage)
+  while queue.next_to_move(stage) is some(model) {
     decreases stage.steps_left()
+    invariant queue.is_for(stage)
 
     // Real threads, in any order, would get at least as far as the rehearsal has.
     invariant always_reach(links, leads, stage.turn_counts())
@@ -170,6 +172,7 @@ fn play_freely(steps: [Period], links: [Link], length: Period) -> List<Int> fail
     spec earlier = stage
     stage.advance(model)
     proof jam_stays(earlier, stage, model)
+    queue.note_step(stage, model)
   }
 
   for model in 0..steps.size {
@@ -207,8 +210,7 @@ fn cycle_length(steps: [Period], length: Period) -> Period {
 // A model's inputs and outputs, as positions in the list of links.
 type Actor { inputs: List<Size> = [], outputs: List<Size> = [] }
 
-// `turns` has the number of steps that each model has taken, and `awaited` has the newest grid that
-// each link's next read needs.
+// `turns` has the number of steps that each model has taken.
 type Stage {
   steps: [Period],
   links: [Link],
@@ -216,16 +218,17 @@ type Stage {
   cycle: Period,
   actors: List<Actor>,
   turns: List<Count>,
-  awaited: List<Int>,
 }
   claim is_network(@steps, @links, @length) and @length % @cycle == 0
-  claim @actors.size == @steps.size and @turns.size == @steps.size and @awaited.size == @links.size
+  claim @actors.size == @steps.size and @turns.size == @steps.size
   claim are_wired(@actors, @links, @links.size)
   claim every model, step in @steps { @cycle % step == 0 and @turns[model] * step <= @cycle }
-  claim every at, link in @links { is_awaited(link, @turns[link.reader], @awaited[at]) }
 
 fn Stage.new(steps: [Period], links: [Link], length: Period) -> Stage {
   proved require is_network(steps, links, length)
+
+  claim result.steps == steps and result.links == links and result.length == length
+  claim result.cycle == cycle_length(steps, length) and every turns in result.turns { turns == 0 }
 
   var actors = List.filled(steps.size, Actor {})
   for at, link in links {
@@ -243,51 +246,45 @@ fn Stage.new(steps: [Period], links: [Link], length: Period) -> Stage {
     cycle: cycle_length(steps, length),
     actors,
     turns: List.filled(steps.size, 0),
-    awaited: links.map(link => link.timing.span(0).last),
   }
 }
 
 fn Stage.clock(self, model: Size) -> Int { @turns[model] * @steps[model] }
 
-fn Stage.missing_input(self, model: Size) -> Size? {
-  require model < @actors.size
+// How far a link's publisher is short of the end of its reader's next window.
+fn Stage.shortfall(self, at: Size) -> Int {
+  proved require at < @links.size
+
+  claim result == @shortfall_of(@links[at])
+
+  link = @links[at]
+  @clock(link.reader) + link.timing.reader_step - link.timing.lag - @clock(link.publisher)
+}
+
+fn Stage.missing_input(self, model: Size, edit bookmark: Size) -> Size? {
+  proved require model < @actors.size
 
   claim (result is not none) == @is_waiting(model)
   claim if result is some(at) {
-    at < @links.size and @links[at].reader == model and @turns[@links[at].publisher] < @awaited[at]
+    at < @links.size and @links[at].reader == model and @shortfall_of(@links[at]) > 0
   }
 
-  for link in @actors[model].inputs {
-    if @turns[@links[link].publisher] < @awaited[link] { return link }
-  }
-
-  none
+  find_from(@actors[model].inputs, edit bookmark, link => @shortfall(link) > 0)
 }
 
-// Any order would find the same deadlocks. Moving the model that's furthest behind keeps the leads
-// short, so that few need tightening.
-fn Stage.next_to_move(self) -> Size? {
-  claim if result is some(model) {
-    model < @steps.size and @clock(model) < @cycle and not @is_waiting(model)
-  }
-
-  claim @are_waiting_before(if result is some(model) { @clock(model) } else { @cycle })
-
-  var chosen: Size? = none, earliest = Int(@cycle)
-  for model in 0..@actors.size {
-    invariant if chosen is some(best) {
-      best < model and @clock(best) == earliest and earliest < @cycle and not @is_waiting(best)
-    } else {
-      earliest == @cycle
-    }
-
-    if @clock(model) < earliest and @missing_input(model) is none {
-      chosen = model
-      earliest = @clock(model)
+// Goes once around a model's links, from the one that held it up last time. If it always began at
+// the first, a model that waits for each of a thousand others would look a thousand times at each.
+inline fn find_from(links: [Size], edit bookmark: Size, holds_up: fn(Size) -> Bool) -> Size? {
+  start = min(bookmark, links.size)
+  for at in start..links.size {
+    if holds_up(links[at]) {
+      bookmark = at
+      return links[at]
     }
   }
 
-  chosen
+  bookmark = try links[..start].find_where(holds_up)
+  links[bookmark]
 }
 
 // Lengthens a model's leads to cover its next step.
@@ -322,19 +319,6 @@ fn Stage.advance(edit self, model: Size) {
 
   proof next_multiple_fits(@turns[model], @steps[model], @cycle)
   @turns[model] += 1
-  turn = @turns[model]
-  for done, link in @actors[model].inputs {
-    invariant @awaited.size == @links.size
-    invariant every at, other in @links {
-      if other.reader != model or @actors[model].inputs[..done].has(at) {
-        is_awaited(other, @turns[other.reader], @awaited[at])
-      }
-    }
-
-    timing = @links[link].timing
-    if turn < timing.read_count() { @awaited[link] = timing.span(turn).last }
-  }
-
   proof sum_bounds(@turns, count => count, 0, @cycle)
 }
 
@@ -359,9 +343,11 @@ fn Stage.circle_from(self, stuck: Size) -> Circle {
       return Circle { stalls: stalls.split_off(start) }
     }
 
-    link = @missing_input(model) else panic("a stuck model only waits for stuck models")
+    var first = Size(0)
+    link = @missing_input(model, edit first) else panic("a stuck model only waits for stuck models")
     proof wait_stays_in_cycle(self, link)
-    stalls.push(Stall { link, turn: @turns[model], grid: @awaited[link] })
+    turn = @turns[model]
+    stalls.push(Stall { link, turn, grid: @links[link].timing.span(turn).last })
     proof pigeonhole_in_range(stalls, stall => reader_of(@links, stall), 0, @steps.size)
     model = @links[link].publisher
   }

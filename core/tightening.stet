@@ -96,7 +96,8 @@ fn Stage.next_within(self, leads: [Int]) -> Size? {
   claim if result is some(model) { @is_free(model, leads) } else { @is_still(leads) }
 
   for model in 0..@actors.size {
-    if @clock(model) >= @cycle or @missing_input(model) is not none { continue }
+    var first = Size(0)
+    if @clock(model) >= @cycle or @missing_input(model, edit first) is not none { continue }
     if @has_room(model, leads) { return model }
   }
 

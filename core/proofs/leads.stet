@@ -89,8 +89,8 @@ proof fn jam_stays(before: Stage, after: Stage, model: Size) {
     if before.is_jammed_before(time) { after.is_jammed_before(time) }
   } by {
     prove every at, link in before.links {
-      if before.clock(link.reader) < time and before.turns[link.publisher] < before.awaited[at] {
-        after.turns[link.publisher] < after.awaited[at]
+      if before.clock(link.reader) < time and before.shortfall_of(link) > 0 {
+        after.shortfall_of(link) > 0
       }
     } by {
       wait_stays_in_cycle(before, at)

@@ -8,9 +8,10 @@ proof fn wait_stays_in_cycle(stage: Stage, at: Size) {
 
   spec link = stage.links[at]
 
-  require stage.clock(link.reader) < stage.cycle, stage.turns[link.publisher] < stage.awaited[at]
+  require stage.clock(link.reader) < stage.cycle, stage.shortfall_of(link) > 0
 
-  spec stall = Stall { link: at, turn: stage.turns[link.reader], grid: stage.awaited[at] }
+  spec turn = stage.turns[link.reader]
+  spec stall = Stall { link: at, turn, grid: link.timing.span(turn).last }
   claim waits_for(stage.links, stall, link.publisher, stage.turns[link.publisher])
   claim stage.clock(link.publisher)
     < stage.clock(link.reader) + link.timing.reader_step

@@ -14,17 +14,17 @@ spec fn are_wired(actors: [Actor], links: [Link], count: Int) -> Bool {
   }
 }
 
-spec fn is_awaited(link: Link, turn: Count, grid: Int) -> Bool {
-  turn >= link.timing.read_count() or grid == link.timing.span(turn).last
-}
-
 // No step is shorter than a microsecond, so this is at least the number that are left.
 spec fn Stage.steps_left(self) -> Int { @turns.size * @cycle - @turns.sum() }
 
+spec fn Stage.shortfall_of(self, link: Link) -> Int {
+  ((@turns.get(link.reader) else 0) + 1) * link.timing.reader_step
+    - link.timing.lag
+    - (@turns.get(link.publisher) else 0) * link.timing.publisher_step
+}
+
 spec fn Stage.is_waiting(self, model: Int) -> Bool {
-  any at, link in @links {
-    link.reader == model and @turns[link.publisher] < @awaited[at]
-  }
+  any link in @links { link.reader == model and @shortfall_of(link) > 0 }
 }
 
 // Whether every model whose clock is short of a time is waiting.

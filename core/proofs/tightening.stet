@@ -40,9 +40,9 @@ proof fn model_that_can_move_is_free(stage: Stage, leads: [Int], model: Size) {
 
   if not can_move(stage.links, leads, now, model) { return }
   prove every at, link in stage.links {
-    if link.reader == model { stage.turns[link.publisher] >= stage.awaited[at] }
+    if link.reader == model { stage.shortfall_of(link) <= 0 }
   } by {
-    if stage.turns[link.publisher] < stage.awaited[at] { wait_stays_in_cycle(stage, at) }
+    if stage.shortfall_of(link) > 0 { wait_stays_in_cycle(stage, at) }
   }
 }
 
