@@ -294,9 +294,14 @@ with and without maps.
 
 On two cores of a Xeon, exchanging a million cells takes 2 to 4 ms for each step of the quicker
 model, and a hundred cells take 1 to 2 µs. Dividing an amount between two reads is about four times
-slower once it's over 2³¹ / n, where the windows cut the publisher's step into nths. The deadlock
-check takes time in proportion to the steps in one cycle, which ends when all the clocks next agree.
-It plays the cycle once, and again for each pair of models whose lead may be too long.
+slower once it's over 2³¹ / n, where the windows cut the publisher's step into nths.
+
+`start` and `check` play the steps of one cycle, which ends when all the clocks next agree. They
+usually play it once or twice, at about 0.1 µs a step, so an ensemble of 241 models with a cycle of
+6 million steps starts in a second. They play it again if lengthening one lead may have made another
+needlessly long, which takes models with mixed steps that are joined by several routes. In the worst
+of those that were tried, a random web with a cycle of a day, 2,000 models took up to a second and
+8,000 took up to 25 s.
 
 A map of a million cells a side, with four million overlaps, takes 200 MB, and under a second to
 make. Reading through it takes about 20 ms for a field and 70 ms for an amount, or five times as

@@ -2,60 +2,153 @@
 
 part of rehearsal
 
-// Whether a model has another step in the cycle, and the grids and the room for it.
-spec fn Stage.is_free(self, model: Int, leads: [Int]) -> Bool {
-  0 <= model < @steps.size
-    and leads.size == @links.size
-    and @turns[model] * @steps[model] < @cycle
-    and not @is_waiting(model)
-    and every at, link in @links {
-      link.publisher != model or @stretched(link, leads[at]) == leads[at]
+spec data Leads { leads: List<Int> }
+
+// Whether any leads with which the models always reach `goal` take one of these ways.
+spec fn are_only_ways(links: [Link], goal: [Int], ways: [WayOut]) -> Bool {
+  opaque
+
+  every other: Leads {
+    not always_reach(links, other.leads, goal) or takes_one(other.leads, ways)
+  }
+}
+
+spec fn takes_one(leads: [Int], ways: [WayOut]) -> Bool {
+  any way in ways { way.link >= leads.size or way.lead <= leads[way.link] }
+}
+
+spec fn Trial.fits(self, links: [Link], longest: [Int]) -> Bool {
+  @leads.size == links.size
+    and @reasons.size == links.size
+    and longest.size == links.size
+    and every ways in @reasons {
+      every way in ways { way.link < links.size }
     }
 }
 
-spec fn Stage.is_still(self, leads: [Int]) -> Bool {
-  every model in 0..@steps.size { not @is_free(model, leads) }
+// Whether no lead is past its longest, and each reason is a true one.
+spec fn Trial.is_within(self, stage: Stage, longest: [Int]) -> Bool {
+  @fits(stage.links, longest)
+    and every at, lead in @leads { 0 <= lead <= longest[at] }
+    and every ways in @reasons {
+      ways.size == 0 or are_only_ways(stage.links, turns_to(stage.steps, stage.cycle), ways)
+    }
 }
 
-proof fn only_stops_at_the_end(stage: Stage, leads: [Int]) {
-  require stage.is_still(leads)
+spec fn Trial.has_reason(self, links: [Link], longest: [Int], at: Int) -> Bool {
+  if not (0 <= at < links.size and @fits(links, longest)) { return false }
+  @leads[at] <= links[at].least_lead()
+    or (@reasons[at].size > 0 and every way in @reasons[at] {
+      if way.link == at {
+        way.lead >= @leads[at]
+      } else {
+        way.lead > if way.link < at { @leads[way.link] } else { longest[way.link] }
+      }
+    })
+}
+
+// Whether the leads before `first` can't grow any more, and that one has a reason.
+spec fn Trial.is_settled_to(self, links: [Link], longest: [Int], first: Int) -> Bool {
+  @has_reason(links, longest, first) and every at in 0..first { @leads[at] == longest[at] }
+}
+
+spec fn Stage.is_replay_of(self, opening: Stage) -> Bool {
+  @steps == opening.steps and @links == opening.links and @cycle == opening.cycle
+}
+
+// Whether a hold is a real wait, between two models that haven't finished the cycle.
+spec fn Stage.is_held(self, hold: Hold, leads: [Int]) -> Bool {
+  link = @links.get(hold.link) else return false
+  leads.size == @links.size
+    and @clock(link.reader) < @cycle
+    and @clock(link.publisher) < @cycle
+    and if hold.is_for_room {
+      hold.model == link.publisher
+        and hold.waits_for == link.reader
+        and @lead_needed(hold.link) > leads[hold.link]
+    } else {
+      hold.model == link.reader and hold.waits_for == link.publisher and @shortfall_of(link) > 0
+    }
+}
+
+spec fn Stage.are_ways_of(self, circle: [Hold], ways: [WayOut]) -> Bool {
+  every way in ways {
+    way.link < @links.size
+      and way.lead == @lead_needed(way.link)
+      and any hold in circle { hold.is_for_room and hold.link == way.link }
+  }
+    and every hold in circle {
+      not hold.is_for_room or any way in ways { way.link == hold.link }
+    }
+}
+
+// Whether each model in the chain waits for the next, and the last one for `model`.
+spec fn Chain.leads_to(self, model: Int, stage: Stage, leads: [Int]) -> Bool {
+  @positions.size == stage.steps.size and every at, hold in @holds {
+    stage.is_held(hold, leads)
+      and @positions.get(hold.model) == at
+      and hold.waits_for == if at + 1 < @holds.size { @holds[at + 1].model } else { model }
+  }
+}
+
+proof fn chain_is_short(chain: Chain, model: Size, stage: Stage, leads: [Int]) {
+  require chain.leads_to(model, stage, leads)
+
+  claim chain.holds.size <= stage.steps.size
+
+  pigeonhole_in_range(chain.holds, hold => hold.model, 0, stage.steps.size)
+}
+
+// Even if every other model finished the cycle, those in a circle would still wait for each other.
+proof fn circle_has_no_other_way(stage: Stage, leads: [Int], circle: [Hold], ways: [WayOut]) {
+  require circle.size > 0, stage.are_ways_of(circle, ways)
+  require every at, hold in circle {
+    stage.is_held(hold, leads)
+      and hold.waits_for
+        == if at + 1 < circle.size { circle[at + 1].model } else { circle[0].model }
+  }
 
   spec goal = turns_to(stage.steps, stage.cycle)
-  claim if always_reach(stage.links, leads, goal) { stage.turn_counts() == goal }
+  claim are_only_ways(stage.links, goal, ways)
 
-  if not always_reach(stage.links, leads, goal) { return }
-  now = Progress { turns: stage.turn_counts() }
-  prove every model, turns in goal {
-    if now.of(model) < turns { not can_move(stage.links, leads, now, model) }
+  now = Progress {
+    turns: range_list(0, goal.size).map(model => {
+      if circle.any(hold => hold.model == model) { Int(stage.turns[model]) } else { goal[model] }
+    }),
+  }
+
+  prove every hold in circle {
+    now.of(hold.model) == stage.turns[hold.model]
+      and now.of(hold.waits_for) == stage.turns[hold.waits_for]
+      and now.of(hold.model) < goal[hold.model]
+  }
+
+  prove every other: Leads {
+    takes_one(other.leads, ways) or not always_reach(stage.links, other.leads, goal)
   } by {
-    model_that_can_move_is_free(stage, leads, model)
+    if not takes_one(other.leads, ways) {
+      prove every hold in circle { not can_move(stage.links, other.leads, now, hold.model) } by {
+        if not hold.is_for_room { wait_stays_in_cycle(stage, hold.link) }
+      }
+
+      prove not has_way_forward(stage.links, other.leads, now, goal)
+    }
   }
 }
 
-proof fn model_that_can_move_is_free(stage: Stage, leads: [Int], model: Size) {
-  require model < stage.steps.size, stage.turns[model] < stage.cycle / stage.steps[model]
+proof fn justified_lead_is_tight(stage: Stage, trial: Trial, leads: [Int], at: Size) {
+  require trial.is_within(stage, leads), trial.is_settled_to(stage.links, leads, at)
 
-  spec now = Progress { turns: stage.turn_counts() }
-  claim if can_move(stage.links, leads, now, model) { stage.is_free(model, leads) }
+  spec goal = turns_to(stage.steps, stage.cycle)
+  spec cut = leads.with_item_at(at, trial.leads[at])
+  claim is_tight(stage.links, cut, goal, at)
 
-  if not can_move(stage.links, leads, now, model) { return }
-  prove every at, link in stage.links {
-    if link.reader == model { stage.shortfall_of(link) <= 0 }
-  } by {
-    if stage.shortfall_of(link) > 0 { wait_stays_in_cycle(stage, at) }
+  if trial.leads[at] <= stage.links[at].least_lead() {
+    first_window_is_needed(stage, cut, at)
+  } else {
+    shorter = Leads { leads: cut.with_item_at(at, cut[at] - 1) }
+    prove not takes_one(shorter.leads, trial.reasons[at])
   }
-}
-
-proof fn stretch_was_needed(stage: Stage, before: [Int], after: [Int], at: Size) {
-  require at < stage.links.size, before.size == stage.links.size, after.size == before.size
-  require stage.is_still(before), stage.clock(stage.links[at].publisher) < stage.cycle
-  require before[at] < after[at], after[at] == stage.stretched(stage.links[at], before[at])
-  require every other, lead in before { other == at or after[other] == lead }
-
-  claim is_tight(stage.links, after, turns_to(stage.steps, stage.cycle), at)
-
-  shorter = after.with_item_at(at, after[at] - 1)
-  only_stops_at_the_end(stage, shorter)
 }
 
 // If a lead stopped short of the reader's first window, the two models would wait for each other.
@@ -82,47 +175,6 @@ proof fn tight_lead_stays_tight(links: [Link], leads: [Int], cut: [Int], goal: [
   require cut.size == leads.size, every other, lead in leads { cut[other] <= lead }
 
   claim is_tight(links, cut, goal, at)
-}
-
-proof fn twins_share_a_lead(stage: Stage, leads: [Int], goal: [Int], at: Size, twin: Size) {
-  spec links = stage.links
-
-  require twin < at < links.size, leads.size == links.size, links[twin].is_twin_of(links[at])
-  require always_reach(links, leads, goal), is_tight(links, leads, goal, twin)
-
-  spec lead = min(leads[at], leads[twin])
-  spec cut = leads.with_item_at(at, lead)
-  claim always_reach(links, cut, goal) and is_tight(links, cut, goal, at)
-
-  shorter_twin_decides(stage, leads, cut, goal, at, twin)
-  shorter = cut.with_item_at(at, lead - 1)
-  if always_reach(links, shorter, goal) {
-    shorter_twin_decides(stage, shorter, leads.with_item_at(twin, leads[twin] - 1), goal, twin, at)
-  }
-}
-
-// A lead can be cut as short as its twin's without holding anyone up.
-proof fn shorter_twin_decides(
-  stage: Stage,
-  leads: [Int],
-  cut: [Int],
-  goal: [Int],
-  at: Size,
-  twin: Size,
-) {
-  spec links = stage.links
-
-  require at < links.size, twin < links.size, links[twin].is_twin_of(links[at])
-  require leads.size == links.size, cut.size == links.size, always_reach(links, leads, goal)
-  require every other, lead in cut {
-    lead >= leads[other] or (other == at and lead >= leads[twin])
-  }
-
-  claim always_reach(links, cut, goal)
-
-  prove every now: Progress { has_way_forward(links, cut, now, goal) } by {
-    prove has_way_forward(links, leads, now, goal)
-  }
 }
 
 proof fn tight_for_the_run(
