@@ -13,6 +13,7 @@ data River { length: Duration, steps: List<Duration>, lag: Duration }
 
 fn main() {
   River { length: 24h, steps: [15m, 1h, 3h, 24h], lag: 1h }.expect_flow(50_257, limit: 10s)
+  River { length: 24h * 30, steps: [1h], lag: 0s }.expect_flow(1_440_000, limit: 5s)
 }
 
 fn River.expect_flow(self, expected: Int, limit: Duration) {
