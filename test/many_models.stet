@@ -1,14 +1,16 @@
-// The time that a setup takes to start should grow with its exchanges, and no faster. This draws
-// networks of each shape, and compares the time for each exchange in a small one and a large one.
+// The time that a setup takes to start, and to run, should grow with its exchanges and no faster.
+// This draws networks of each shape, and compares the time for each exchange in a small one and a
+// large one.
 
-import coupler { Field, FieldInput, Model, Setup }
+import coupler { Exchange, Field, FieldInput, Model, Setup }
 import random
+import tasks
 
 const few = 96
 const many = 1920
 
-// Paying for every other model takes about 20 times as long, and missing the caches about twice.
-const max_slowdown = 6.0
+// Paying for every other model takes about 10 times as long, and missing the caches about twice.
+const max_slowdown = 5.0
 
 // A `source` has one publisher for all, and a `sink` one reader. In an `ensemble`, each member has
 // four models that all exchange, and two more models read every member.
@@ -16,30 +18,51 @@ type Shape = tree | chain | source | sink | mesh | ensemble
 
 data Network { shape: Shape, size: Size, seed: Int }
 data Member { model: Model, field: Field, inputs: List<FieldInput> = [] }
-data TooSlow { shape: Shape, slowdown: F64 }
+data TooSlow { shape: Shape, slowdown: Times }
+
+data Times { start: F64, run: F64 }
 
 fn main() {
   for shape in Shape.all {
-    slowdown = time_to_start(shape, many) / time_to_start(shape, few)
-    Console.print("{shape}: {slowdown.to_fixed(1)} times as long for each exchange")
-    if slowdown > max_slowdown { fail TooSlow { shape, slowdown } }
+    // A busy machine may spoil one try, but hardly three.
+    for attempt in 1..=3 {
+      (small, large) = (time_for_each(shape, few), time_for_each(shape, many))
+      slowdown = Times { start: large.start / small.start, run: large.run / small.run }
+      Console.print("{shape}: {slowdown}")
+      if max(slowdown.start, slowdown.run) <= max_slowdown { break }
+      if attempt == 3 { fail TooSlow { shape, slowdown } }
+    }
   }
 }
 
-// Returns the seconds for each exchange, in the best of three networks.
-fn time_to_start(shape: Shape, size: Size) -> F64 {
-  var best = F64.infinity()
-  for seed in 0..3 {
+// Returns the seconds for each exchange, in enough networks to have `many` models in all.
+fn time_for_each(shape: Shape, size: Size) -> Times {
+  var starting = 0s, running = 0s, exchanges = 0
+  for seed in 0..many / size {
     var setup = Setup.new(120h)
     members = Network { shape, size, seed }.declare(edit setup)
+    exchanges += members.sum(member => member.model.step_count * (1 + member.inputs.size))
+
     began = Clock.monotonic()
-    _ = setup.start()
-    took = Clock.monotonic() - began
-    exchanges = members.sum(member => member.model.step_count * (1 + member.inputs.size))
-    best = min(best, took.float_seconds() / F64(exchanges))
+    hub = setup.start()
+    started = Clock.monotonic()
+    with Exchange = hub { tasks.each_index(members.size, at => members[at].run()) }
+    starting += started - began
+    running += Clock.monotonic() - started
   }
 
-  best
+  Times {
+    start: starting.float_seconds() / F64(exchanges),
+    run: running.float_seconds() / F64(exchanges),
+  }
+}
+
+fn Member.run(self) {
+  var cells = [0.0]
+  @model.run(step => {
+    for input in @inputs { input.read(step, edit cells) }
+    @field.publish(step, cells)
+  })
 }
 
 // Model 0 takes a single step, so that the cycle is the whole run.
