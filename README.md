@@ -296,6 +296,11 @@ On two cores of a Xeon, exchanging a million cells takes 2 to 4 ms for each step
 model, and a hundred cells take 1 to 2 µs. Dividing an amount between two reads is about four times
 slower once it's over 2³¹ / n, where the windows cut the publisher's step into nths.
 
+A step only pays for its own model's inputs and readers. As tasks on one thread, a year of a river of
+100 hourly catchments takes 0.5 s, and one of 2,000 takes 8 s. Threads all share one lock, so with
+far more models than processors, tasks can be much quicker. Declaring a model, a grid or an input
+looks through the earlier ones, which comes to about a second for 20,000 models.
+
 `start` and `check` play the steps of one cycle, which ends when all the clocks next agree. They
 usually play it once or twice, at about 0.1 µs a step, so an ensemble of 241 models with a cycle of
 6 million steps starts in a second. They play it again if lengthening one lead may have made another

@@ -32,6 +32,9 @@ internal data Feed { name: Text, publisher: Notify, readers: List<Notify>, histo
 // One reader of one feed, by their positions.
 internal data Tap { feed: Size, reader: Size }
 
+// Something that a model does in each of its steps.
+type Role = publishes(Size) | reads(Tap)
+
 // A read needed more of `grid` than `publisher` made before it stopped. The failure began with the
 // model `cause`, which may be the publisher, in its step that starts at `stopped_at`.
 pub data Stoppage { grid: Text, publisher: Text, cause: Text, stopped_at: Duration }
@@ -91,11 +94,17 @@ internal data Progress {
   cause: Notify? = none,
 }
 
+// `roles` has each model's own part in the feeds, in their order, so that it needn't look at
+// others.
 pub port type Hub {
   models: Map<Notify, Progress>,
   feeds: List<Feed>,
+  roles: Map<Notify, List<Role>>,
   leftovers: Map<Tap, Leftovers> = Map(),
 }
+  claim are_roles_in(@feeds, @roles, @feeds.size)
+  claim every feed in @feeds { feed.readers.size == feed.history.readers.size }
+
   // A model that has ended holds nobody up, from then on.
   claim every model, progress in @models {
     progress.phase != :ended or every feed in @feeds { feed.is_free_of(model) }
@@ -143,6 +152,31 @@ pub port type Hub {
   // Only a read that succeeds changes any leftovers.
   claim every method except [finish_read] { identical(@leftovers, old @leftovers) }
 
+// Whether each model has just the roles that the first `count` feeds give it.
+spec fn are_roles_in(feeds: [Feed], roles: Map<Notify, List<Role>>, count: Int) -> Bool {
+  every model, own in roles {
+    every role in own { player_of(feeds, role) == model }
+  }
+    and every position, feed in feeds {
+      position >= count
+        or (has_role(roles, feed.publisher, :publishes(position))
+          and every at, key in feed.readers {
+            has_role(roles, key, :reads(Tap { feed: position, reader: at }))
+          })
+    }
+}
+
+spec fn has_role(roles: Map<Notify, List<Role>>, model: Notify, role: Role) -> Bool {
+  roles.get(model) is some(own) and own.has(role)
+}
+
+spec fn player_of(feeds: [Feed], role: Role) -> Notify? {
+  match role {
+    :publishes(feed) => feeds.get(feed)?.publisher
+    :reads(tap) => feeds.get(tap.feed)?.readers.get(tap.reader)
+  }
+}
+
 spec fn Progress.follows(self, before: Progress) -> Bool {
   @name == before.name and @step == before.step and (before.phase != :ended or self == before)
 }
@@ -167,8 +201,25 @@ internal fn Hub.new(take models: Map<Notify, Progress>, take feeds: List<Feed>) 
     (_, progress) => progress.phase == :not_begun and progress.turn == 0 and progress.cause is none
   )
   require feeds.all(feed => not feed.history.is_closed)
+  require feeds.all(feed => feed.readers.size == feed.history.readers.size)
 
-  Hub { models, feeds }
+  var roles = Map.of(models.keys(), model => (model, List<Role>()))
+  for position, feed in feeds {
+    invariant are_roles_in(feeds, roles, position)
+
+    roles[feed.publisher].push(:publishes(position))
+    for at, key in feed.readers {
+      invariant are_roles_in(feeds, roles, position)
+      invariant has_role(roles, feed.publisher, :publishes(position))
+      invariant every done, other in feed.readers[..at] {
+        has_role(roles, other, :reads(Tap { feed: position, reader: done }))
+      }
+
+      roles[key].push(:reads(Tap { feed: position, reader: at }))
+    }
+  }
+
+  Hub { models, feeds, roles }
 }
 
 internal fn Hub.begin_run(edit self, model: Notify) fails RunError {
@@ -180,45 +231,79 @@ internal fn Hub.begin_run(edit self, model: Notify) fails RunError {
 // Releases everyone who's waiting for a model, whether or not it took all of its steps.
 internal fn Hub.end_run(edit self, model: Notify) uses tasks {
   claim @models.get(model)?.phase == :ended
-  claim every key, _ in @models { wake(key) called }
   claim every at, feed in old @feeds { @feeds[at].has_only_lost(model, feed) }
 
+  // All who read from it or publish to it are woken, and so are any tasks of its own.
+  claim wake(model) called
+  claim every feed in @feeds {
+    every key in feed.readers {
+      (feed.publisher != model or wake(key) called)
+        and (key != model or wake(feed.publisher) called)
+    }
+  }
+
   @models[model].phase = :ended
-  for at in 0..@feeds.size {
-    invariant every done in 0..at { @feeds[done].is_free_of(model) }
-    invariant every done in 0..at { @feeds[done].has_only_lost(model, (old @feeds)[done]) }
-    invariant every other, progress in old @models {
-      progress.phase != :ended or every feed in @feeds { feed.is_free_of(other) }
+  roles = @roles[model]
+  for done, role in roles {
+    invariant @feeds.size == (old @feeds).size and every position, feed in @feeds {
+      feed.is_after(roles[..done], position, (old @feeds)[position])
     }
 
-    @feeds[at].release(model)
-  }
-
-  for key, _ in @models { wake(key) }
-}
-
-fn Feed.release(edit self, model: Notify) {
-  claim @is_free_of(model)
-  claim every other: Notify {
-    if (old self).is_free_of(other) { @is_free_of(other) }
-  }
-
-  claim @has_only_lost(model, old self)
-
-  if @publisher == model { @history.close() }
-  for at, key in @readers {
-    invariant every other, reader in @history.readers {
-      before = (old @history).readers[other]
-      if other < at and @readers[other] == model and before.has_steps_left() {
-        not reader.has_steps_left()
-      } else {
-        reader == before
+    invariant every position, feed in @feeds {
+      every at, key in feed.readers {
+        (not roles[..done].has(:publishes(position)) or wake(key) called)
+          and (not roles[..done].has(:reads(Tap { feed: position, reader: at }))
+            or wake(feed.publisher) called)
       }
     }
 
-    // A reader that has read in every step may still come for its remainder.
-    if key == model and @history.readers[at].has_steps_left() { @history.retire(at) }
+    match role {
+      :publishes(feed) => @feeds[feed].close()
+      :reads(tap) => @feeds[tap.feed].release(tap.reader)
+    }
   }
+
+  wake(model)
+}
+
+// Whether just these roles have been given up, in the feed at `position`.
+spec fn Feed.is_after(self, ended: [Role], position: Size, before: Feed) -> Bool {
+  @publisher == before.publisher
+    and @readers == before.readers
+    and @history.readers.size == before.history.readers.size
+    and @history.is_closed == (before.history.is_closed or ended.has(:publishes(position)))
+    and every at, reader in before.history.readers {
+      if ended.has(:reads(Tap { feed: position, reader: at })) and reader.has_steps_left() {
+        not @history.readers[at].has_steps_left()
+      } else {
+        @history.readers[at] == reader
+      }
+    }
+}
+
+fn Feed.close(edit self) uses tasks {
+  claim @history.is_closed and @history.readers == old @history.readers
+  claim every key in @readers { wake(key) called }
+
+  @history.close()
+  for key in @readers { wake(key) }
+}
+
+fn Feed.release(edit self, reader: Size) uses tasks {
+  claim @history.is_closed == old @history.is_closed and wake(@publisher) called
+  claim @history.readers.size == (old @history).readers.size
+  claim every at, before in (old @history).readers {
+    after = @history.readers[at]
+    if at == reader and before.has_steps_left() {
+      not after.has_steps_left()
+    } else {
+      after == before
+    }
+  }
+
+  // A reader that has read in every step may still come for its remainder.
+  if @history.readers[reader].has_steps_left() { @history.retire(reader) }
+  wake(@publisher)
 }
 
 // A model that waited for a remainder while it still had something to read or publish could hold up
@@ -249,11 +334,11 @@ internal fn Hub.check_remainders(self, model: Notify) fails RunError {
       and any feed in @feeds { feed.name == name and feed.owes(model) }
   }
 
-  for feed in @feeds {
-    for at, key in feed.readers {
-      if key == model and feed.history.readers[at].has_unread_remainder() {
-        fail :unread_remainder(@models[model].name, feed.name)
-      }
+  for role in @roles[model] {
+    :reads(tap) = role else continue
+    feed = @feeds[tap.feed]
+    if feed.history.readers[tap.reader].has_unread_remainder() {
+      fail :unread_remainder(@models[model].name, feed.name)
     }
   }
 }
@@ -287,11 +372,13 @@ internal fn Hub.finish_step(edit self, model: Notify) fails RunError {
 fn Hub.check_step(self, model: Notify, turn: Int) fails RunError {
   claim succeeds == @has_made_calls(model, turn)
 
-  for feed in @feeds {
-    if feed.publisher == model and feed.history.newest <= turn { fail :skipped(feed.name) }
-    for at, reader in feed.readers {
-      if reader == model and feed.history.readers[at].turn <= turn { fail :skipped(feed.name) }
+  for role in @roles[model] {
+    (feed, calls) = match role {
+      :publishes(feed) => (feed, @feeds[feed].history.newest)
+      :reads(tap) => (tap.feed, @feeds[tap.feed].history.readers[tap.reader].turn)
     }
+
+    if calls <= turn { fail :skipped(@feeds[feed].name) }
   }
 }
 
@@ -335,7 +422,7 @@ internal fn Hub.publish(edit self, model: Notify, feed: Size, turn: Int, take gr
   claim if succeeds {
     after = @feeds[feed].history
     after.newest == turn + 1
-      and (not after.kept.has(after.newest) or identical(after.kept.get(after.newest), old grid))
+      and (not after.kept.has(after.newest) or identical(after.grid(after.newest), old grid))
   }
 
   claim if fails { identical(self, old self) }

@@ -241,7 +241,9 @@ fn Setup.feed_for(self, output: Output, leads: [Int], run_ahead: Size) -> Feed {
   require leads.size == @inputs.size, output.publisher.step > 0s, output.publisher.step_count > 0
 
   claim result.publisher == output.publisher.key
-  claim every _, grid in result.history.kept { identical(grid, @initial_grids[output.position]) }
+  claim every _, kept in result.history.kept {
+    identical(kept.cells, @initial_grids[output.position])
+  }
 
   // A feed's readers are its inputs, and no others.
   claim result.history.readers.size == @inputs.count(input => input.tap.feed == output.position)

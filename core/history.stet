@@ -10,19 +10,30 @@ pub type Lead = Int where it >= 0
 // of its next read.
 pub data Reader { timing: Timing, lead: Lead, has_limit: Bool = false, turn: Count = 0 }
 
+// A grid, and how many readers have yet to finish with it.
+pub data Kept<Grid: Owned + Copy> { cells: Grid, wanted_by: Int }
+
 // `is_filling` is true from when the publisher is given room for a grid until it publishes it.
+// `laggards` is the number of readers whose leads leave no room for the next one.
 pub type History<Grid: Owned + Copy> {
   pub readonly readers: List<Reader>,
   pub readonly newest: Count = 0,
-  pub readonly kept: Map<Count, Grid> = Map(),
+  pub readonly kept: Map<Count, Kept<Grid>> = Map(),
   pub readonly spares: List<Grid> = [],
   pub readonly is_filling: Bool = false,
   pub readonly is_closed: Bool = false,
+  laggards: Int,
 }
   // A grid is kept while any reader could need it, and no longer.
   claim every grid: Count {
     @kept.has(grid) == (grid <= @newest and is_wanted(@readers, grid))
   }
+
+  // These counts let one reader move without looking at the others.
+  claim every grid, kept in @kept {
+    kept.wanted_by == @readers.count(reader => reader.wants(grid))
+  }
+  claim @laggards == @readers.count(reader => not reader.allows(@newest + 1))
 
   // The number of grids has a limit, which has nothing to do with the length of the run.
   claim has_capacity(@readers, @kept.size + @spares.size + Int(@is_filling))
@@ -38,9 +49,11 @@ pub type History<Grid: Owned + Copy> {
   claim every method except [publish] { @newest == old @newest }
   claim every method except [finish_read, retire] { @readers == old @readers }
 
+pub spec fn History.grid(self, number: Count) -> Grid? { @kept.get(number)?.cells }
+
 pub spec fn History.keeps_grids_of(self, before: History<Grid>) -> Bool {
-  every number, cells in @kept {
-    number > before.newest or identical(some(cells), before.kept.get(number))
+  every number, kept in @kept {
+    number > before.newest or identical(some(kept.cells), before.grid(number))
   }
 }
 
@@ -115,27 +128,26 @@ pub proof fn finished_reader_holds_nothing_up(reader: Reader, grid: Count) {
 
 pub fn History.new(take readers: List<Reader>, take initial: Grid) -> History<Grid> {
   claim result.readers == old readers and result.newest == 0 and not result.is_closed
-  claim every _, cells in result.kept { identical(cells, old initial) }
+  claim every _, kept in result.kept { identical(kept.cells, old initial) }
 
-  var kept = Map<Count, Grid>()
-  if is_needed(readers, 0) { kept[0] = initial }
-  History { readers, kept }
+  var kept = Map<Count, Kept<Grid>>()
+  wanted_by = count_wanting(readers, 0)
+  if wanted_by > 0 { kept[0] = Kept { cells: initial, wanted_by } }
+  laggards = count_laggards(readers, 1)
+  History { readers, kept, laggards }
 }
 
 // Whether the next grid can be published without passing any reader's lead.
 pub fn History.has_room(self) -> Bool {
   claim result == every reader in @readers { reader.allows(@newest + 1) }
 
-  @readers.all(reader => {
-    ahead = (@newest + 1) * reader.timing.publisher_step - reader.turn * reader.timing.reader_step
-    ahead <= reader.lead
-  })
+  @laggards == 0
 }
 
 pub fn History.is_next_needed(self) -> Bool {
   claim result == is_wanted(@readers, @newest + 1)
 
-  is_needed(@readers, @newest + 1)
+  @readers.any(reader => reader.still_needs(@newest + 1))
 }
 
 // Sets room aside for the next grid. Returns one that no reader needs any more, to be filled again.
@@ -153,17 +165,20 @@ pub fn History.reserve(edit self) -> Grid? {
 // Adds the next grid. One that nobody needs is never made, and is given as none.
 pub fn History.publish(edit self, take grid: Grid?) {
   claim @newest == old @newest + 1
-  claim every number, cells in @kept {
-    identical(some(cells), if number == @newest { old grid } else { (old @kept).get(number) })
+  claim every number, kept in @kept {
+    identical(some(kept.cells), if number == @newest { old grid } else { (old self).grid(number) })
   }
 
-  if @is_next_needed() {
+  wanted_by = count_wanting(@readers, @newest + 1)
+  if wanted_by > 0 {
     if not @is_filling { panic("room is reserved for a grid that's needed") }
-    @kept[@newest + 1] = take grid else panic("a grid that's needed is made")
+    cells = take grid else panic("a grid that's needed is made")
+    @kept[@newest + 1] = Kept { cells, wanted_by }
   }
 
   @is_filling = false
   @newest += 1
+  @laggards = count_laggards(@readers, @newest + 1)
 }
 
 // Whether all the grids for a reader's next read have been published.
@@ -183,7 +198,7 @@ pub fn History.lend(self, reader: Size) -> List<Grid> {
   // They're the ones that the read draws on, and none has been recycled.
   spec wanted = @readers[reader].timing.span(@readers[reader].turn)
   claim result.size == wanted.last + 1 - wanted.first
-  claim every at, cells in result { identical(some(cells), @kept.get(wanted.first + at)) }
+  claim every at, cells in result { identical(some(cells), @grid(wanted.first + at)) }
   claim never panics
 
   span = @readers[reader].timing.span(@readers[reader].turn)
@@ -191,7 +206,7 @@ pub fn History.lend(self, reader: Size) -> List<Grid> {
     if span.has(grid) { @kept.has(grid) }
   }
 
-  List.filled_by(span.last + 1 - span.first, at => @kept[span.first + at])
+  List.filled_by(span.last + 1 - span.first, at => @kept[span.first + at].cells)
 }
 
 // Records that a reader has made its next read, and recycles what only that read needed.
@@ -200,10 +215,22 @@ pub fn History.finish_read(edit self, reader: Size) {
 
   claim every at, other in @readers { other.turn == (old @readers)[at].turn + Int(at == reader) }
 
-  span = @readers[reader].timing.span(@readers[reader].turn)
+  before = @readers[reader]
+  span = before.timing.span(before.turn)
   @readers[reader].turn += 1
+  after = @readers[reader]
+  @laggards += Int(after.lags(@newest + 1)) - Int(before.lags(@newest + 1))
   for grid in span.first..span.last + 1 {
-    invariant every number, cells in @kept { identical(some(cells), (old @kept).get(number)) }
+    invariant every number, kept in @kept {
+      identical(some(kept.cells), (old self).grid(number))
+        and kept.wanted_by
+          == if span.first <= number < grid {
+            @readers.count(each => each.wants(number))
+          } else {
+            (old @readers).count(each => each.wants(number))
+          }
+    }
+
     invariant @kept.size + @spares.size <= (old @kept).size + (old @spares).size
     invariant every other: Count {
       @kept.has(other)
@@ -211,8 +238,13 @@ pub fn History.finish_read(edit self, reader: Size) {
           and (is_wanted(@readers, other) or not span.first <= other < grid))
     }
 
-    if is_needed(@readers, grid) { continue }
-    if take @kept.swap_remove(grid) is some(unused) and not @is_closed { @spares.push(unused) }
+    if after.still_needs(grid) { continue }
+    edit kept = @kept.get(grid) else continue
+    kept.wanted_by -= 1
+    if kept.wanted_by > 0 { continue }
+    if take @kept.swap_remove(grid) is some(unused) and not @is_closed {
+      @spares.push(take unused.cells)
+    }
   }
 }
 
@@ -223,8 +255,18 @@ pub fn History.retire(edit self, reader: Size) {
   claim @readers[reader].is_done()
   claim every at, other in @readers { at == reader or other == (old @readers)[at] }
 
-  @readers[reader].turn = @readers[reader].timing.read_count()
-  @kept.retain((grid, _) => is_needed(@readers, grid))
+  before = @readers[reader]
+  @readers[reader].turn = before.timing.read_count()
+  @laggards += Int(@readers[reader].lags(@newest + 1)) - Int(before.lags(@newest + 1))
+  for grid, edit kept in @kept { kept.wanted_by -= Int(before.still_needs(grid)) }
+  prove every grid, kept in @kept { kept.wanted_by == @readers.count(each => each.wants(grid)) }
+  prove every grid, kept in @kept { (kept.wanted_by > 0) == is_wanted(@readers, grid) }
+  prove every grid: Count { @kept.has(grid) == (old @kept).has(grid) }
+  prove every grid: Count {
+    is_wanted(old @readers, grid) or not is_wanted(@readers, grid)
+  }
+
+  @kept.retain((_, kept) => kept.wanted_by > 0)
 }
 
 // Records that nothing more will be published, so there's no use for spares.
@@ -233,8 +275,27 @@ pub fn History.close(edit self) {
   @spares.clear()
 }
 
-fn is_needed(readers: [Reader], grid: Count) -> Bool {
-  claim result == is_wanted(readers, grid)
+fn count_wanting(readers: [Reader], grid: Count) -> Int {
+  claim result == readers.count(reader => reader.wants(grid))
 
-  readers.any(reader => reader.timing.still_needs(reader.turn, grid))
+  readers.count(reader => reader.still_needs(grid))
+}
+
+fn count_laggards(readers: [Reader], grid: Int) -> Int {
+  claim result == readers.count(reader => not reader.allows(grid))
+
+  readers.count(reader => reader.lags(grid))
+}
+
+fn Reader.still_needs(self, grid: Count) -> Bool {
+  claim result == @wants(grid)
+
+  @timing.still_needs(@turn, grid)
+}
+
+// Whether a grid would put the publisher too far ahead of this reader.
+fn Reader.lags(self, grid: Int) -> Bool {
+  claim result == not @allows(grid)
+
+  grid * @timing.publisher_step - @turn * @timing.reader_step > @lead
 }
