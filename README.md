@@ -43,8 +43,13 @@ fn main() {
 }
 ```
 
-That prints 2, 8, 7, 8 and 5, which add up to the 30 that fell. demo/main.stet couples the air, the
-sea and the soil by all three rules, each on its own grid:
+That prints 2, 8, 7, 8 and 5, which add up to the 30 that fell.
+
+**Started this way, one failure stops every model.** `cores.each` cancels the other threads, so a
+reader that's behind loses even the windows that were finished, and only one failure is reported. If
+that isn't what you want, see "Going on after a failure".
+
+demo/main.stet couples the air, the sea and the soil by all three rules, each on its own grid:
 
     stet build demo/main.stet -o tmp/demo && tmp/demo
 
@@ -79,10 +84,10 @@ the two can compute at the same time, and models that all read that way never de
 - `publish` copies your cells, and `publish_by` computes them straight into a recycled grid. Both
   wait if the publisher is too far ahead of a reader. `setup.start(run_ahead: n)` allows `n` steps
   more than the check found necessary, and the default is 2.
-- If a model fails, its publishers go on, and its readers fail with `:publisher_stopped` at the
-  first window that it didn't finish. That error holds a `Stoppage`, with the `grid`, its
-  `publisher`, the model with which the failure began (`cause`), and the start of the step in which
-  that model stopped (`stopped_at`). It reads:
+- If a model fails, and the other threads aren't canceled, its publishers go on. Its readers get each
+  window that it finished, and fail with `:publisher_stopped` at the first that it didn't. That
+  error holds a `Stoppage`, with the `grid`, its `publisher`, the model with which the failure began
+  (`cause`), and the start of the step in which that model stopped (`stopped_at`). It reads:
 
       sea has stopped publishing temperature; the failure began with air, in its step at 2400s
 
@@ -90,6 +95,54 @@ the two can compute at the same time, and models that all read that way never de
   read. Any other is its own cause, even if it panicked, was canceled or passed a deadline.
   `cores.each` only reports the first failure that reaches it, which may be a reader's. That says
   which model failed but not why, so log a model's own failure on its thread.
+
+## Going on after a failure
+
+To let the other models get as far as they can, keep each failure on its own thread. Copy this from
+demo/threads.stet:
+
+```stet
+import cores
+import tasks
+import weather/coupler { Model }
+
+pub data ModelsFailed { count: Int }
+data NeverBegan {}
+
+type Tally { failures: Int = 0 }
+
+fn Tally.add(edit self) { @failures += 1 }
+fn Tally.count(self) -> Int { @failures }
+
+locked port Failures = Tally { add, count }
+
+// Calls `run(at)` for each of the models, on a thread of its own. No failure or panic cancels
+// another thread. Each is logged, and this fails once they have all ended.
+pub fn run_apart<E: Copy + Shown>(models: [Model], run: concurrent fn(Int) fails E) {
+  with Failures = Tally {} {
+    cores.each(models.size, at => {
+      tasks.isolated(() => run(at)) catch error {
+        Log.line("{models[at].name} failed: {error}")
+        Failures.add()
+
+        // If it failed before its `run` began, this tells the others. Otherwise it does nothing.
+        models[at].run(_ => fail NeverBegan {}) catch _ {}
+      }
+    })
+
+    count = Failures.count()
+    if count > 0 { fail ModelsFailed { count } }
+  }
+}
+```
+
+Then in the first example, write `run_apart([air, soil], core => …)` for `cores.each(2, core => …)`.
+If the air fails, the soil still reads each window that the air finished. If the soil fails, the air
+takes all of its steps. Each failure is logged as it happens, and the program ends in failure:
+
+    "air" failed: BlewUp { model: "air" }
+    "soil" failed: "air has stopped publishing rain; the failure began with air, in its step at 10800s"
+    error: ModelsFailed { count: 2 }
 
 ## Reading on another grid
 

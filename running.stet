@@ -38,7 +38,8 @@ unique type Running { model: Notify } cleanup Exchange.end_run(model)
 // If a step fails, the model stops for good. Its readers still get each window that it had
 // finished, and fail with `:publisher_stopped` at the first that it hadn't. That names the model
 // with which the failure began, which is this one unless one of its own reads failed that way. They
-// get no part of that window, nor any rain that's still waiting behind a limit.
+// get no part of that window, nor any rain that's still waiting behind a limit. But a failure
+// that's passed on to `cores.each` cancels every other model. README.md shows how to avoid that.
 pub fn Model.run<E>(self, take_step: fn(Step) fails E | RunError) fails E | RunError uses Exchange {
   claim if succeeds { Exchange.check_remainders(@key) returned _ }
 

@@ -3,6 +3,10 @@
 # on. Every failure is reported, and the program ends in failure.
 set -eu
 
+# README.md has to show the very code that's tested here.
+shown() { sed -n '/^pub data ModelsFailed/,$p' "$1" | sed '/^```/,$d'; }
+[ "$(shown README.md)" = "$(shown demo/threads.stet)" ] || { echo "README.md differs"; exit 1; }
+
 work=$(mktemp -d)
 trap 'rm -rf "$work"' EXIT
 stet build test/one_failure/main.stet -o "$work/main"

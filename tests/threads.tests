@@ -1,10 +1,10 @@
 // Models on threads of their own, some of which fail.
 
-import cores
 import coupler { Exchange, Setup }
 import random
 import sim
 import tasks
+import /demo/threads { ModelsFailed, run_apart }
 
 const step_count = 6
 
@@ -50,12 +50,12 @@ test "each model gets as far as its own fate and its publisher allow, and each f
     List.filled_by(sources.size, at => setup.accumulate(models[at + 1], amounts[sources[at]]))
   pauses = fates.map(_ => rng.below(3) * 1s)
 
-  var expected = fates.map(steps_allowed), has_failed = false
+  var expected = fates.map(steps_allowed), failed = 0
   for at, source in sources { expected[at + 1] = min(expected[at + 1], expected[source]) }
 
   sim.allow_panics(fates.size)
   with Exchange = setup.start(), Finished = Record { steps: List.filled(fates.size, 0) } {
-    cores.each(models.size, at => {
+    run_apart(models, at => {
       if fates[at] == :never_begins { fail BlewUp {} }
       var cells = [0]
       models[at].run(step => {
@@ -66,14 +66,14 @@ test "each model gets as far as its own fate and its publisher allow, and each f
         amounts[at].publish(step, [1])
         Finished.add_step(at)
       })
-    }) catch _ {
-      has_failed = true
+    }) catch ModelsFailed(failure) {
+      failed = failure.count
     }
 
     expect Finished.all() == expected
   }
 
-  expect has_failed == expected.any(steps => steps < step_count)
+  expect failed == expected.count(steps => steps < step_count)
   for at, steps in expected {
     reports = Log.line.calls.count(call => "{call.args.s}".starts_with("\"{at}\" failed: "))
     expect reports == Int(steps < step_count)

@@ -1,8 +1,8 @@
 // Two hourly models, one of which fails. The argument says which. test/one_failure.sh runs this.
 
-import cores
 import coupler { Exchange, Setup }
 import tasks
+import /demo/threads { run_apart }
 
 data BlewUp { model: Text }
 
@@ -22,7 +22,7 @@ fn main() {
   rain_on_soil = setup.accumulate(soil, rain)
 
   with Exchange = setup.start(), Sky = Weather {} {
-    cores.each(2, core => {
+    run_apart([air, soil], core => {
       if core == 0 {
         air.run(step => {
           if doomed == "air" and step.index == 3 { fail BlewUp { model: "air" } }
