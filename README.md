@@ -71,7 +71,8 @@ of its steps. A reader's *window* is the step that it's about to compute, moved 
 | `setup.accumulate` | an amount | What fell in the window. A grid falls evenly through its step. | nothing |
 
 With no lag, a reader follows its publisher. With a lag of its own step, it only needs the past, so
-the two can compute at the same time, and models that all read that way never deadlock.
+models that all read that way never deadlock. Two that read each other can compute at the same time
+if both lags are as long as the longer of their steps.
 
 - Your program starts the threads. Call `run` once for every model, each on its own thread or task.
   A model that's never run keeps the others waiting, until a cancel or a deadline such as
@@ -318,18 +319,25 @@ out a panic. These are only tested:
 - **Which error a refused map or input gets,** and that an error names the lowest cell.
 - **The circle as it's shown:** its names, and that its times are just where the models would stop.
 - **That the check plays the shortest cycle.** A longer one would only be slower.
+- **Which of two inputs gets the short lead,** where only one can.
+- **All that's said of speed,** and that `check` refuses just what `start` does.
 
 The tests run random networks of models beside a plain coupler (tests/worlds.tests). They compare
-every value, every circle, every failed read's cause, and the moment at which each read and publish
+every value, lead, circle and failed read's cause, and the moment at which each read and publish
 is let go, with and without models that stop at random points. They also try threads in simulated
 orders, and count the grids that a run allocates. On real threads, test/full_size.stet passes 2.3 GB
 of grids through about 140 MB of memory, and test/first_failure.stet checks that a program's error
 points to the model that failed, even when a reader's failure is reported first.
+test/one_failure.sh runs `run_apart` on real threads, and tests/threads.tests has it run random
+models that fail or panic.
 
 Those networks also run with maps, and random maps are compared with a plain one that keeps whole
 totals (tests/dividing.tests). test/full_size_map.stet reads through four million overlaps. The
 networks run with limits too, and tests/limits.tests compares limited reads with unlimited ones,
 with and without maps.
+
+test/many_models.stet times networks of six shapes with 96 models and with 1,920, and
+test/unnamed_cells.stet times random maps with and without cells that they don't name.
 
 ## What's checked as it runs
 
@@ -355,8 +363,8 @@ far more models than processors, tasks can be much quicker. Declaring a model, a
 looks through the earlier ones, which comes to about a second for 20,000 models.
 
 `start` and `check` play the steps of one cycle, which ends when all the clocks next agree. They
-usually play it once or twice, at about 0.1 µs a step, so an ensemble of 241 models with a cycle of
-6 million steps starts in a second. They play it again if lengthening one lead may have made another
+usually play it two or three times, at about 0.1 µs a step, so an ensemble of 241 models with a cycle of
+6 million steps starts in a second. They play it again whenever lengthening one lead may have made another
 needlessly long, which takes models with mixed steps that are joined by several routes. In the worst
 of those that were tried, a random web with a cycle of a day, 2,000 models took up to a second and
 8,000 took up to 25 s.
