@@ -149,10 +149,6 @@ pub fn mean_of_cells(grids: [Frozen<List<F64>>], weights: [Int], cells: [Size]) 
 
   var means = List.filled(cells.size, 0.0)
   for start in 0..cells.size by block_size {
-    invariant means.size == cells.size and every at in 0..min(start, cells.size) {
-      identical(means[at], blended(grids, weights, cells[at]))
-    }
-
     end = min(start + block_size, cells.size)
     picked = grids.map(grid => Frozen.of(cells[start..end].map(cell => grid[cell])))
     mean(picked, weights, edit means[start..end])

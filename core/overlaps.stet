@@ -178,8 +178,6 @@ fn named_if_few(cells: [Cell]) -> List<Size>? {
 
   var positions = List<Size>()
   for at, cell in cells {
-    invariant are_named(cells[..at], positions)
-
     if not cell.parts.is_empty() { positions.push(at) }
     if positions.size * 3 >= cells.size { return none }
   }

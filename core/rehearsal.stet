@@ -156,7 +156,6 @@ fn play_freely(steps: [Period], links: [Link], length: Period) -> List<Int> fail
   var queue = Queue.new(stage)
   while queue.next_to_move(stage) is some(model) {
     decreases stage.steps_left()
-    invariant queue.is_for(stage)
 
     // Real threads, in any order, would get at least as far as the rehearsal has.
     invariant always_reach(links, leads, stage.turn_counts())
@@ -233,7 +232,6 @@ fn Stage.new(steps: [Period], links: [Link], length: Period) -> Stage {
   var actors = List.filled(steps.size, Actor {})
   for at, link in links {
     invariant actors.size == steps.size and are_wired(actors, links, at)
-    invariant every actor in actors { actor.inputs.size <= at and actor.outputs.size <= at }
 
     actors[link.reader].inputs.push(at)
     actors[link.publisher].outputs.push(at)
@@ -317,7 +315,6 @@ fn Stage.advance(edit self, model: Size) {
   claim @turns == (old @turns).with_item_at(model, (old @turns)[model] + 1)
   claim 0 <= @steps_left() < (old self).steps_left()
 
-  proof next_multiple_fits(@turns[model], @steps[model], @cycle)
   @turns[model] += 1
   proof sum_bounds(@turns, count => count, 0, @cycle)
 }

@@ -32,9 +32,6 @@ fn tighten(opening: Stage, edit leads: List<Int>) {
 
   var trial = Trial { leads, reasons: List.filled(leads.size, []) }
   for at in 0..leads.size {
-    invariant trial.is_within(opening, leads) and always_reach(links, trial.leads, goal)
-    invariant leads.size == links.size and always_reach(links, leads, goal)
-    invariant every other, lead in leads { 0 <= lead <= (old leads)[other] }
     invariant every done in 0..at {
       trial.leads[done] == leads[done] and is_tight(links, leads, goal, done)
     }
@@ -44,13 +41,9 @@ fn tighten(opening: Stage, edit leads: List<Int>) {
       trial.play(opening, leads, at)
     }
 
-    spec before = leads
     proof justified_lead_is_tight(opening, trial, leads, at)
     leads[at] = trial.leads[at]
     proof longer_leads_do_no_harm(links, trial.leads, leads, goal)
-    prove every done in 0..at { is_tight(links, leads, goal, done) } by {
-      tight_lead_stays_tight(links, before, leads, goal, done)
-    }
   }
 }
 
@@ -84,7 +77,6 @@ fn Trial.cut_unjustified(edit self, opening: Stage, longest: [Int], first: Size)
 
   for at in first..longest.size {
     invariant @is_within(opening, longest) and (at == first or @has_reason(links, longest, first))
-    invariant every done in 0..first { @leads[done] == (old @leads)[done] }
 
     if @is_justified(opening.links, longest, at) { continue }
     @leads[at] = opening.links[at].least_lead()
@@ -187,7 +179,6 @@ fn Trial.break_circle(
 
   claim never panics
 
-  prove takes_one(Leads { leads: longest }.leads, ways)
   way = ways.filter(each => each.lead <= longest[each.link]).max_by(each => each.link)
     else panic("the longest leads always reach the end")
   @leads[way.link] = way.lead

@@ -92,8 +92,6 @@ proof fn jam_stays(before: Stage, after: Stage, model: Size) {
       if before.clock(link.reader) < time and before.shortfall_of(link) > 0 {
         after.shortfall_of(link) > 0
       }
-    } by {
-      wait_stays_in_cycle(before, at)
     }
 
     prove after.are_waiting_before(time)

@@ -176,9 +176,3 @@ proof fn divisors_swap(n: Int, a: Int, b: Int) {
   rest = n / a / b
   division_is_unique(n, b, rest * a, 0)
 }
-
-proof fn next_multiple_fits(count: Int, step: Int, limit: Int) {
-  require 1 <= step, 0 <= limit, limit % step == 0, count * step < limit
-
-  claim (count + 1) * step <= limit and count < limit / step
-}

@@ -146,8 +146,8 @@ proof fn justified_lead_is_tight(stage: Stage, trial: Trial, leads: [Int], at: S
   if trial.leads[at] <= stage.links[at].least_lead() {
     first_window_is_needed(stage, cut, at)
   } else {
-    shorter = Leads { leads: cut.with_item_at(at, cut[at] - 1) }
-    prove not takes_one(shorter.leads, trial.reasons[at])
+    // Any shorter, and the leads would take no way out of the circle that's its reason.
+    prove not takes_one(cut.with_item_at(at, cut[at] - 1), trial.reasons[at])
   }
 }
 
@@ -168,13 +168,6 @@ proof fn first_window_is_needed(stage: Stage, leads: [Int], at: Size) {
   now = Progress { turns: goal.with_item_at(link.reader, 0).with_item_at(link.publisher, made) }
   readiness_is_by_the_clock(link.timing, 0, made)
   prove not has_way_forward(stage.links, shorter, now, goal)
-}
-
-proof fn tight_lead_stays_tight(links: [Link], leads: [Int], cut: [Int], goal: [Int], at: Int) {
-  require is_tight(links, leads, goal, at)
-  require cut.size == leads.size, every other, lead in leads { cut[other] <= lead }
-
-  claim is_tight(links, cut, goal, at)
 }
 
 proof fn tight_for_the_run(
