@@ -85,8 +85,8 @@ if both lags are as long as the longer of their steps.
 - `publish` copies your cells, and `publish_by` computes them straight into a recycled grid. Both
   wait if the publisher is too far ahead of a reader. `setup.start(run_ahead: n)` allows `n` steps
   more than the check found necessary, and the default is 2.
-- If a model fails, and the other threads aren't canceled, its publishers go on. Its readers get each
-  window that it finished, and fail with `:publisher_stopped` at the first that it didn't. That
+- If a model fails, and the other threads aren't canceled, its publishers go on. Its readers get
+  each window that it finished, and fail with `:publisher_stopped` at the first that it didn't. That
   error holds a `Stoppage`, with the `grid`, its `publisher`, the model with which the failure began
   (`cause`), and the start of the step in which that model stopped (`stopped_at`). It reads:
 
@@ -216,8 +216,8 @@ added like any other. Each input has its own limit, and its own rain waiting.
 - **With a map,** a read is divided first, and the limit is for the reader's cells, including any
   spare one. Nothing moves from one cell to another.
 - **Call `read_remainder` in the last step, even with no lag.** It gives all that's still waiting,
-  along with what any lag held back, so **it may be more than the limit.** Otherwise `run` fails with
-  `:unread_remainder`, even if no rain is waiting, or none fell.
+  along with what any lag held back, so **it may be more than the limit.** Otherwise `run` fails
+  with `:unread_remainder`, even if no rain is waiting, or none fell.
 - **If the publisher fails partway, rain that's still waiting is never delivered.** The reads of its
   finished windows are limited as usual, the next one fails, and the remainder can't be had.
 - A limit below 1 is refused with `:limit_below_one(name)`.
@@ -357,17 +357,17 @@ On two cores of a Xeon, exchanging a million cells takes 2 to 4 ms for each step
 model, and a hundred cells take 1 to 2 µs. Dividing an amount between two reads is about four times
 slower once it's over 2³¹ / n, where the windows cut the publisher's step into nths.
 
-A step only pays for its own model's inputs and readers. As tasks on one thread, a year of a river of
-100 hourly catchments takes 0.5 s, and one of 2,000 takes 8 s. Threads all share one lock, so with
-far more models than processors, tasks can be much quicker. Declaring a model, a grid or an input
-looks through the earlier ones, which comes to about a second for 20,000 models.
+A step only pays for its own model's inputs and readers. As tasks on one thread, a year of a river
+of 100 hourly catchments takes 0.5 s, and one of 2,000 takes 8 s. Threads all share one lock, so
+with far more models than processors, tasks can be much quicker. Declaring a model, a grid or an
+input looks through the earlier ones, which comes to about a second for 20,000 models.
 
 `start` and `check` play the steps of one cycle, which ends when all the clocks next agree. They
-usually play it two or three times, at about 0.1 µs a step, so an ensemble of 241 models with a cycle of
-6 million steps starts in a second. They play it again whenever lengthening one lead may have made another
-needlessly long, which takes models with mixed steps that are joined by several routes. In the worst
-of those that were tried, a random web with a cycle of a day, 2,000 models took up to a second and
-8,000 took up to 25 s.
+usually play it two or three times, at about 0.1 µs a step, so an ensemble of 241 models with a
+cycle of 6 million steps starts in a second. They play it again whenever lengthening one lead may
+have made another needlessly long, which takes models with mixed steps that are joined by several
+routes. In the worst of those that were tried, a random web with a cycle of a day, 2,000 models took
+up to a second and 8,000 took up to 25 s.
 
 A map of a million cells a side, with four million overlaps, takes 200 MB, and under a second to
 make. Reading through it takes about 20 ms for a field and 70 ms for an amount, or five times as
