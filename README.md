@@ -374,8 +374,9 @@ make. Reading through it takes about 20 ms for a field and 70 ms for an amount, 
 long if each cell's overlaps are scattered over the other grid. A read needs 8 MB more while it
 runs, or 32 MB for an amount, and each mapped input of an amount keeps 8 MB of carries.
 
-If a field's map names less than a third of either grid's cells, a read never visits the others. So
-100 cells of a million take a few microseconds. A read of an amount visits every cell.
+Where a field's map names less than a third of a grid's cells, the publisher's or the reader's, a
+read never visits that grid's other cells. So 100 cells of a million take a few microseconds. A read
+of an amount visits every cell.
 
 On a million cells, a limit adds under 1 ms to a read, or about 4 ms while any rain is waiting. Its
 input then keeps 8 MB, and a read needs 8 MB more while it runs.

@@ -9,7 +9,7 @@ shown() { sed -n '/^pub data ModelsFailed/,$p' "$1" | sed '/^```/,$d'; }
 
 work=$(mktemp -d)
 trap 'rm -rf "$work"' EXIT
-stet build test/one_failure/main.stet -o "$work/main"
+stet build demo/one_failure.stet -o "$work/main"
 
 # Compares the exit code, the output and the sorted log with what's on standard input.
 expect_when_failing() {

@@ -2,7 +2,7 @@
 
 import coupler { Exchange, Setup }
 import tasks
-import /demo/threads { run_apart }
+import ./threads { run_apart }
 
 data BlewUp { model: Text }
 
