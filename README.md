@@ -237,117 +237,68 @@ added like any other. Each input has its own limit, and its own rain waiting.
 
 ## What's proved
 
-These hold for any models, steps and lags, and have the numbers of the rules in NOTES.md. Each is
-proved of one part of the coupler, such as its arithmetic or the *hub*, which keeps track of the
-models and their grids. **That the parts are joined up correctly is only tested,** as the next
-section says. Rules 1, 10 and 11 are about a read before any limit is applied.
+Each proof holds for any models, steps and lags, but covers just one part of the coupler, such as
+its arithmetic or the *hub*, which keeps track of the models and their grids. No proof is about
+threads, and most don't rule out a panic. The numbers are those of the rules in NOTES.md.
 
-1. **No rain is lost or counted twice** (core/totals.stet, core/portions.stet). Given the right
-   grids, each cell gets just what fell in the read's window, and is only refused if that doesn't
-   fit in an Int. A reader's reads and its remainder add up to all that was published. Where a
-   window cuts a step, its part has the right sign, and is less than a unit from its exact share.
-2. **A grid is kept, unchanged, just as long as some future read needs it** (core/history.stet). A
-   read is handed just the grids that it needs, in order.
-3. **The deadlock check is right, and always ends without a panic** (core/rehearsal.stet). If it
-   accepts a setup, some model can always take its next step, until all have taken their last. If
-   it refuses, each model in its circle needs a grid that the next can't make until its own wait is
-   over. That waiting for a remainder never deadlocks is only tested.
-4. **Nobody is told to wait without cause** (hub.stet). A reader only waits until its grids exist.
-   A publisher only waits while a grid that's needed would put it too far ahead of a reader. The
-   call that ends either wait asks for that model to be woken.
-5. **Averages and interpolations use the right weights** (core/blend.stet). In an average, each grid
-   counts for the part of the window in which it holds. An interpolation weights one grid or two by
-   how near they are to its instant. No cell is below all of the numbers that it's made from, or
-   above them all.
-6. **Once the hub has been told that a model ended, that model holds nobody up** (hub.stet). A read
-   of a grid that it never made fails, and no publisher waits for it. Every other model keeps its
-   own grids and reads.
-7. **The number of grids has a limit, however long the run is** (core/history.stet). A *lead* is how
-   far a publisher may get ahead of a reader. A field or an amount has at most one grid more than it
-   takes to cover some reader's lag and lead, counting those that wait to be reused. The check only
-   makes a lead longer than the publisher's step if a shorter one could leave the models stuck, and
-   never longer than all the models' steps added up. At most `run_ahead` steps are added to it.
-8. **A read that fails for a stopped publisher names where that began** (hub.stet). However long the
-   chain of readers, it names a model that stopped with none of its own reads failing that way, and
-   the start of the step in which it stopped. A model passes on the cause of its first such read.
-9. **A model's `run` only succeeds if a last check passes** (running.stet, hub.stet). Once the model
-   has read in every step, that check fails just when it hasn't read the remainder of an input with
-   a lag or a limit, whatever rain fell. The error names the model and such an amount. The proof
-   about `run` covers the models in this package, and isn't repeated for yours.
-10. **Dividing a read among overlaps loses and makes no rain** (core/dividing.stet). Each of the
-    reader's cells gets just its overlaps' shares, and is only refused if their sum doesn't fit.
-11. **Rain never drifts** (core/dividing.stet). However long the run, an overlap's shares so far are
-    just what it's due of its cell's whole total. That's fewer units from its exact proportion than
-    the cell has overlaps, and no share has the wrong sign.
-12. **A mapped field's cell is made from its own overlaps alone** (core/gathering.stet). It isn't
-    below all of their numbers, or above them all, and a cell with no overlap is left alone.
-    Each number that it's made from comes from one of the publisher's cells, as it would without a
-    map, so a cell that the map doesn't name has no effect (rule 17).
-13. That a map changes no wait, refusal or history is only tested.
-14. **A step's read that succeeds gives no cell more than its input's limit** (running.stet). A
-    remainder isn't limited. An input has the limit that it was declared with, and a limit is
-    refused just when it's below 1 (setup.stet).
-15. **A cell only gets less than the limit if nothing is left waiting there** (core/limiting.stet).
-    Given a read and what was waiting, each cell gets their sum or the limit, whichever is less, and
-    all the rest waits in that cell. It's only refused if the sum doesn't fit. That the waiting rain
-    then arrives just once, in a later read or the remainder, is only tested.
+1. **No rain is lost or counted twice.** Given the right grids, and before any limit, each cell gets
+   just what fell in the read's window, unless that doesn't fit in an Int. The reads and the
+   remainder add up to all that was published.
+2. **A grid is kept, unchanged, just as long as a future read needs it.** A read is handed just the
+   grids that it needs, in order.
+3. **The deadlock check is right, and always ends without a panic.** If it accepts a setup, some
+   model can always take its next step, until all have finished. If it refuses, each model in its
+   circle needs a grid that the next can't make until its own wait is over.
+4. **Nobody is told to wait without cause.** A reader only waits until its grids exist, and a
+   publisher only while a grid that's needed would put it too far ahead of a reader.
+5. **Averages and interpolations use the right weights.** No cell is below all of the numbers that
+   it's made from, or above them all, with or without a map.
+6. **Once the hub has been told that a model ended, that model holds nobody up.**
+7. **The number of grids has a limit, however long the run is.** It's set by the readers' lags and
+   *leads*, which say how far a publisher may get ahead. Apart from `run_ahead`, a lead is only
+   longer than the publisher's step if a shorter one could leave the models stuck.
+8. **A read that fails for a stopped publisher names the model and the step where that began,**
+   however long the chain of readers is.
+9. **Dividing a read among a map's overlaps loses and makes no rain, and never drifts.** An
+   overlap's shares so far are fewer units from its exact proportion than its cell has overlaps, and
+   none has the wrong sign.
+10. **A cell that a field's map doesn't name has no effect.** Each of the reader's cells is made
+    from its own overlaps alone, and one that has none is left as it was.
+11. **A step's read that succeeds gives no cell more than the limit.** Given a read and what was
+    waiting, a cell gets their sum or the limit, whichever is less, and all the rest waits there.
+12. **The check for an unread remainder doesn't depend on the rain.** Once a model has read in every
+    step, it fails just when the remainder of a lag or a limit is unread. `run` only succeeds if it
+    passes, though that's proved for the models in this package, and isn't repeated for yours.
 
-It's also proved that:
+It's also proved that a map is refused just when an overlap is at fault, that no input is accepted
+with an unsuitable map or a limit below 1, and that a read that fails doesn't use up its turn or
+change the rain that's waiting.
 
-- A map is refused just when an overlap is at fault, and gives the position of the first. Otherwise
-  it keeps every overlap, in order (core/overlaps.stet).
-- No input is accepted if its map is for another number of cells, or leaves out a cell of an amount
-  (setup.stet).
-- A read that fails doesn't use up its turn. Only one that succeeds changes what's waiting behind a
-  limit or was rounded off by a map, and only for its own input (running.stet, hub.stet).
+Some things are instead checked on every call: a grid's size, its model and its turn, that a total
+fits in an Int, and that a step has made all of its reads and publishes, which rule 3 relies on. The
+package also panics if it stores a grid without reserving room for it, which rule 7 relies on, or
+gives a read the wrong number of grids. Only a bug of its own could do either.
 
-## Where the proofs stop
+## What's only tested
 
-Each proof is about one call, or about counts of steps, and none is about threads. Most don't rule
-out a panic. These are only tested:
-
-- **The whole way from a `publish` to a `read`** (nearly all of running.stet). That includes
-  combining the right grids, reusing old ones, and starting each read from the rain that the last
-  one left waiting or rounded off. So it's only tested that a reader whose `run` succeeds has
-  received all the rain.
+- **That the parts are joined up correctly,** all the way from a `publish` to a `read`. So it's only
+  tested that a reader whose `run` succeeds has received all the rain, and that what a limit held
+  back or a map rounded off arrives just once.
 - **Threads:** the lock, waiting, waking, and telling the hub when a model finishes a step, fails,
-  panics or is canceled.
-- **Most of the way from your declarations to the run** (setup.stet). That includes recording each
-  one as it was made, giving them all to the deadlock check, and acting on its answer.
-- **That a mean is near the exact one** (rules 5 and 12), and that finite numbers never give a NaN.
-  So a steady field is proved not to arrive as some other number, but only tested not to be a NaN.
-- **Which error a refused map or input gets,** and that an error names the lowest cell.
-- **The circle as it's shown:** its names, and that its times are just where the models would stop.
-- **That the check plays the shortest cycle.** A longer one would only be slower.
+  panics or is canceled. That waiting for a remainder never deadlocks is only tested too.
+- **Most of the way from your declarations to the run,** including giving them all to the deadlock
+  check and acting on its answer, and that `check` refuses just what `start` does.
+- **That a map changes no wait,** no refusal for deadlock and no history's length.
+- **That a mean is near the exact one,** and that finite numbers never give a NaN.
+- **The details of errors:** which one a refused map or input gets, that an overflow names the
+  lowest cell, and the names and times that a circle shows.
 - **Which of two inputs gets the short lead,** where only one can.
-- **All that's said of speed,** and that `check` refuses just what `start` does.
+- **All that's said of speed,** including that the check plays the shortest cycle.
 
-The tests run random networks of models beside a plain coupler (tests/worlds.tests). They compare
-every value, lead, circle and failed read's cause, and the moment at which each read and publish
-is let go, with and without models that stop at random points. They also try threads in simulated
-orders, and count the grids that a run allocates. On real threads, test/full_size.stet passes 2.3 GB
-of grids through about 140 MB of memory, and test/first_failure.stet checks that a program's error
-points to the model that failed, even when a reader's failure is reported first.
-test/one_failure.sh runs `run_apart` on real threads, and tests/threads.tests has it run random
-models that fail or panic.
-
-Those networks also run with maps, and random maps are compared with a plain one that keeps whole
-totals (tests/dividing.tests). test/full_size_map.stet reads through four million overlaps. The
-networks run with limits too, and tests/limits.tests compares limited reads with unlimited ones,
-with and without maps.
-
-test/many_models.stet times networks of six shapes with 96 models and with 1,920, and
-test/unnamed_cells.stet times random maps with and without cells that they don't name.
-
-## What's checked as it runs
-
-- Each call's grid size, model and turn, and that a step has made all of its reads and publishes.
-  The proof of rule 3 is about steps that do.
-- That a model has read its remainders, as its `run` ends.
-- That a total fits in an Int.
-- That a grid is only stored after room was reserved for it, which the limit in rule 7 relies on,
-  and that a read is given as many grids as it has weights or portions. Only a bug in this package
-  could fail these, or the indexes and sums that aren't proved safe, and that would be a panic.
+`stet test` runs random networks of models, with maps, limits and failures, beside a plain coupler
+(tests/worlds.tests). It compares every value, lead, circle and cause, and the moment at which each
+call is let go. It also tries threads in simulated orders. `stet test --scripts` adds the programs
+in test/, which use real threads, and check time and memory with a million cells or 2,000 models.
 
 ## Speed
 
