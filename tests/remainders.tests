@@ -1,121 +1,95 @@
 // What a lag holds back has to be read.
 
-import coupler { Exchange, RunError, Setup }
+import coupler { Exchange, RunError }
 import tasks
+import ./storms { Storm }
 
 data BlewUp {}
 
-// The air publishes `units` of each amount every 20 minutes for 2 hours. The soil accumulates them
-// all every 30 minutes, and asks for the remainders in `remembered`. Returns what it gets.
-fn soil_gets(names: [Str], units: Int, lag: Duration, remembered: [Str]) -> List<Int> {
-  var setup = Setup.new(2h), received = List<Int>(), cells = [0]
-  air = setup.model("air", 20m)
-  soil = setup.model("soil", 30m)
-  amounts = names.map(name => setup.amount(air, name, 1))
-  inputs = amounts.map(amount => setup.accumulate(soil, amount, lag))
-  with Exchange = setup.start() {
-    _ = tasks.all(
-      () => soil.run(step => {
-        for input in inputs {
-          input.read(step, edit cells)
-          received.push(cells[0])
-        }
-
-        for at, input in inputs {
-          if not (step.is_last and remembered.has(names[at])) { continue }
-          input.read_remainder(step, edit cells)
-          received.push(cells[0])
-        }
-      }),
-      () => air.run(step => {
-        for amount in amounts { amount.publish(step, [units]) }
-      }),
-    )
-  }
-
-  received
+// The air publishes `units` every 20 minutes for 2 hours, and the soil reads every 30.
+fn steady_rain(units: Int, lag: Duration) -> Storm {
+  Storm { grids: List.filled(6, [units]), air_step: 20m, soil_step: 30m, lag }
 }
 
 test "a reader with a lag gets all the rain, once it has read its remainder" {
-  expect soil_gets(["rain"], 5, lag: 20m, remembered: ["rain"]) == [2, 8, 7, 8, 5]
+  expect steady_rain(5, lag: 20m).reads() == [[2], [8], [7], [8], [5]]
 }
 
 test "a reader with no lag needn't ask for a remainder" {
-  expect soil_gets(["rain"], 5, lag: 0s, remembered: []) == [7, 8, 7, 8]
+  expect steady_rain(5, lag: 0s).reads(with_remainder: false) == [[7], [8], [7], [8]]
 }
 
 test "a remainder that's left unread fails the run, even if no rain fell" {
-  expect soil_gets(
-    ["rain"],
-    each(5, 0),
-    lag: each(20m, 1us, forever),
-    remembered: [],
-  ) fails :unread_remainder("soil", "rain")
+  storm = steady_rain(each(5, 0), lag: each(20m, 1us, forever))
+  expect storm.reads(with_remainder: false) fails :unread_remainder("soil", "rain")
   expect "{RunError.unread_remainder("soil", "rain")}"
     == "soil ended its last step without reading the remainder of rain"
 }
 
 test "reading one remainder doesn't excuse another" {
-  expect soil_gets(["rain", "snow"], 5, lag: 20m, remembered: ["rain"]) fails :unread_remainder(
-    "soil",
-    "snow",
-  )
+  var (setup, pair) = steady_rain(5, lag: 20m).declare(), cells = [0]
+  snow = setup.amount(pair.air, "snow", 1)
+  snow_on_soil = setup.accumulate(pair.soil, snow, lag: 20m)
+  with Exchange = setup.start() {
+    expect tasks.all(
+      () => pair.soil.run(step => {
+        for input in [pair.rain_on_soil, snow_on_soil] { input.read(step, edit cells) }
+        if step.is_last { pair.rain_on_soil.read_remainder(step, edit cells) }
+      }),
+      () => pair.air.run(step => {
+        for amount in [pair.rain, snow] { amount.publish(step, [5]) }
+      }),
+    ) fails :unread_remainder("soil", "snow")
+  }
 }
 
 test "a model that fails before its remainder reports its own failure" {
-  var setup = Setup.new(1h), cells = [0]
-  soil = setup.model("soil", 30m)
-  air = setup.model("air", 1h)
-  rain_on_soil = setup.accumulate(soil, setup.amount(air, "rain", 1), lag: 1h)
+  (setup, pair) = Storm { grids: [[0]], air_step: 1h, soil_step: 30m, lag: 1h }.declare()
+  var cells = [0]
   fatal_step = each(0, 1)
   with Exchange = setup.start() {
-    expect soil.run(step => {
-      rain_on_soil.read(step, edit cells)
+    expect pair.soil.run(step => {
+      pair.rain_on_soil.read(step, edit cells)
       if step.index == fatal_step { fail BlewUp {} }
     }) fails BlewUp {}
   }
 }
 
 test "a remainder whose read failed is still unread" {
-  var setup = Setup.new(1h), cells = [0]
-  air = setup.model("air", 30m)
-  soil = setup.model("soil", 1h)
-  rain = setup.amount(air, "rain", 1)
-  rain_on_soil = setup.accumulate(soil, rain, lag: 1h)
+  most = Int.max_value()
+  (setup, pair) = Storm { grids: [[most], [most]], air_step: 30m, soil_step: 1h, lag: 1h }.declare()
+  var cells = [0]
   with Exchange = setup.start() {
-    air.run(step => rain.publish(step, [Int.max_value()]))
-    expect soil.run(step => {
-      rain_on_soil.read(step, edit cells)
-      expect rain_on_soil.read_remainder(step, edit cells) fails :overflow("rain", 0)
+    pair.run_air()
+    expect pair.soil.run(step => {
+      pair.rain_on_soil.read(step, edit cells)
+      expect pair.rain_on_soil.read_remainder(step, edit cells) fails :overflow("rain", 0)
     }) fails :unread_remainder("soil", "rain")
   }
 }
 
 // The air can't publish its rain until it has the soil's moisture.
 test "a remainder is refused, and not waited for, until its model has nothing else to do" {
-  var setup = Setup.new(1h), fallen = [0]
-  air = setup.model("air", 30m)
-  soil = setup.model("soil", 30m)
-  rain = setup.amount(air, "rain", 1)
-  moisture = setup.field(soil, "moisture", [0.0])
-  rain_on_soil = setup.accumulate(soil, rain, lag: 30m)
-  moisture_below = setup.average(air, moisture)
+  storm = Storm { grids: [[6], [7]], air_step: 30m, soil_step: 30m, lag: 30m }
+  var (setup, pair) = storm.declare(), fallen = [0]
+  moisture = setup.field(pair.soil, "moisture", [0.0])
+  moisture_below = setup.average(pair.air, moisture)
   with Exchange = setup.start() {
     _ = tasks.all(
-      () => soil.run(step => {
-        rain_on_soil.read(step, edit fallen)
-        expect rain_on_soil.read_remainder(step, edit fallen) fails :out_of_turn("rain")
+      () => pair.soil.run(step => {
+        pair.rain_on_soil.read(step, edit fallen)
+        expect pair.rain_on_soil.read_remainder(step, edit fallen) fails :out_of_turn("rain")
         moisture.publish(step, [1.0])
         if step.is_last {
-          rain_on_soil.read_remainder(step, edit fallen)
+          pair.rain_on_soil.read_remainder(step, edit fallen)
         } else {
-          expect rain_on_soil.read_remainder(step, edit fallen) fails :out_of_turn("rain")
+          expect pair.rain_on_soil.read_remainder(step, edit fallen) fails :out_of_turn("rain")
         }
       }),
-      () => air.run(step => {
+      () => pair.air.run(step => {
         var cells = [0.0]
         moisture_below.read(step, edit cells)
-        rain.publish(step, [step.index + 6])
+        pair.rain.publish(step, storm.grids[step.index])
       }),
     )
   }
