@@ -1,47 +1,11 @@
 // Limiting what a step's read gives each cell.
 
-import cores
 import coupler { AmountInput, Exchange, GridMap, Overlap, RunError, Setup, SetupError, Step }
 import random
 import tasks
+import ./storms { Storm, halves }
 
 const most = Int.max_value()
-
-// The air publishes one of `grids` in each of its steps.
-data Storm {
-  grids: List<List<Int>>,
-  limit: Int?,
-  map: GridMap? = none,
-  soil_cells: Size = 1,
-  air_step: Duration = 1m,
-  soil_step: Duration = 1m,
-  lag: Duration = 0s,
-}
-
-// Returns what the soil reads in each of its steps, and then its remainder if it asks for that.
-fn Storm.reads(self, with_remainder: Bool = true) -> List<List<Int>> {
-  var setup = Setup.new(@grids.size * @air_step)
-  var reads = List<List<Int>>(), cells = List.filled(@soil_cells, -1)
-  air = setup.model("air", @air_step)
-  soil = setup.model("soil", @soil_step)
-  rain = setup.amount(air, "rain", @grids[0].size)
-  rain_on_soil = setup.accumulate(soil, rain, @lag, @map, @limit)
-  with Exchange = setup.start(run_ahead: @grids.size) {
-    air.run(step => rain.publish(step, @grids[step.index]))
-    soil.run(step => {
-      rain_on_soil.read(step, edit cells)
-      reads.push(cells)
-      if step.is_last and with_remainder {
-        rain_on_soil.read_remainder(step, edit cells)
-        reads.push(cells)
-      }
-    })
-  }
-
-  reads
-}
-
-fn halves() -> GridMap { GridMap(1, 2, [Overlap(0, 0, 1), Overlap(0, 1, 1)]) }
 
 fn expect_no_remainder(input: AmountInput, step: Step, size: Size) {
   var cells = List.filled(size, -1)
@@ -50,20 +14,17 @@ fn expect_no_remainder(input: AmountInput, step: Step, size: Size) {
 }
 
 test "each input has its own limit, and its own rain waiting" {
-  var setup = Setup.new(4m), cells = [0, 0]
-  air = setup.model("air", 1m)
-  soil = setup.model("soil", 1m)
-  rain = setup.amount(air, "rain", 2)
-  published = [[12, 3], [1, 3], [0, 3], [0, 3]]
-  inputs = [
-    (setup.accumulate(soil, rain, limit: 5), [[5, 3], [5, 3], [3, 3], [0, 3]]),
-    (setup.accumulate(soil, rain, limit: 10), [[10, 3], [3, 3], [0, 3], [0, 3]]),
-    (setup.accumulate(soil, rain), published),
+  storm = Storm { grids: [[12, 3], [1, 3], [0, 3], [0, 3]], limit: 5 }
+  var (setup, pair) = storm.declare(), cells = [0, 0]
+  inputs: List<(AmountInput, List<List<Int>>)> = [
+    (pair.rain_on_soil, [[5, 3], [5, 3], [3, 3], [0, 3]]),
+    (setup.accumulate(pair.soil, pair.rain, limit: 10), [[10, 3], [3, 3], [0, 3], [0, 3]]),
+    (setup.accumulate(pair.soil, pair.rain), storm.grids),
   ]
 
   with Exchange = setup.start(run_ahead: 4) {
-    air.run(step => rain.publish(step, published[step.index]))
-    soil.run(step => {
+    pair.run_air()
+    pair.soil.run(step => {
       for (input, expected) in inputs {
         input.read(step, edit cells)
         expect cells == expected[step.index]
@@ -177,38 +138,32 @@ test "only the model and the amount whose remainder is unread are at fault" {
 }
 
 test "a model that fails after its last read can still ask for what's waiting, once" {
-  var setup = Setup.new(1m), steps = List<Step>(), cells = [0]
-  air = setup.model("air", 1m)
-  soil = setup.model("soil", 1m)
-  rain = setup.amount(air, "rain", 1)
-  rain_on_soil = setup.accumulate(soil, rain, limit: 5)
+  (setup, pair) = Storm { grids: [[12]], limit: 5 }.declare()
+  var steps = List<Step>(), cells = [0]
   with Exchange = setup.start() {
-    air.run(step => rain.publish(step, [12]))
-    expect soil.run(step => {
+    pair.run_air()
+    expect pair.soil.run(step => {
       steps.push(step)
-      rain_on_soil.read(step, edit cells)
+      pair.rain_on_soil.read(step, edit cells)
     }) fails :unread_remainder("soil", "rain")
 
-    rain_on_soil.read_remainder(steps[0], edit cells)
+    pair.rain_on_soil.read_remainder(steps[0], edit cells)
     expect cells == [7]
-    expect rain_on_soil.read_remainder(steps[0], edit cells) fails :out_of_turn("rain")
+    expect pair.rain_on_soil.read_remainder(steps[0], edit cells) fails :out_of_turn("rain")
   }
 }
 
 test "rain that's waiting isn't delivered when its publisher fails" {
-  var setup = Setup.new(4m), reads = List<Int>(), cells = [0]
-  air = setup.model("air", 1m)
-  soil = setup.model("soil", 1m)
-  rain = setup.amount(air, "rain", 1)
-  rain_on_soil = setup.accumulate(soil, rain, limit: 5)
+  (setup, pair) = Storm { grids: [[100], [0], [0], [0]], limit: 5 }.declare()
+  var reads = List<Int>(), cells = [0]
   with Exchange = setup.start() {
-    expect air.run(step => {
-      if step.index < 2 { rain.publish(step, [[100, 0][step.index]]) }
+    expect pair.air.run(step => {
+      if step.index < 2 { pair.rain.publish(step, pair.storm.grids[step.index]) }
     }) fails :skipped("rain")
 
-    expect soil.run(step => {
-      rain_on_soil.read(step, edit cells) catch error {
-        expect rain_on_soil.read_remainder(step, edit cells) fails :out_of_turn("rain")
+    expect pair.soil.run(step => {
+      pair.rain_on_soil.read(step, edit cells) catch error {
+        expect pair.rain_on_soil.read_remainder(step, edit cells) fails :out_of_turn("rain")
         fail error
       }
 
@@ -220,37 +175,31 @@ test "rain that's waiting isn't delivered when its publisher fails" {
 }
 
 test "a read that fails for its size changes nothing that's waiting" {
-  var setup = Setup.new(3m), cells = [0], two_cells = [0, 0]
-  air = setup.model("air", 1m)
-  soil = setup.model("soil", 1m)
-  rain = setup.amount(air, "rain", 1)
-  rain_on_soil = setup.accumulate(soil, rain, limit: 5)
+  (setup, pair) = Storm { grids: [[12], [0], [0]], limit: 5 }.declare()
+  var cells = [0], two_cells = [0, 0]
   with Exchange = setup.start() {
-    air.run(step => rain.publish(step, [[12, 0, 0][step.index]]))
-    soil.run(step => {
-      expect rain_on_soil.read(step, edit two_cells) fails :wrong_size("rain")
-      rain_on_soil.read(step, edit cells)
+    pair.run_air()
+    pair.soil.run(step => {
+      expect pair.rain_on_soil.read(step, edit two_cells) fails :wrong_size("rain")
+      pair.rain_on_soil.read(step, edit cells)
       expect cells == [[5, 5, 2][step.index]]
-      if step.is_last { expect_no_remainder(rain_on_soil, step, 1) }
+      if step.is_last { expect pair.remainder(step) == [0] }
     })
   }
 }
 
 test "a sum that doesn't fit fails the read, however often it's tried" {
-  var setup = Setup.new(2m), cells = [0]
-  air = setup.model("air", 1m)
-  soil = setup.model("soil", 1m)
-  rain = setup.amount(air, "rain", 1)
-  rain_on_soil = setup.accumulate(soil, rain, limit: 1)
+  (setup, pair) = Storm { grids: [[most], [2]], limit: 1 }.declare()
+  var cells = [0]
   with Exchange = setup.start() {
-    air.run(step => rain.publish(step, [[most, 2][step.index]]))
-    expect soil.run(step => {
+    pair.run_air()
+    expect pair.soil.run(step => {
       if step.index == 0 {
-        rain_on_soil.read(step, edit cells)
+        pair.rain_on_soil.read(step, edit cells)
         expect cells == [1]
       } else {
-        expect rain_on_soil.read(step, edit cells) fails :overflow("rain", 0)
-        expect rain_on_soil.read(step, edit cells) fails :overflow("rain", 0)
+        expect pair.rain_on_soil.read(step, edit cells) fails :overflow("rain", 0)
+        expect pair.rain_on_soil.read(step, edit cells) fails :overflow("rain", 0)
       }
     }) fails :skipped("rain")
   }
@@ -284,49 +233,28 @@ test "a read that would overflow without a limit fails with just that error" {
 }
 
 test "a read that's interrupted or out of turn changes nothing that's waiting" {
-  var setup = Setup.new(3m), cells = [0]
-  air = setup.model("air", 1m)
-  soil = setup.model("soil", 1m)
-  rain = setup.amount(air, "rain", 1)
-  rain_on_soil = setup.accumulate(soil, rain, limit: 5)
+  (setup, pair) = Storm { grids: [[12], [0], [0]], limit: 5 }.declare()
+  var cells = [0]
   with Exchange = setup.start() {
     _ = tasks.all(
-      () => soil.run(step => {
-        expect tasks.limit_waits(1s, () => rain_on_soil.read(step, edit cells)) fails :interrupted
-        rain_on_soil.read(step, edit cells)
+      () => pair.soil.run(step => {
+        expect tasks.limit_waits(
+          1s,
+          () => pair.rain_on_soil.read(step, edit cells),
+        ) fails :interrupted
+        pair.rain_on_soil.read(step, edit cells)
         expect cells == [[5, 5, 2][step.index]]
-        expect rain_on_soil.read(step, edit cells) fails :out_of_turn("rain")
-        if step.is_last { expect_no_remainder(rain_on_soil, step, 1) }
+        expect pair.rain_on_soil.read(step, edit cells) fails :out_of_turn("rain")
+        if step.is_last { expect pair.remainder(step) == [0] }
       }),
-      () => air.run(step => {
-        _ = tasks.sleep(1m)
-        rain.publish(step, [[12, 0, 0][step.index]])
-      }),
+      () => pair.run_air(delay: 1m),
     )
   }
 }
 
 test "when two threads race to make the same limited read, it counts once" {
-  var setup = Setup.new(3m), reads = List<List<Int>>()
-  air = setup.model("air", 1m)
-  soil = setup.model("soil", 1m)
-  rain = setup.amount(air, "rain", 1)
-  rain_on_soil = setup.accumulate(soil, rain, map: halves(), limit: 3)
-  with Exchange = setup.start() {
-    air.run(step => rain.publish(step, [[13, 1, 1][step.index]]))
-    simulate(only: [], () => soil.run(step => {
-      tries = cores.map([0, 1], _ => {
-        var cells = List.filled(2, 0)
-        rain_on_soil.read(step, edit cells) catch :out_of_turn(_) { return none }
-        some(cells)
-      })
-
-      reads += tries.filter_map(cells => cells)
-      if step.is_last { expect_no_remainder(rain_on_soil, step, 2) }
-    }))
-  }
-
-  expect reads == [[3, 3], [3, 3], [1, 2]]
+  storm = Storm { grids: [[13], [1], [1]], map: halves(), soil_cells: 2, limit: 3 }
+  expect storm.raced_reads() == [[3, 3], [3, 3], [1, 2], [0, 0]]
 }
 
 // It has six minutes of rain and evaporation on three cells, and a map to four half of the time.
@@ -335,7 +263,6 @@ fn random_storm(edit rng: random.Rng) -> Storm {
   has_map = rng.below(2) == 0
   Storm {
     grids: List.filled_by(6, _ => List.filled_by(3, _ => rng.below(40) - 12)),
-    limit: none,
     map: if has_map { GridMap(3, 4, overlaps) } else { none },
     soil_cells: if has_map { 4 } else { 3 },
     soil_step: [30s, 1m, 90s, 6m][rng.below(4)],
@@ -363,8 +290,8 @@ test "each cell gets just what it would without a limit, as soon as that allows"
 }
 
 // What the soil's run fails with, if anything.
-fn Storm.failure(self, with_remainder: Bool) -> RunError? {
-  _ = @reads(with_remainder) catch RunError(error) { return error }
+fn failure_of(storm: Storm, with_remainder: Bool) -> RunError? {
+  _ = storm.reads(with_remainder) catch RunError(error) { return error }
   none
 }
 
@@ -380,7 +307,7 @@ test "whether a run fails for its remainder never depends on the rain that fell"
   }
 
   drought = Storm { ..storm, grids: storm.grids.map(grid => grid.map(_ => 0)) }
-  expect storm.failure(with_remainder) == drought.failure(with_remainder)
+  expect failure_of(storm, with_remainder) == failure_of(drought, with_remainder)
 }
 
 test "a limit below 1 is refused, and declares nothing" {

@@ -1,6 +1,7 @@
 // The setup that most tests of amounts use, in which the air publishes rain and the soil reads it.
 
-import coupler { Amount, AmountInput, Exchange, GridMap, Model, Overlap, RunError, Setup }
+import cores
+import coupler { Amount, AmountInput, Exchange, GridMap, Model, Overlap, RunError, Setup, Step }
 import tasks
 
 // The air publishes one of `grids` in each of its steps, and the run ends with the last.
@@ -28,8 +29,12 @@ pub fn Storm.declare(self) -> (Setup, Pair) {
   (setup, Pair { storm: self, air, soil, rain, rain_on_soil })
 }
 
-pub fn Pair.run_air(self) {
-  @air.run(step => @rain.publish(step, @storm.grids[step.index]))
+// The air sleeps for `delay` before each step, if that's given.
+pub fn Pair.run_air(self, delay: Duration? = none) {
+  @air.run(step => {
+    if delay is some(time) { _ = tasks.sleep(time) }
+    @rain.publish(step, @storm.grids[step.index])
+  })
 }
 
 // Adds what the soil reads in each of its steps to `reads`, and then its remainder if it asks.
@@ -38,11 +43,14 @@ pub fn Pair.run_soil(self, edit reads: List<List<Int>>, with_remainder: Bool = f
   @soil.run(step => {
     @rain_on_soil.read(step, edit cells)
     reads.push(cells)
-    if step.is_last and with_remainder {
-      @rain_on_soil.read_remainder(step, edit cells)
-      reads.push(cells)
-    }
+    if step.is_last and with_remainder { reads.push(@remainder(step)) }
   })
+}
+
+pub fn Pair.remainder(self, step: Step) -> List<Int> {
+  var cells = List.filled(@storm.soil_cells, -1)
+  @rain_on_soil.read_remainder(step, edit cells)
+  cells
 }
 
 // Returns what the soil reads, or fails as its run does. That has to be the same whether it waits
@@ -70,4 +78,25 @@ fn Storm.play(self, with_remainder: Bool, is_air_first: Bool) -> Outcome {
   }
 
   Outcome { reads }
+}
+
+// Like `reads`, but two threads race to make each step's read, in simulated orders.
+pub fn Storm.raced_reads(self, with_remainder: Bool = true) -> List<List<Int>> {
+  (setup, pair) = @declare()
+  var reads = List<List<Int>>()
+  with Exchange = setup.start() {
+    pair.run_air()
+    simulate(only: [], () => pair.soil.run(step => {
+      tries = cores.map([0, 1], _ => {
+        var cells = List.filled(@soil_cells, -1)
+        pair.rain_on_soil.read(step, edit cells) catch :out_of_turn(_) { return none }
+        some(cells)
+      })
+
+      reads += tries.filter_map(cells => cells)
+      if step.is_last and with_remainder { reads.push(pair.remainder(step)) }
+    }))
+  }
+
+  reads
 }
