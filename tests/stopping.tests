@@ -1,25 +1,15 @@
 // What happens when a model stops early, or uses its handles wrongly.
 
-import coupler { Amount, AmountInput, Exchange, Model, Setup, Step, Stoppage }
+import coupler { Exchange, Setup, Step, Stoppage }
 import sim
 import tasks
+import ./storms { Pair, Storm }
 
-data Pair { air: Model, soil: Model, rain: Amount, rain_on_soil: AmountInput }
 data BlewUp {}
 
-fn declare(edit setup: Setup, lag: Duration = 0s) -> Pair {
-  air = setup.model("air", 10m)
-  soil = setup.model("soil", 20m)
-  rain = setup.amount(air, "rain", 1)
-  Pair { air, soil, rain, rain_on_soil: setup.accumulate(soil, rain, lag) }
-}
-
-fn Pair.soak(self, edit received: List<Int>) {
-  var cells = [0]
-  @soil.run(step => {
-    @rain_on_soil.read(step, edit cells)
-    received.push(cells[0])
-  })
+// The air publishes 1 every 10 minutes, and the soil reads every 20.
+fn drizzle(length: Duration, lag: Duration = 0s) -> Storm {
+  Storm { grids: List.filled(length / 10m, [1]), air_step: 10m, soil_step: 20m, lag }
 }
 
 fn air_stopped_at(stopped_at: Duration) -> Stoppage {
@@ -27,14 +17,14 @@ fn air_stopped_at(stopped_at: Duration) -> Stoppage {
 }
 
 test "a reader gets what a failed publisher left, and then hears that it stopped" {
-  var setup = Setup.new(2h), received = List<Int>()
-  pair = declare(edit setup)
+  (setup, pair) = drizzle(2h).declare()
+  var received = List<List<Int>>()
   with Exchange = setup.start() {
     _ = simulate(
       only: [],
       () => tasks.all(
         () => {
-          expect pair.soak(edit received) fails :publisher_stopped(air_stopped_at(50m))
+          expect pair.run_soil(edit received) fails :publisher_stopped(air_stopped_at(50m))
         },
         () => pair.air.run(step => {
           if step.index == 5 { fail BlewUp {} }
@@ -44,17 +34,17 @@ test "a reader gets what a failed publisher left, and then hears that it stopped
     )
   }
 
-  expect received == [1, 5]
+  expect received == [[1], [5]]
 }
 
 test "a publisher that panics doesn't leave its reader waiting" {
   sim.allow_panics(1)
-  var setup = Setup.new(2h), received = List<Int>()
-  pair = declare(edit setup)
+  (setup, pair) = drizzle(2h).declare()
+  var received = List<List<Int>>()
   with Exchange = setup.start() {
     _ = tasks.all(
       () => {
-        expect pair.soak(edit received) fails :publisher_stopped(air_stopped_at(0m))
+        expect pair.run_soil(edit received) fails :publisher_stopped(air_stopped_at(0m))
       },
       () => tasks.isolated(() => pair.air.run(_ => panic("a bug"))) catch tasks.StopReport(_) {},
     )
@@ -62,8 +52,8 @@ test "a publisher that panics doesn't leave its reader waiting" {
 }
 
 test "a publisher that's waiting for a reader goes on when that reader fails" {
-  var setup = Setup.new(2h), published = 0
-  pair = declare(edit setup)
+  (setup, pair) = drizzle(2h).declare()
+  var published = 0
   with Exchange = setup.start() {
     _ = tasks.all(
       () => pair.air.run(step => {
@@ -81,34 +71,29 @@ test "a publisher that's waiting for a reader goes on when that reader fails" {
 }
 
 test "a publisher that's canceled as it waits for room doesn't leave its reader waiting" {
-  var setup = Setup.new(2h), received = List<Int>()
-  pair = declare(edit setup)
+  (setup, pair) = drizzle(2h).declare()
+  var received = List<List<Int>>()
   with Exchange = setup.start(run_ahead: 0) {
     _ = tasks.all(
       () => {
         var cells = [0]
         expect pair.soil.run(step => {
           pair.rain_on_soil.read(step, edit cells)
-          received.push(cells[0])
+          received.push(cells)
           _ = tasks.sleep(1m)
         }) fails :publisher_stopped(air_stopped_at(40m))
       },
-      () => tasks.race(
-        () => {
-          expect pair.air.run(step => pair.rain.publish(step, [1])) fails :interrupted
-        },
-        () => tasks.sleep(30s),
-      ),
+      () => tasks.race(() => { expect pair.run_air() fails :interrupted }, () => tasks.sleep(30s)),
     )
   }
 
-  expect received == [2, 2]
+  expect received == [[2], [2]]
 }
 
 test "a publisher gets only run_ahead steps past what its reader needs" {
   run_ahead = each(0, 3, 1 << 56)
-  var setup = Setup.new(2h), published = 0
-  pair = declare(edit setup)
+  (setup, pair) = drizzle(2h).declare()
+  var published = 0
   with Exchange = setup.start(run_ahead) {
     tasks.limit_waits(1s, () => pair.air.run(step => {
       pair.rain.publish(step, [1])
@@ -120,8 +105,8 @@ test "a publisher gets only run_ahead steps past what its reader needs" {
 }
 
 test "a read that was interrupted can be made again, and loses nothing" {
-  var setup = Setup.new(20m), cells = [0]
-  pair = declare(edit setup)
+  (setup, pair) = drizzle(20m).declare()
+  var cells = [0]
   with Exchange = setup.start() {
     _ = tasks.all(
       () => pair.soil.run(step => {
@@ -142,8 +127,7 @@ test "a read that was interrupted can be made again, and loses nothing" {
 }
 
 test "a step can't leave out a read or a publish" {
-  var setup = Setup.new(2h)
-  pair = declare(edit setup)
+  (setup, pair) = drizzle(2h).declare()
   with Exchange = setup.start() {
     model = each(pair.air, pair.soil)
     expect model.run(_ => {}) fails :skipped("rain")
@@ -152,8 +136,9 @@ test "a step can't leave out a read or a publish" {
 }
 
 test "nothing is read or published twice, and a refused call changes nothing" {
-  var setup = Setup.new(20m), cells = [0], two_cells = [0, 0]
-  Pair { air, soil, rain, rain_on_soil } = declare(edit setup, lag: 10m)
+  (setup, pair) = drizzle(20m, lag: 10m).declare()
+  Pair { air, soil, rain, rain_on_soil, .. } = pair
+  var cells = [0], two_cells = [0, 0]
   with Exchange = setup.start() {
     air.run(step => {
       expect rain.publish(step, two_cells) fails :wrong_size("rain")
@@ -180,8 +165,8 @@ test "nothing is read or published twice, and a refused call changes nothing" {
 }
 
 test "a step is no use once its model has stopped" {
-  var setup = Setup.new(2h), steps = List<Step>(), cells = [0]
-  pair = declare(edit setup)
+  (setup, pair) = drizzle(2h).declare()
+  var steps = List<Step>(), cells = [0]
   with Exchange = setup.start() {
     for model in [pair.air, pair.soil] {
       model.run(step => steps.push(step)) catch :skipped(_) {}
@@ -194,16 +179,15 @@ test "a step is no use once its model has stopped" {
 }
 
 test "a model can't run on another setup's exchange" {
-  var setup = Setup.new(2h)
-  pair = declare(edit setup)
+  (_, pair) = drizzle(2h).declare()
   with Exchange = Setup.new(2h).start() {
     expect pair.air.run(_ => {}) fails :wrong_exchange
   }
 }
 
 test "a step can't read or publish through another setup's exchange" {
-  var setup = Setup.new(2h), steps = List<Step>(), cells = [0]
-  pair = declare(edit setup)
+  (setup, pair) = drizzle(2h).declare()
+  var steps = List<Step>(), cells = [0]
   with Exchange = setup.start() {
     for model in [pair.air, pair.soil] {
       model.run(step => steps.push(step)) catch :skipped(_) {}
@@ -240,8 +224,8 @@ test "a field's handles refuse the wrong size and the wrong model" {
 }
 
 test "a later step can't leave out a publish either, and is the model's last" {
-  var setup = Setup.new(40m), last_begun = 0
-  pair = declare(edit setup)
+  (setup, pair) = drizzle(40m).declare()
+  var last_begun = 0
   lazy_step = each(1, 3)
   with Exchange = setup.start() {
     expect pair.air.run(step => {
@@ -254,8 +238,7 @@ test "a later step can't leave out a publish either, and is the model's last" {
 }
 
 test "a model can't be run again while it's running" {
-  var setup = Setup.new(20m)
-  pair = declare(edit setup)
+  (setup, pair) = drizzle(20m).declare()
   with Exchange = setup.start() {
     pair.air.run(step => {
       expect pair.air.run(_ => {}) fails :already_run
@@ -265,8 +248,8 @@ test "a model can't be run again while it's running" {
 }
 
 test "a publisher gets two steps past what its reader needs, by default" {
-  var setup = Setup.new(2h), published = 0
-  pair = declare(edit setup)
+  (setup, pair) = drizzle(2h).declare()
+  var published = 0
   with Exchange = setup.start() {
     tasks.limit_waits(1s, () => pair.air.run(step => {
       pair.rain.publish(step, [1])
