@@ -3,7 +3,7 @@
 
 import cores
 import coupler { AmountInput, Exchange, Setup }
-import io
+import ./full_size_helpers { check_peak_memory, shower }
 
 // Each large run publishes 288 grids of 8 MB, and its models hold 3 of their own.
 const max_peak_megabytes = 250
@@ -11,7 +11,6 @@ const max_peak_megabytes = 250
 data WrongRain { cell: Int, received: Int, published: Int }
 data OverLimit { step: Int }
 data WrongWarmth { step: Int }
-data TooMuchMemory { megabytes: Int }
 
 fn main() {
   // A cell's rain is about 80 in each of the soil's steps, so some is always waiting behind 75.
@@ -20,10 +19,7 @@ fn main() {
     forecast(cells: 1_000_000, length: 24h, limit)
   }
 
-  if peak_megabytes() is some(megabytes) {
-    Console.print("peak memory: {megabytes} MB")
-    if megabytes > max_peak_megabytes { fail TooMuchMemory { megabytes } }
-  }
+  check_peak_memory(max_peak_megabytes)
 }
 
 // The air reads nothing, so only the coupler keeps it from running away.
@@ -63,8 +59,6 @@ fn forecast(cells: Size, length: Duration, limit: Int?) {
   }
 }
 
-fn shower(step: Int, cell: Int) -> Int { (step * 31 + cell * 7) % 101 }
-
 // Returns all the rain that each cell received.
 fn soak(soil: coupler.Model, rain: AmountInput, cells: Size, limit: Int?) -> List<Int> {
   var fallen = List.filled(cells, 0), totals = List.filled(cells, 0)
@@ -82,12 +76,4 @@ fn soak(soil: coupler.Model, rain: AmountInput, cells: Size, limit: Int?) -> Lis
   })
 
   totals
-}
-
-// Returns none on a system that has no /proc.
-fn peak_megabytes() -> Int? {
-  status = io.read("/proc/self/status") catch io.Error { reason: :missing, .. } { return none }
-  (_, rest) = status.cut_bytes("VmHWM:")
-  kilobytes = rest?.words().first()?.to_int() else panic("Linux gives the peak as VmHWM")
-  kilobytes / 1024
 }

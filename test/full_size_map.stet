@@ -3,8 +3,8 @@
 
 import cores
 import coupler { Exchange, GridMap, Overlap, Setup }
-import io
 import random
+import ./full_size_helpers { check_peak_memory, shower }
 
 const width = 1000
 const cells = width * width
@@ -19,7 +19,6 @@ const corners = [(0, 1), (1, 2), (width, 3), (width + 1, 4)]
 data WrongRain { cell: Int, received: Int, tenths_due: Int }
 data WrongSum { step: Int }
 data WrongWarmth { step: Int }
-data TooMuchMemory { megabytes: Int }
 
 fn main() {
   map = shuffled_map()
@@ -64,10 +63,7 @@ fn main() {
     })
   }
 
-  if peak_megabytes() is some(megabytes) {
-    Console.print("peak memory: {megabytes} MB")
-    if megabytes > max_peak_megabytes { fail TooMuchMemory { megabytes } }
-  }
+  check_peak_memory(max_peak_megabytes)
 }
 
 fn shuffled_map() -> GridMap {
@@ -81,8 +77,6 @@ fn shuffled_map() -> GridMap {
   GridMap(cells, cells, overlaps)
 }
 
-fn shower(step: Int, cell: Int) -> Int { (step * 31 + cell * 7) % 101 }
-
 // Each of a cell's four overlaps has to be less than four units from its proportion.
 fn check_drift(totals: [Int], step_count: Int) {
   for cell, received in totals {
@@ -95,12 +89,4 @@ fn check_drift(totals: [Int], step_count: Int) {
 
     if (10 * received - tenths_due).abs() >= 160 { fail WrongRain { cell, received, tenths_due } }
   }
-}
-
-// Returns none on a system that has no /proc.
-fn peak_megabytes() -> Int? {
-  status = io.read("/proc/self/status") catch io.Error { reason: :missing, .. } { return none }
-  (_, rest) = status.cut_bytes("VmHWM:")
-  kilobytes = rest?.words().first()?.to_int() else panic("Linux gives the peak as VmHWM")
-  kilobytes / 1024
 }
