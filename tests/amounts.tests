@@ -1,4 +1,4 @@
-import coupler { Exchange }
+import coupler { Exchange, Setup }
 import ./storms { Storm }
 
 // The air publishes one of `amounts` every 20 minutes.
@@ -39,5 +39,28 @@ test "a read that overflows doesn't use up its turn, so its rain can't be skippe
       expect pair.rain_on_soil.read(step, edit cells) fails :overflow("rain", 0)
       expect pair.rain_on_soil.read(step, edit cells) fails :overflow("rain", 0)
     }) fails :skipped("rain")
+  }
+}
+
+test "a grid with no cells is refused for deadlock, and exchanged, like any other" {
+  lag = each(0s, 1h)
+  var setup = Setup.new(2h), cells = List<Int>()
+  air = setup.model("air", 1h)
+  rain = setup.amount(air, "rain", 0)
+  own_rain = setup.accumulate(air, rain, lag)
+  hub = setup.start() catch deadlock {
+    expect lag == 0s
+    expect "{deadlock}"
+      == "these models would wait for each other forever: air at 0s waits for air's rain up to 3600s"
+    return
+  }
+
+  expect lag == 1h
+  with Exchange = hub {
+    air.run(step => {
+      own_rain.read(step, edit cells)
+      rain.publish(step, [])
+      if step.is_last { own_rain.read_remainder(step, edit cells) }
+    })
   }
 }

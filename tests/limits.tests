@@ -58,6 +58,12 @@ test "a read is divided first, and the limit is for the reader's cells" {
   expect storm.reads() == [[3, 4], [0, 4], [0, 1], [0, 0]]
 }
 
+test "a limit holds for a spare cell too" {
+  map = GridMap(1, 3, [Overlap(0, 2, 2), Overlap(0, 0, 1), Overlap(0, 2, 3), Overlap(0, 1, 1)])
+  storm = Storm { grids: [[10], [0]], air_step: 1h, soil_step: 1h, limit: 2, map, soil_cells: 3 }
+  expect storm.reads() == [[1, 2, 2], [0, 0, 2], [0, 0, 3]]
+}
+
 test "a limit that's never passed changes nothing" {
   storm = Storm {
     grids: [[7], [7], [7], [7], [7], [7]],

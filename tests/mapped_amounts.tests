@@ -22,6 +22,20 @@ test "single units go round a cell's overlaps, and each input keeps its own coun
   }
 }
 
+test "one map serves two setups, and carries nothing from one to the other" {
+  storm = Storm {
+    grids: [[1], [1], [1]],
+    air_step: 1h,
+    soil_step: 1h,
+    map: halves(),
+    soil_cells: 2,
+  }
+
+  for _ in 0..2 {
+    expect storm.reads(with_remainder: false) == [[0, 1], [1, 0], [0, 1]]
+  }
+}
+
 test "a day's drizzle is spread evenly" {
   map = GridMap(1, 4, List.filled_by(4, cell => Overlap(0, cell, 1)))
   reads = Storm { grids: List.filled(1440, [1]), map, soil_cells: 4 }.reads(with_remainder: false)

@@ -5,6 +5,8 @@ import random
 
 const nan = 0.0 / 0.0
 
+data BlewUp {}
+
 // The soil's third cell has no overlap.
 fn patchwork() -> GridMap {
   GridMap(3, 3, [Overlap(0, 0, 3), Overlap(1, 0, 1), Overlap(1, 1, 2), Overlap(2, 1, 2)])
@@ -66,6 +68,51 @@ test "on a large grid, only the few cells that have an overlap are set" {
   map = GridMap(9, 7, [Overlap(7, 5, 3), Overlap(4, 5, 1), Overlap(7, 1, 7)])
   published = [nan, nan, nan, nan, 4.0, nan, nan, 8.0, nan]
   expect read_through(map, 7, published) == [-1.0, 8.0, -1.0, -1.0, -1.0, 7.0, -1.0]
+}
+
+test "few cells are interpolated with a lag" {
+  grids = [(0.0, 4.0), (8.0, 20.0), (16.0, 36.0)].map(((fourth, seventh)) => {
+    [nan, nan, nan, nan, fourth, nan, nan, seventh, nan]
+  })
+
+  var setup = Setup.new(2h), cells = List.filled(7, -1.0)
+  air = setup.model("air", 1h)
+  soil = setup.model("soil", 30m)
+  warmth = setup.field(air, "warmth", grids[0])
+  map = GridMap(9, 7, [Overlap(7, 5, 3), Overlap(4, 5, 1)])
+  last_warmth = setup.interpolate(soil, warmth, lag: 30m, map: map)
+  with Exchange = setup.start() {
+    air.run(step => warmth.publish(step, grids[step.index + 1]))
+    soil.run(step => {
+      last_warmth.read(step, edit cells)
+      expect cells == [-1.0, -1.0, -1.0, -1.0, -1.0, [3.0, 10.0, 17.0, 24.0][step.index], -1.0]
+    })
+  }
+}
+
+test "a read through a map with no overlaps still depends on its publisher" {
+  var setup = Setup.new(2h), cells = [-1.0, -1.0], reads = List<List<F64>>(), shown = ""
+  air = setup.model("air", 1h)
+  soil = setup.model("soil", 1h)
+  warmth = setup.field(air, "warmth", [0.0, 0.0, 0.0])
+  mean_warmth = setup.average(soil, warmth, map: GridMap(3, 2, []))
+  with Exchange = setup.start() {
+    expect air.run(step => {
+      if step.index == 1 { fail BlewUp {} }
+      warmth.publish(step, [1.0, 2.0, 3.0])
+    }) fails BlewUp {}
+
+    soil.run(step => {
+      mean_warmth.read(step, edit cells)
+      reads.push(cells)
+    }) catch error {
+      shown = "{error}"
+    }
+  }
+
+  expect reads == [[-1.0, -1.0]]
+  expect shown
+    == "air has stopped publishing warmth; the failure began with air, in its step at 3600s"
 }
 
 test "a pair of cells that's listed twice counts twice" {

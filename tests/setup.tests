@@ -55,6 +55,16 @@ test "checking refuses a model that waits for itself, just as starting does" {
   expect rain_ring(["air"]).start() fails Deadlock { circle } and circle == waits
 }
 
+test "a long circle is shown whole" {
+  names = List.filled_by(30, at => "reach {at}")
+  waits = List.filled_by(30, at => first_wait(names[at], names[(at + 1) % 30]))
+  texts = waits.map(wait => "{wait.reader} at 0s waits for {wait.publisher}'s rain up to 3600s")
+  expect rain_ring(names.map(name => name[..])).start() fails Deadlock { circle }
+    and circle == waits
+  expect "{Deadlock { circle: waits }}"
+    == "these models would wait for each other forever: {texts.join("; ")}"
+}
+
 test "only one cycle is checked, however long the run is" {
   var setup = Setup.new(24h * 365 * 1000)
   _ = setup.model("air", 1ms)

@@ -5,6 +5,7 @@ import random
 import sim
 import tasks
 import /demo/threads { ModelsFailed, run_apart }
+import ./storms { Storm }
 
 const step_count = 6
 
@@ -78,4 +79,25 @@ test "each model gets as far as its own fate and its publisher allow, and each f
     reports = Log.line.calls.count(call => "{call.args.s}".starts_with("\"{at}\" failed: "))
     expect reports == Int(steps < step_count)
   }
+}
+
+// These are the models of README.md's first example.
+test "a thread that fails before its run begins is the cause of its reader's failure" {
+  storm = Storm { grids: List.filled(6, [5, 0]), air_step: 20m, soil_step: 30m, lag: 20m }
+  (setup, pair) = storm.declare()
+  with Exchange = setup.start() {
+    expect run_apart([pair.air, pair.soil], core => {
+      if core == 0 { fail BlewUp {} }
+      var fallen = [0, 0]
+      pair.soil.run(step => {
+        pair.rain_on_soil.read(step, edit fallen)
+        Console.print("{fallen[0]}")
+      })
+    }) fails ModelsFailed { count: 2 }
+  }
+
+  stoppage = "air has stopped publishing rain; the failure began with air, in its step at 0s"
+  expect Console.print never called
+  expect Log.line.calls.map(call => "{call.args.s}")
+    == ["\"air\" failed: BlewUp", "\"soil\" failed: \"{stoppage}\""]
 }
