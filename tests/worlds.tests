@@ -1,74 +1,15 @@
 // Runs random networks of models, and compares them with the plain coupler.
 
-import cores
-import coupler { Exchange, Setup, Stoppage, Wait }
+import coupler { Deadlock, Wait }
 import random
 import sim
-import tasks
 import ./plain { Need, World, value }
-import ./waits { Call, Diary }
+import ./waits { Call }
+import ./worlds/cast { Cast }
+import ./worlds/checks {
+  expect_plain_beginnings, expect_plain_readings, expect_true_causes, grid_name,
+}
 import ./worlds/drawing { random_chain, random_web, random_world }
-import ./worlds/members { Member, declare }
-
-fn expect_plain_readings(world: World, diaries: [Diary]) {
-  expect diaries.all(diary => diary.calls.all(call => call.cell is not none))
-  for at, need in world.needs {
-    expect diaries[need.reader].cells_read(at) == world.expected(need)
-  }
-}
-
-// A model gets the right answers for as long as it gets any.
-fn expect_plain_beginnings(world: World, diaries: [Diary]) {
-  for at, need in world.needs {
-    expect world.expected(need).starts_with(diaries[need.reader].cells_read(at))
-  }
-}
-
-// Returns the models that a failure came through, from `model` back to the one where it began.
-fn trail(world: World, diaries: [Diary], model: Size) -> List<Size> {
-  var models: List<Size> = [model]
-  while diaries[models[models.size - 1]].first_failed is some(need) {
-    models.push(world.needs[need].publisher)
-  }
-
-  models
-}
-
-// A call only fails because its publisher stopped, and says where that began. Returns the length of
-// each such trail.
-fn expect_true_causes(world: World, diaries: [Diary]) -> List<Int> {
-  var lengths = List<Int>()
-  for call in diaries.flat_map(diary => diary.calls) {
-    error = call.error else continue
-    :read(at) = call.act else panic("no publish fails")
-    need = world.needs[at]
-    models = trail(world, diaries, need.publisher)
-    cause = models[models.size - 1]
-    expect error == :publisher_stopped(Stoppage {
-      grid: grid_name(need),
-      publisher: "{need.publisher}",
-      cause: "{cause}",
-      stopped_at: diaries[cause].last_step,
-    })
-
-    lengths.push(models.size)
-  }
-
-  lengths
-}
-
-fn grid_name(need: Need) -> Text {
-  if need.rule == :accumulate { "amount" } else { "field" }
-}
-
-// About half of the models blow up, anywhere from before their first duty to after their last.
-fn doom_some(edit members: List<Member>, seed: u32) {
-  var rng = random.new(~seed)
-  for edit member in members {
-    pauses = member.model.step_count * (member.duties.size + 1)
-    if rng.below(2) == 0 { member.last_pause = 1 + rng.below(pauses) }
-  }
-}
 
 // Every wait has to be one that the plain coupler is stuck on, and they have to close a circle.
 fn expect_true_circle(world: World, circle: [Wait]) {
@@ -93,14 +34,13 @@ fn expect_true_circle(world: World, circle: [Wait]) {
 // Returns whether the world was accepted.
 fn try_world(seed: u32, has_maps: Bool = false, has_limits: Bool = false) -> Bool {
   world = random_world(seed, has_limits)
-  var setup = Setup.new(world.length * 1s)
-  members = declare(edit setup, world, has_maps)
+  cast = Cast(world, seed, has_maps)
 
   var checked = List<Wait>()
-  setup.check() catch deadlock { checked = deadlock.circle }
+  cast.setup.check() catch deadlock { checked = deadlock.circle }
 
   // With no room to spare, a lead that was too short would leave these tasks waiting forever.
-  hub = setup.start(run_ahead: if seed % 4 == 0 { 2 } else { 0 }) catch deadlock {
+  diaries = cast.play(run_ahead: if seed % 4 == 0 { 2 } else { 0 }) catch Deadlock(deadlock) {
     expect_true_circle(world, deadlock.circle)
     expect checked == deadlock.circle
     return false
@@ -108,7 +48,6 @@ fn try_world(seed: u32, has_maps: Bool = false, has_limits: Bool = false) -> Boo
 
   expect checked.is_empty()
   expect world.final_clocks().all(clock => clock == world.length)
-  diaries = with Exchange = hub { tasks.map(members, member => member.play(seed)) }
   expect_plain_readings(world, diaries)
   true
 }
@@ -134,13 +73,11 @@ fn time_world(
 ) -> List<Call> {
   sim.set_max_delay(0ms)
   world = random_world(seed, has_limits)
-  var setup = Setup.new(world.length * 1s)
-  var members = declare(edit setup, world, has_maps)
-  if has_stops { doom_some(edit members, seed) }
+  var cast = Cast(world, seed, has_maps)
+  if has_stops { cast.doom_some() }
   run_ahead = [0, 0, 1, 2][seed % 4]
-  hub = setup.start(run_ahead) catch _ { return [] }
+  diaries = cast.play(run_ahead) catch Deadlock(_) { return [] }
 
-  diaries = with Exchange = hub { tasks.map(members, member => member.play(seed)) }
   expect_plain_beginnings(world, diaries)
   _ = expect_true_causes(world, diaries)
   waits.expect_no_needless_wait(world, run_ahead, diaries)
@@ -195,14 +132,15 @@ test "limits change no wait, whether or not models stop" (seed: u32, has_stops: 
 // Each remainder has an even chance of being forgotten. Returns how many models failed.
 fn try_forgetful_world(seed: u32, has_limits: Bool = false) -> Int {
   world = random_world(seed, has_limits)
-  var setup = Setup.new(world.length * 1s), rng = random.new(~seed)
-  var members = declare(edit setup, world)
+  var cast = Cast(world, seed), rng = random.new(~seed)
   for at, need in world.needs {
-    if need.rule == :accumulate and rng.below(2) == 0 { members[need.reader].forgotten.push(at) }
+    if need.rule == :accumulate and rng.below(2) == 0 {
+      cast.members[need.reader].forgotten.push(at)
+    }
   }
 
-  hub = setup.start(run_ahead: 0) catch _ { return 0 }
-  diaries = with Exchange = hub { tasks.map(members, member => member.play(seed)) }
+  members = cast.members
+  diaries = cast.play(run_ahead: 0) catch Deadlock(_) { return 0 }
   for at, need in world.needs {
     diary = diaries[need.reader]
     if need.rule != :accumulate or diary.failure is not none { continue }
@@ -252,12 +190,11 @@ test "a failed read names the model and the step where it began, in 1,000 chains
   for seed in 0..1000 {
     var rng = random.new(seed)
     world = random_chain(edit rng)
-    var setup = Setup.new(world.length * 1s)
-    var members = declare(edit setup, world)
-    doom_some(edit members, u32(seed))
-    for edit member in members { member.is_stubborn = rng.below(2) == 0 }
+    var cast = Cast(world, u32(seed))
+    cast.doom_some()
+    for edit member in cast.members { member.is_stubborn = rng.below(2) == 0 }
 
-    diaries = with Exchange = setup.start() { tasks.map(members, member => member.play(u32(seed))) }
+    diaries = cast.play(run_ahead: 2)
     expect_plain_beginnings(world, diaries)
     waits.expect_no_needless_wait(world, 2, diaries)
     lengths += expect_true_causes(world, diaries)
@@ -315,23 +252,15 @@ const triangle = World {
   length: 12,
 }
 
-fn race(members: [Member], take setup: Setup) -> List<Diary> {
-  with Exchange = setup.start(run_ahead: 0) {
-    simulate(only: [], () => cores.map(members, member => member.play(1)))
-  }
-}
-
 test "the answers are the same whichever thread gets the lock first" {
-  var setup = Setup.new(12s)
-  members = declare(edit setup, triangle, has_maps: each(false, true))
-  expect_plain_readings(triangle, race(members, setup))
+  cast = Cast(triangle, seed: 1, has_maps: each(false, true))
+  expect_plain_readings(triangle, cast.race())
 }
 
 test "nobody is left waiting when a model stops, whichever thread gets the lock first" {
-  var setup = Setup.new(12s)
-  var members = declare(edit setup, triangle)
-  members[each(0..3)].last_pause = each(1, 4, 7)
-  diaries = race(members, setup)
+  var cast = Cast(triangle, seed: 1)
+  cast.members[each(0..3)].last_pause = each(1, 4, 7)
+  diaries = cast.race()
   expect_plain_beginnings(triangle, diaries)
   _ = expect_true_causes(triangle, diaries)
 }
