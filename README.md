@@ -296,7 +296,7 @@ gives a read the wrong number of grids. Only a bug of its own could do either.
 - **All that's said of speed,** including that the check plays the shortest cycle.
 
 `stet test` runs random networks of models, with maps, limits and failures, beside a plain coupler
-(tests/worlds.tests). It compares every value, lead, circle and cause, and the moment at which each
+(tests/worlds/). It compares every value, lead, circle and cause, and the moment at which each
 call is let go. It also tries threads in simulated orders. `stet test --scripts` adds the programs
 in test/, which use real threads, and check time and memory with a million cells or 2,000 models.
 

@@ -65,7 +65,10 @@ test "a mean is as good for huge or tiny numbers as for ordinary ones" (seed: u3
 }
 
 // Numbers of one sign can't cancel, so these come the nearest to overflowing.
-test "that holds for numbers of one sign, right up to the largest" (seed: u32, is_negative: Bool) {
+test "a mean of numbers of one sign is as good right up to the largest" (
+  seed: u32,
+  is_negative: Bool,
+) {
   var rng = random.new(seed)
   top = (if is_negative { -2.0 } else { 2.0 }).nextafter(0.0)
   spread = (0.5).powi(1 + rng.below(40))

@@ -55,7 +55,7 @@ test "each read gets the plain map's shares, and only overflows if a sum doesn't
   _ = try_map(seed)
 }
 
-test "that holds for 500 maps, in which plenty of reads overflow" {
+test "reads get the plain map's shares in 500 maps, where plenty of them overflow" {
   set_time_limit(120s)
   var overflows = 0
   for seed in 0..500 { overflows += try_map(seed) }

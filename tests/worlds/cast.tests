@@ -5,7 +5,7 @@ import coupler { Exchange, Setup }
 import random
 import tasks
 import /tests/plain { World }
-import /tests/waits { Diary }
+import /tests/plain_waits { Diary }
 import ./members { Member, declare }
 
 // A test may give the members their faults before they're played. `seed` decides their pauses.

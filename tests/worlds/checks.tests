@@ -2,7 +2,7 @@
 
 import coupler { Stoppage }
 import /tests/plain { Need, World }
-import /tests/waits { Diary }
+import /tests/plain_waits { Diary }
 
 pub fn expect_plain_readings(world: World, diaries: [Diary]) {
   expect diaries.all(diary => diary.calls.all(call => call.cell is not none))

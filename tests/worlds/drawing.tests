@@ -1,4 +1,4 @@
-// Draws random networks of models.
+// The networks of models that the tests in this folder run. All but the last are drawn at random.
 
 import random
 import /tests/plain { Need, Rule, World }
@@ -51,4 +51,16 @@ pub fn random_web(seed: Int) -> World {
   })
 
   World { steps, needs, length: 12 }
+}
+
+// Three models, two of which read the first one's amount.
+pub const triangle = World {
+  steps: [2, 6, 3],
+  needs: [
+    Need { reader: 1, publisher: 0, rule: :accumulate, lag: 6 },
+    Need { reader: 2, publisher: 0, rule: :accumulate, lag: 0 },
+    Need { reader: 0, publisher: 1, rule: :interpolate, lag: 0 },
+    Need { reader: 0, publisher: 2, rule: :average, lag: 4 },
+  ],
+  length: 12,
 }

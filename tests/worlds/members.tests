@@ -6,7 +6,7 @@ import coupler {
 import random
 import tasks
 import /tests/plain { World, value }
-import /tests/waits { Act, Call, Diary }
+import /tests/plain_waits { Act, Call, Diary }
 
 // Something that a model does in each step. A read has the position of its Need.
 pub type Duty =

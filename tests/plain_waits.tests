@@ -112,7 +112,7 @@ fn source_of(need: Need) -> Act {
 }
 
 // The leads are whatever the deadlock check finds necessary, so these come from the real one.
-// worlds.tests checks that they are necessary.
+// worlds/leads.tests checks that they are necessary.
 pub fn rehearsed_leads(world: World) -> List<Int> {
   links = world.needs.map(need => Link {
     publisher: need.publisher,
