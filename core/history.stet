@@ -14,7 +14,7 @@ pub data Reader { timing: Timing, lead: Lead, has_limit: Bool = false, turn: Cou
 pub data Kept<Grid: Owned + Copy> { cells: Grid, wanted_by: Int }
 
 // `is_filling` is true from when the publisher is given room for a grid until it publishes it.
-// `laggards` is the number of readers whose leads leave no room for the next one.
+// `blockers` is the number of readers whose leads leave no room for the next one.
 pub type History<Grid: Owned + Copy> {
   pub readonly readers: List<Reader>,
   pub readonly newest: Count = 0,
@@ -22,7 +22,7 @@ pub type History<Grid: Owned + Copy> {
   pub readonly spares: List<Grid> = [],
   pub readonly is_filling: Bool = false,
   pub readonly is_closed: Bool = false,
-  laggards: Int,
+  blockers: Int,
 }
   // A grid is kept while any reader could need it, and no longer.
   claim every grid: Count {
@@ -33,7 +33,7 @@ pub type History<Grid: Owned + Copy> {
   claim every grid, kept in @kept {
     kept.wanted_by == @readers.count(reader => reader.wants(grid))
   }
-  claim @laggards == @readers.count(reader => not reader.allows(@newest + 1))
+  claim @blockers == @readers.count(reader => not reader.allows(@newest + 1))
 
   // The number of grids has a limit, which has nothing to do with the length of the run.
   claim has_capacity(@readers, @kept.size + @spares.size + Int(@is_filling))
@@ -133,15 +133,15 @@ pub fn History.new(take readers: List<Reader>, take initial: Grid) -> History<Gr
   var kept = Map<Count, Kept<Grid>>()
   wanted_by = count_wanting(readers, 0)
   if wanted_by > 0 { kept[0] = Kept { cells: initial, wanted_by } }
-  laggards = count_laggards(readers, 1)
-  History { readers, kept, laggards }
+  blockers = count_blockers(readers, 1)
+  History { readers, kept, blockers }
 }
 
 // Whether the next grid can be published without passing any reader's lead.
 pub fn History.has_room(self) -> Bool {
   claim result == every reader in @readers { reader.allows(@newest + 1) }
 
-  @laggards == 0
+  @blockers == 0
 }
 
 pub fn History.is_next_needed(self) -> Bool {
@@ -178,7 +178,7 @@ pub fn History.publish(edit self, take grid: Grid?) {
 
   @is_filling = false
   @newest += 1
-  @laggards = count_laggards(@readers, @newest + 1)
+  @blockers = count_blockers(@readers, @newest + 1)
 }
 
 // Whether all the grids for a reader's next read have been published.
@@ -219,7 +219,7 @@ pub fn History.finish_read(edit self, reader: Size) {
   span = before.timing.span(before.turn)
   @readers[reader].turn += 1
   after = @readers[reader]
-  @laggards += Int(after.lags(@newest + 1)) - Int(before.lags(@newest + 1))
+  @blockers += Int(after.blocks(@newest + 1)) - Int(before.blocks(@newest + 1))
   for grid in span.first..span.last + 1 {
     invariant every number, kept in @kept {
       identical(some(kept.cells), (old self).grid(number))
@@ -257,7 +257,7 @@ pub fn History.retire(edit self, reader: Size) {
 
   before = @readers[reader]
   @readers[reader].turn = before.timing.read_count()
-  @laggards += Int(@readers[reader].lags(@newest + 1)) - Int(before.lags(@newest + 1))
+  @blockers += Int(@readers[reader].blocks(@newest + 1)) - Int(before.blocks(@newest + 1))
   for grid, edit kept in @kept { kept.wanted_by -= Int(before.still_needs(grid)) }
   prove every grid, kept in @kept { kept.wanted_by == @readers.count(each => each.wants(grid)) }
   prove every grid, kept in @kept { (kept.wanted_by > 0) == is_wanted(@readers, grid) }
@@ -281,10 +281,10 @@ fn count_wanting(readers: [Reader], grid: Count) -> Int {
   readers.count(reader => reader.still_needs(grid))
 }
 
-fn count_laggards(readers: [Reader], grid: Int) -> Int {
+fn count_blockers(readers: [Reader], grid: Int) -> Int {
   claim result == readers.count(reader => not reader.allows(grid))
 
-  readers.count(reader => reader.lags(grid))
+  readers.count(reader => reader.blocks(grid))
 }
 
 fn Reader.still_needs(self, grid: Count) -> Bool {
@@ -294,7 +294,7 @@ fn Reader.still_needs(self, grid: Count) -> Bool {
 }
 
 // Whether a grid would put the publisher too far ahead of this reader.
-fn Reader.lags(self, grid: Int) -> Bool {
+fn Reader.blocks(self, grid: Int) -> Bool {
   claim result == not @allows(grid)
 
   grid * @timing.publisher_step - @turn * @timing.reader_step > @lead

@@ -61,13 +61,13 @@ pub proof fn nobody_leaves_a_circle(links: [Link], stalls: [Stall], turns: fn(In
 }
 
 // How many steps each model has taken.
-pub spec data Progress { turns: List<Int> }
+pub spec data TurnCounts { turns: List<Int> }
 
-pub spec fn Progress.of(self, model: Int) -> Int { max(0, @turns.get(model) else 0) }
+pub spec fn TurnCounts.of(self, model: Int) -> Int { max(0, @turns.get(model) else 0) }
 
 // Whether a model can take its next step without waiting, either to read or to publish. These are
 // the conditions that a History is proved to use.
-pub spec fn can_move(links: [Link], leads: [Int], now: Progress, model: Int) -> Bool {
+pub spec fn can_move(links: [Link], leads: [Int], now: TurnCounts, model: Int) -> Bool {
   leads.size == links.size and every at, link in links {
     (link.reader != model or link.timing.is_ready(now.of(model), now.of(link.publisher)))
       and (link.publisher != model
@@ -80,10 +80,10 @@ pub spec fn can_move(links: [Link], leads: [Int], now: Progress, model: Int) -> 
 pub spec fn always_reach(links: [Link], leads: [Int], goal: [Int]) -> Bool {
   opaque
 
-  every now: Progress { has_way_forward(links, leads, now, goal) }
+  every now: TurnCounts { has_way_forward(links, leads, now, goal) }
 }
 
-pub spec fn has_way_forward(links: [Link], leads: [Int], now: Progress, goal: [Int]) -> Bool {
+pub spec fn has_way_forward(links: [Link], leads: [Int], now: TurnCounts, goal: [Int]) -> Bool {
   every model, turns in goal { now.of(model) >= turns }
     or any model, turns in goal { now.of(model) < turns and can_move(links, leads, now, model) }
 }
@@ -285,6 +285,14 @@ inline fn find_from(links: [Size], edit bookmark: Size, holds_up: fn(Size) -> Bo
   links[bookmark]
 }
 
+// How far a link's publisher would be ahead of its reader after its next step.
+fn Stage.lead_needed(self, at: Size) -> Int {
+  proved require at < @links.size
+
+  link = @links[at]
+  @clock(link.publisher) + link.timing.publisher_step - @clock(link.reader)
+}
+
 // Lengthens a model's leads to cover its next step.
 fn Stage.stretch_leads(self, model: Size, edit leads: [Int]) {
   proved require model < @steps.size, leads.size == @links.size
@@ -294,7 +302,6 @@ fn Stage.stretch_leads(self, model: Size, edit leads: [Int]) {
       == if link.publisher == model { @stretched(link, (old leads)[at]) } else { (old leads)[at] }
   }
 
-  end = @clock(model) + @steps[model]
   for done, link in @actors[model].outputs {
     invariant every at, other in @links {
       leads[at]
@@ -305,7 +312,7 @@ fn Stage.stretch_leads(self, model: Size, edit leads: [Int]) {
         }
     }
 
-    leads[link] = max(leads[link], end - @clock(@links[link].reader))
+    leads[link] = max(leads[link], @lead_needed(link))
   }
 }
 
@@ -340,8 +347,11 @@ fn Stage.circle_from(self, stuck: Size) -> Circle {
       return Circle { stalls: stalls.split_off(start) }
     }
 
-    var first = Size(0)
-    link = @missing_input(model, edit first) else panic("a stuck model only waits for stuck models")
+    // No model is asked twice here, so a bookmark would save nothing. Starting from the first input
+    // also means that the circle shown doesn't depend on where the play last looked.
+    var from_first = Size(0)
+    link =
+      @missing_input(model, edit from_first) else panic("a stuck model only waits for stuck models")
     proof wait_stays_in_cycle(self, link)
     turn = @turns[model]
     stalls.push(Stall { link, turn, grid: @links[link].timing.span(turn).last })

@@ -70,13 +70,13 @@ fn Trial.is_justified(self, links: [Link], longest: [Int], at: Size) -> Bool {
 fn Trial.cut_unjustified(edit self, opening: Stage, longest: [Int], first: Size) {
   spec links = opening.links
 
-  proved require first < links.size, @is_within(opening, longest)
+  proved require first < links.size, @is_sound(opening, longest)
 
-  claim @is_within(opening, longest) and @has_reason(links, longest, first)
+  claim @is_sound(opening, longest) and @has_reason(links, longest, first)
   claim every at in 0..first { @leads[at] == (old @leads)[at] }
 
   for at in first..longest.size {
-    invariant @is_within(opening, longest) and (at == first or @has_reason(links, longest, first))
+    invariant @is_sound(opening, longest) and (at == first or @has_reason(links, longest, first))
 
     if @is_justified(opening.links, longest, at) { continue }
     @leads[at] = opening.links[at].least_lead()
@@ -90,10 +90,10 @@ fn Trial.play(edit self, opening: Stage, longest: [Int], first: Size) {
   spec goal = turns_to(opening.steps, opening.cycle)
 
   proved require every turns in opening.turns { turns == 0 }
-  proved require first < links.size, @is_within(opening, longest)
+  proved require first < links.size, @is_sound(opening, longest)
   proved require always_reach(links, longest, goal), @is_settled_to(links, longest, first)
 
-  claim @is_within(opening, longest) and @is_settled_to(links, longest, first)
+  claim @is_sound(opening, longest) and @is_settled_to(links, longest, first)
   claim always_reach(links, @leads, goal)
   claim terminates
   claim never panics
@@ -102,7 +102,7 @@ fn Trial.play(edit self, opening: Stage, longest: [Int], first: Size) {
   var chain = Chain.new(opening.steps.size)
   for unfinished in 0..opening.steps.size {
     invariant stage.is_replay_of(opening) and bookmarks.size == stage.steps.size
-    invariant @is_within(opening, longest) and @is_settled_to(links, longest, first)
+    invariant @is_sound(opening, longest) and @is_settled_to(links, longest, first)
     invariant always_reach(links, @leads, stage.turn_counts())
     invariant every done in 0..unfinished { stage.clock(done) >= stage.cycle }
     invariant chain.holds.size == 0 and chain.positions.size == stage.steps.size
@@ -116,7 +116,7 @@ fn Trial.play(edit self, opening: Stage, longest: [Int], first: Size) {
         stage.steps.size - chain.holds.size,
       )
       invariant stage.is_replay_of(opening) and bookmarks.size == stage.steps.size
-      invariant @is_within(opening, longest) and @is_settled_to(links, longest, first)
+      invariant @is_sound(opening, longest) and @is_settled_to(links, longest, first)
       invariant always_reach(links, @leads, stage.turn_counts())
       invariant every done in 0..unfinished { stage.clock(done) >= stage.cycle }
       invariant model < stage.steps.size
@@ -164,14 +164,14 @@ fn Trial.break_circle(
   spec links = opening.links
   spec goal = turns_to(opening.steps, opening.cycle)
 
-  proved require @is_within(opening, longest), @is_settled_to(links, longest, first)
+  proved require @is_sound(opening, longest), @is_settled_to(links, longest, first)
   proved require always_reach(links, longest, goal), are_only_ways(links, goal, ways)
   proved require every way in ways { way.link < links.size and way.lead > @leads[way.link] }
   proved require every a in ways {
     every b in ways { a.link != b.link or a.lead == b.lead }
   }
 
-  claim @is_within(opening, longest) and @is_settled_to(links, longest, first)
+  claim @is_sound(opening, longest) and @is_settled_to(links, longest, first)
   claim (old @leads).sum() < @leads.sum() <= longest.sum()
   claim every at, lead in old @leads {
     @leads[at] == lead or (@leads[at] > lead and any way in old ways { way.link == at })
@@ -212,14 +212,6 @@ fn Stage.hold_on(self, model: Size, leads: [Int], edit bookmarks: Bookmarks) -> 
   outputs = @actors[model].outputs
   link = try find_from(outputs, edit bookmarks.output, at => @lead_needed(at) > leads[at])
   Hold { model, waits_for: @links[link].reader, link, is_for_room: true }
-}
-
-// How far a link's publisher would be ahead of its reader after its next step.
-fn Stage.lead_needed(self, at: Size) -> Int {
-  proved require at < @links.size
-
-  link = @links[at]
-  @clock(link.publisher) + link.timing.publisher_step - @clock(link.reader)
 }
 
 fn Stage.ways_out(self, circle: [Hold]) -> List<WayOut> {

@@ -43,7 +43,7 @@ proof fn unblocked_model_can_move(stage: Stage, leads: [Int], model: Size) {
     link.publisher != model or leads[at] >= stage.stretched(link, leads[at])
   }
 
-  spec now = Progress { turns: stage.turn_counts() }
+  spec now = TurnCounts { turns: stage.turn_counts() }
   claim can_move(stage.links, leads, now, model)
   claim (stage.turns[model] + 1) * stage.steps[model] <= stage.length
 }
@@ -54,7 +54,7 @@ proof fn one_more_step(links: [Link], leads: [Int], goal: [Int], model: Int) {
   require always_reach(links, leads, goal),
     0 <= model < goal.size,
     every turns in goal { turns >= 0 }
-  require can_move(links, leads, Progress { turns: goal }, model)
+  require can_move(links, leads, TurnCounts { turns: goal }, model)
 
   spec further = goal.with_item_at(model, goal[model] + 1)
   claim always_reach(links, leads, further)
@@ -128,9 +128,12 @@ proof fn one_more_cycle(
 
   claim always_reach(links, leads, goal)
 
-  prove every now: Progress { has_way_forward(links, leads, now, goal) } by {
+  prove every now: TurnCounts { has_way_forward(links, leads, now, goal) } by {
     if every model, count in done { now.of(model) >= count } {
-      then = Progress { turns: range_list(0, done.size).map(model => now.of(model) - done[model]) }
+      then = TurnCounts {
+        turns: range_list(0, done.size).map(model => now.of(model) - done[model]),
+      }
+
       prove every model, count in done { now.of(model) == then.of(model) + count }
       prove has_way_forward(links, leads, then, turns)
       prove every model, count in turns {
@@ -151,8 +154,8 @@ proof fn waits_repeat(
   length: Period,
   start: Int,
   done: [Int],
-  then: Progress,
-  now: Progress,
+  then: TurnCounts,
+  now: TurnCounts,
   model: Int,
 ) {
   require is_network(steps, links, length), is_at(steps, done, start), 0 <= model < steps.size

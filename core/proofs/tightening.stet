@@ -27,7 +27,7 @@ spec fn Trial.fits(self, links: [Link], longest: [Int]) -> Bool {
 }
 
 // Whether no lead is past its longest, and each reason is a true one.
-spec fn Trial.is_within(self, stage: Stage, longest: [Int]) -> Bool {
+spec fn Trial.is_sound(self, stage: Stage, longest: [Int]) -> Bool {
   @fits(stage.links, longest)
     and every at, lead in @leads { 0 <= lead <= longest[at] }
     and every ways in @reasons {
@@ -111,7 +111,7 @@ proof fn circle_has_no_other_way(stage: Stage, leads: [Int], circle: [Hold], way
   spec goal = turns_to(stage.steps, stage.cycle)
   claim are_only_ways(stage.links, goal, ways)
 
-  now = Progress {
+  now = TurnCounts {
     turns: range_list(0, goal.size).map(model => {
       if circle.any(hold => hold.model == model) { Int(stage.turns[model]) } else { goal[model] }
     }),
@@ -137,7 +137,7 @@ proof fn circle_has_no_other_way(stage: Stage, leads: [Int], circle: [Hold], way
 }
 
 proof fn justified_lead_is_tight(stage: Stage, trial: Trial, leads: [Int], at: Size) {
-  require trial.is_within(stage, leads), trial.is_settled_to(stage.links, leads, at)
+  require trial.is_sound(stage, leads), trial.is_settled_to(stage.links, leads, at)
 
   spec goal = turns_to(stage.steps, stage.cycle)
   spec cut = leads.with_item_at(at, trial.leads[at])
@@ -165,7 +165,7 @@ proof fn first_window_is_needed(stage: Stage, leads: [Int], at: Size) {
   if leads[at] <= link.timing.publisher_step { return }
   shorter = leads.with_item_at(at, leads[at] - 1)
   made = shorter[at] / link.timing.publisher_step
-  now = Progress { turns: goal.with_item_at(link.reader, 0).with_item_at(link.publisher, made) }
+  now = TurnCounts { turns: goal.with_item_at(link.reader, 0).with_item_at(link.publisher, made) }
   readiness_is_by_the_clock(link.timing, 0, made)
   prove not has_way_forward(stage.links, shorter, now, goal)
 }
@@ -187,7 +187,7 @@ proof fn tight_for_the_run(
 
   shorter = leads.with_item_at(at, leads[at] - 1)
   if leads[at] == 0 or not always_reach(links, shorter, goal) { return }
-  prove every now: Progress { has_way_forward(links, shorter, now, turns) } by {
+  prove every now: TurnCounts { has_way_forward(links, shorter, now, turns) } by {
     later_cycles_are_no_help(steps, links, shorter, length, cycle, turns, goal, now)
   }
 }
@@ -201,7 +201,7 @@ proof fn later_cycles_are_no_help(
   cycle: Period,
   turns: [Int],
   goal: [Int],
-  now: Progress,
+  now: TurnCounts,
 ) {
   require is_network(steps, links, length), cycle <= length, is_at(steps, turns, cycle)
   require goal.size == turns.size, every model, count in turns { count <= goal[model] }
@@ -209,7 +209,7 @@ proof fn later_cycles_are_no_help(
 
   claim has_way_forward(links, leads, now, turns)
 
-  later = Progress {
+  later = TurnCounts {
     turns: range_list(0, turns.size).map(model => {
       if now.of(model) < turns[model] { now.of(model) } else { goal[model] }
     }),
