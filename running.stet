@@ -5,7 +5,7 @@ part of coupler
 import ./core/blend
 import ./core/dividing
 import ./core/gathering
-import ./core/limiting
+import ./core/limiting { Waiting }
 import ./core/totals
 import ./hub { Carries, Grid, Leftovers, Room }
 
@@ -116,7 +116,7 @@ pub fn AmountInput.read(self, step: Step, edit cells: [Int]) fails RunError uses
   }
 
   @input.check_step(step)
-  @read_turn(step.index, @input.limit, edit cells)
+  @read_turn(step.index, :in_step, edit cells)
 }
 
 // Sets `cells` to what the lag and the limit kept from the reader's last steps, so that all of its
@@ -127,67 +127,69 @@ pub fn AmountInput.read_remainder(self, step: Step, edit cells: [Int]) fails Run
     uses Exchange, tasks {
   @input.check_step(step)
   Exchange.check_remainder_due(@input.reader.key, @input.tap, @input.reader.step_count - 1)
-  @read_turn(@input.reader.step_count, limit: none, edit cells)
+  @read_turn(@input.reader.step_count, :remainder, edit cells)
 }
 
-fn AmountInput.read_turn(self, turn: Int, limit: Limit?, edit cells: [Int]) fails RunError {
+type ReadKind = in_step | remainder
+
+// A read is added up, then divided by any map, and then held to any limit.
+fn AmountInput.read_turn(self, turn: Int, kind: ReadKind, edit cells: [Int]) fails RunError {
   @input.check_size(cells.size)
   @input.read(turn, grids => {
-    // An input that leaves nothing over needn't take the lock to ask for it.
-    if @input.map is none and @input.limit is none {
-      @add_up(turn, grids, edit cells)
-      return none
-    }
+    before = @leftovers_for(turn)
 
-    before = Exchange.leftovers_for(@input.reader.key, @input.tap, turn) else Leftovers {}
-    carries: Carries? = if @input.map is some(map) {
-      @divide(map, turn, grids, before.carries, edit cells)
-    } else {
-      @add_up(turn, grids, edit cells)
-      none
-    }
+    // With no map, the publisher's cells are the reader's, so they're added up in place.
+    var delivered = List.filled(if @input.map is none { 0 } else { @input.source.cells }, 0)
+    edit sums = if @input.map is none { cells } else { delivered[..] }
 
-    waiting = limiting.apply(limit, before.waiting, edit cells) catch overflow {
-      fail @overflow_in(overflow.cell)
-    }
-
-    Leftovers { carries, waiting }
+    @add_up(turn, grids, edit sums)
+    carries = @divide(delivered, before.carries, edit cells)
+    waiting = @hold_to_limit(kind, before.waiting, edit cells)
+    if @has_leftovers() { Leftovers { carries, waiting } } else { none }
   })
 }
 
-fn AmountInput.add_up(self, turn: Int, grids: [Grid], edit cells: [Int]) fails RunError {
-  totals.accumulate(@input.timing, turn, grids.map(amounts_of), edit cells) catch overflow {
-    fail @overflow_in(overflow.cell)
+fn AmountInput.has_leftovers(self) -> Bool { @input.map is not none or @input.limit is not none }
+
+// An input that leaves nothing over needn't take the lock to ask for it.
+fn AmountInput.leftovers_for(self, turn: Int) -> Leftovers fails RunError {
+  if not @has_leftovers() { return Leftovers {} }
+  Exchange.leftovers_for(@input.reader.key, @input.tap, turn) else Leftovers {}
+}
+
+// Sets `sums` to what each of the publisher's cells delivers to a read.
+fn AmountInput.add_up(self, turn: Int, grids: [Grid], edit sums: [Int]) fails RunError {
+  totals.accumulate(@input.timing, turn, grids.map(amounts_of), edit sums) catch overflow {
+    fail @overflow_in(:publisher, overflow.cell)
   }
 }
 
-// Sets `cells` to a read's shares, and returns the carries for the next one.
-fn AmountInput.divide(
-  self,
-  map: GridMap,
-  turn: Int,
-  grids: [Grid],
-  carries: Carries?,
-  edit cells: [Int],
-) -> Carries fails RunError {
-  source = @input.source
-  var delivered = List.filled(source.cells, 0)
-  totals.accumulate(@input.timing, turn, grids.map(amounts_of), edit delivered) catch overflow {
-    fail RunError.mapped_overflow(source.name, :publisher, overflow.cell)
-  }
-
-  before = carries else Frozen.of(List.filled(source.cells, 0))
+// If there's a map, sets `cells` to a read's shares, and returns the carries for the next one.
+fn AmountInput.divide(self, delivered: [Int], carries: Carries?, edit cells: [Int]) -> Carries?
+    fails RunError {
+  map = try @input.map
+  before = carries else Frozen.of(List.filled(delivered.size, 0))
   next = dividing.divide(map.layout, before, delivered, edit cells) catch overflow {
-    fail @overflow_in(overflow.cell)
+    fail @overflow_in(:reader, overflow.cell)
   }
 
   Frozen.of(next)
 }
 
-// The error for one of the reader's cells, whose sum doesn't fit.
-fn AmountInput.overflow_in(self, cell: Int) -> RunError {
+// Adds what was waiting to `cells`, and returns what has to wait for the next read.
+fn AmountInput.hold_to_limit(self, kind: ReadKind, waiting: Waiting?, edit cells: [Int]) -> Waiting?
+    fails RunError {
+  // No read comes after the remainder, so the input's limit doesn't apply to it.
+  limit = if kind == :remainder { none } else { @input.limit }
+  limiting.apply(limit, waiting, edit cells) catch overflow {
+    fail @overflow_in(:reader, overflow.cell)
+  }
+}
+
+// The error for a cell whose sum doesn't fit. Only a map gives the two sides different cells.
+fn AmountInput.overflow_in(self, side: Side, cell: Int) -> RunError {
   name = @input.source.name
-  if @input.map is none { :overflow(name, cell) } else { :mapped_overflow(name, :reader, cell) }
+  if @input.map is none { :overflow(name, cell) } else { :mapped_overflow(name, side, cell) }
 }
 
 fn Output.check_size(self, cells: Size) fails RunError {
