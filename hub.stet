@@ -10,11 +10,9 @@ import tasks { Notify }
 import ./core/history { History, is_wanted }
 import ./core/limiting { Waiting }
 import ./core/overlaps
+import ./grids { Grid }
 
 pub type Side = overlaps.Side
-
-// A reader combines grids outside the lock, through references of its own.
-internal type Grid = reals(Frozen<List<F64>>) | amounts(Frozen<List<Int>>)
 
 // What an amount's reads through a map have rounded off, for each of the publisher's cells.
 internal type Carries = Frozen<List<Int>>

@@ -7,7 +7,8 @@ import ./core/dividing
 import ./core/gathering
 import ./core/limiting { Waiting }
 import ./core/totals
-import ./hub { Carries, Grid, Leftovers, Room }
+import ./hub { Carries, Leftovers }
+import ./grids { Grid, CellValue }
 
 // Connects the models' threads. Provide it around the call that starts them, as in
 // `with coupler.Exchange = setup.start() { cores.each(…) }`.
@@ -57,13 +58,13 @@ pub fn Model.run<E>(self, take_step: fn(Step) fails E | RunError) fails E | RunE
 // Publishes a copy of `cells` as this step's grid. It waits if a reader is too far behind.
 pub fn Field.publish(self, step: Step, cells: [F64]) fails RunError uses Exchange, tasks {
   @output.check_size(cells.size)
-  @output.publish_reals(step, (edit grid) => grid.copy_from(cells))
+  @output.publish<F64>(step, (edit grid) => grid.copy_from(cells))
 }
 
 // Like `publish`, but computes each cell straight into a recycled grid, so that nothing is copied.
 pub fn Field.publish_by(self, step: Step, value_of: pure fn(Int) -> F64) fails RunError
     uses Exchange, tasks {
-  @output.publish_reals(step, (edit grid) => {
+  @output.publish<F64>(step, (edit grid) => {
     for cell in 0..grid.size { grid[cell] = value_of(cell) }
   })
 }
@@ -71,13 +72,13 @@ pub fn Field.publish_by(self, step: Step, value_of: pure fn(Int) -> F64) fails R
 // Publishes a copy of `cells` as what fell in this step. It waits if a reader is too far behind.
 pub fn Amount.publish(self, step: Step, cells: [Int]) fails RunError uses Exchange, tasks {
   @output.check_size(cells.size)
-  @output.publish_amounts(step, (edit grid) => grid.copy_from(cells))
+  @output.publish<Int>(step, (edit grid) => grid.copy_from(cells))
 }
 
 // Like `publish`, but computes each cell straight into a recycled grid, so that nothing is copied.
 pub fn Amount.publish_by(self, step: Step, amount_of: pure fn(Int) -> Int) fails RunError
     uses Exchange, tasks {
-  @output.publish_amounts(step, (edit grid) => {
+  @output.publish<Int>(step, (edit grid) => {
     for cell in 0..grid.size { grid[cell] = amount_of(cell) }
   })
 }
@@ -89,10 +90,10 @@ pub fn FieldInput.read(self, step: Step, edit cells: [F64]) fails RunError uses 
   @input.read(step.index, grids => {
     weights = blend.weights(@input.timing, step.index)
     if @input.map is some(map) {
-      delivered = gathering.deliver(map.layout, grids.map(reals_of), weights)
+      delivered = gathering.deliver(map.layout, grids.map(grid => F64.cells_of(grid)), weights)
       gathering.gather(map.layout, delivered, edit cells)
     } else {
-      blend.mean(grids.map(reals_of), weights, edit cells)
+      blend.mean(grids.map(grid => F64.cells_of(grid)), weights, edit cells)
     }
 
     none
@@ -159,7 +160,12 @@ fn AmountInput.leftovers_for(self, turn: Int) -> Leftovers fails RunError {
 
 // Sets `sums` to what each of the publisher's cells delivers to a read.
 fn AmountInput.add_up(self, turn: Int, grids: [Grid], edit sums: [Int]) fails RunError {
-  totals.accumulate(@input.timing, turn, grids.map(amounts_of), edit sums) catch overflow {
+  totals.accumulate(
+    @input.timing,
+    turn,
+    grids.map(grid => Int.cells_of(grid)),
+    edit sums,
+  ) catch overflow {
     fail @overflow_in(:publisher, overflow.cell)
   }
 }
@@ -196,35 +202,20 @@ fn Output.check_size(self, cells: Size) fails RunError {
   if cells != @cells { fail :wrong_size(@name) }
 }
 
-fn Output.publish_reals(self, step: Step, fill: fn(edit [F64])) fails RunError {
-  @publish(step, spare => {
-    var grid = if take spare is :reals(used) { used.into_owned() } else { List.filled(@cells, 0.0) }
-    fill(edit grid)
-    :reals(Frozen.of(grid))
-  })
-}
-
-fn Output.publish_amounts(self, step: Step, fill: fn(edit [Int])) fails RunError {
-  @publish(step, spare => {
-    var grid = if take spare is :amounts(used) { used.into_owned() } else { List.filled(@cells, 0) }
-    fill(edit grid)
-    :amounts(Frozen.of(grid))
-  })
-}
-
-// `make` is given a spare grid to fill, if there is one.
-fn Output.publish(self, step: Step, make: fn(take Grid?) -> Grid) fails RunError {
+// `fill` has to set every cell, since it may be given a grid that has been used before.
+fn Output.publish<T: CellValue>(self, step: Step, fill: fn(edit [T])) fails RunError {
   model = @publisher.key
   if step.model != model { fail :wrong_model(@name) }
 
   room = wait_for(model, () => Exchange.find_room(model, @position, step.index))
-  grid: Grid? = match take room {
-    :not_needed => none
-    :new => make(none)
-    :spare(spare) => make(spare)
+  var cells = match take room {
+    :not_needed => return Exchange.publish(model, @position, step.index, none)
+    :new => List.filled(@cells, T.zero())
+    :spare(spare) => T.cells_of(spare).into_owned()
   }
 
-  Exchange.publish(model, @position, step.index, grid)
+  fill(edit cells)
+  Exchange.publish(model, @position, step.index, T.grid_of(Frozen.of(cells)))
 }
 
 fn Input.check_step(self, step: Step) fails RunError {
@@ -252,14 +243,4 @@ fn wait_for<T: Owned>(model: Notify, pick: nonblocking fn() -> T? fails RunError
     fails RunError {
   :ok(item) = take model.wait_for_item(pick) else fail :interrupted
   item
-}
-
-fn reals_of(grid: Grid) -> Frozen<List<F64>> {
-  :reals(cells) = grid else panic("a Field only publishes real numbers")
-  cells
-}
-
-fn amounts_of(grid: Grid) -> Frozen<List<Int>> {
-  :amounts(cells) = grid else panic("an Amount only publishes whole numbers")
-  cells
 }
