@@ -6,7 +6,7 @@
 
 part proofs/dividing
 
-import ./overlaps { Cell, Layout, Part }
+import ./overlaps { PublisherCell, Layout, Part }
 import ./totals { Overflow }
 
 // Sets `out` to the sums of the shares that one read brings, and returns the carries after it.
@@ -66,7 +66,7 @@ pub fn divide(layout: Layout, carries: [Int], delivered: [Int], edit out: [Int])
 }
 
 // Adds the change in what each overlap is due, as its cell's total goes from `before` to `after`.
-fn add_shares(cell: Cell, before: i128, after: i128, edit sums: [i128]) {
+fn add_shares(cell: PublisherCell, before: i128, after: i128, edit sums: [i128]) {
   claim if cell.parts.size > 0 { sums.sum() == (old sums).sum() + after - before }
   claim every other, sum in sums {
     sum == (old sums)[other] + given(cell.parts, before, after - before, other, cell.parts.size)
@@ -84,7 +84,7 @@ fn add_shares(cell: Cell, before: i128, after: i128, edit sums: [i128]) {
 
     due_before = proportion(left_before, part.size, size_left)
     due_after = proportion(left_after, part.size, size_left)
-    sums[part.other] += due_after - due_before
+    sums[part.reader_cell] += due_after - due_before
     left_before -= due_before
     left_after -= due_after
     size_left -= part.size
@@ -139,12 +139,23 @@ pub spec fn given(parts: [Part], total: Int, amount: Int, cell: Int, count: Int)
   claim if amount == 0 { result == 0 }
 
   if not 1 <= count <= parts.size { return 0 }
-  last = if parts[count - 1].other == cell { share(parts, total, amount, count - 1) } else { 0 }
+  last = if parts[count - 1].reader_cell == cell {
+    share(parts, total, amount, count - 1)
+  } else {
+    0
+  }
+
   given(parts, total, amount, cell, count - 1) + last
 }
 
 // The shares that a reader's cell gets from the first `count` of the publisher's cells.
-pub spec fn received(cells: [Cell], totals: [Int], amounts: [Int], cell: Int, count: Int) -> Int {
+pub spec fn received(
+  cells: [PublisherCell],
+  totals: [Int],
+  amounts: [Int],
+  cell: Int,
+  count: Int,
+) -> Int {
   if not 1 <= count <= min(cells.size, min(totals.size, amounts.size)) { return 0 }
   parts = cells[count - 1].parts
   received(cells, totals, amounts, cell, count - 1)

@@ -1,5 +1,7 @@
 // Checks a map's overlaps, and sorts them by the cells of both grids.
 
+import ./selection { Selection }
+
 // The part of a publisher's cell that lies in a reader's cell. Its size may be in any unit.
 pub data Overlap { publisher_cell: Int, reader_cell: Int, size: Int }
 
@@ -25,32 +27,30 @@ pub type Side = publisher | reader
 
 pub type Extent = Int where it >= 1
 
-// An overlap as one of its cells sees it. `other` is the cell that's in the other grid.
-pub data Part { other: Size, size: Extent }
+// An overlap as its publisher's cell sees it.
+pub data Part { reader_cell: Size, size: Extent }
 
-// One cell's overlaps, in the order that they were listed, and the sum of their sizes.
-pub type Cell { pub readonly parts: List<Part>, pub readonly size: Int }
+// An overlap as its reader's cell sees it. `source` is a position among the layout's `sources`.
+pub data Term { source: Size, size: Extent }
+
+// Each kind of cell has its overlaps in the order that they were listed, and the sum of their
+// sizes.
+pub type PublisherCell { pub readonly parts: List<Part>, pub readonly size: Int }
   claim @size == @parts.sum(part => part.size)
 
-// Amounts are divided by the publisher's cells, and fields are gathered by the reader's.
-//
-// Where few of a grid's cells have an overlap, they're listed, so that a field's read needn't visit
-// the others. `sources` lists the publisher's, and `targets` the reader's. If there are `sources`,
-// the reader's parts know each of the publisher's cells by its position in that list.
-pub type Layout {
-  pub readonly publisher: List<Cell>,
-  pub readonly reader: List<Cell>,
-  pub readonly sources: List<Size>?,
-  pub readonly targets: List<Size>?,
-}
-  claim if @sources is some(sources) { are_named(@publisher, sources) }
-  claim if @targets is some(targets) { are_named(@reader, targets) }
+pub type ReaderCell { pub readonly terms: List<Term>, pub readonly size: Int }
+  claim @size == @terms.sum(term => term.size)
 
-// Whether these are the positions of just the cells that have an overlap.
-pub spec fn are_named(cells: [Cell], positions: [Size]) -> Bool {
-  every at in positions { at < cells.size and cells[at].parts.size > 0 }
-    and every at, cell in cells { cell.parts.size == 0 or positions.has(at) }
+// Amounts are divided by the publisher's cells, and fields are gathered by the reader's. A field's
+// read only visits the publisher's cells in `sources`, and the reader's in `targets`.
+pub type Layout {
+  pub readonly publisher: List<PublisherCell>,
+  pub readonly reader: List<ReaderCell>,
+  pub readonly sources: Selection,
+  pub readonly targets: Selection,
 }
+  claim @sources.is_for(@publisher.map(cell => cell.parts.size))
+  claim @targets.is_for(@reader.map(cell => cell.terms.size))
 
 pub fn Layout.new(publisher_cells: Size, reader_cells: Size, overlaps: [Overlap]) -> Layout
     fails MapError {
@@ -69,16 +69,16 @@ pub fn Layout.new(publisher_cells: Size, reader_cells: Size, overlaps: [Overlap]
 
   claim if succeeds {
     result.reader.size == reader_cells and every at, cell in result.reader {
-      cell.listing_among(result.sources) == listing(overlaps, :reader, at)
+      cell.listing(result.sources) == listing(overlaps, :reader, at)
     }
   }
 
   check(publisher_cells, reader_cells, overlaps)
-  publisher = cells_of(:publisher, publisher_cells, overlaps)
-  var reader = cells_of(:reader, reader_cells, overlaps)
-  sources = named_if_few(publisher)
-  if sources is some(cells) { renumber(edit reader, cells, publisher_cells) }
-  targets = named_if_few(reader)
+  part_counts = count_overlaps(:publisher, publisher_cells, overlaps)
+  term_counts = count_overlaps(:reader, reader_cells, overlaps)
+  (sources, targets) = (Selection.of(part_counts), Selection.of(term_counts))
+  publisher = publisher_cells_of(overlaps, part_counts)
+  reader = reader_cells_of(overlaps, term_counts, sources)
   Layout { publisher, reader, sources, targets }
 }
 
@@ -126,19 +126,21 @@ pub spec fn listing(overlaps: [Overlap], side: Side, cell: Int) -> [(Int, Int)] 
   }
 }
 
-pub spec fn Cell.listing(self) -> [(Int, Int)] {
-  @parts.map(part => (Int(part.other), Int(part.size)))
+pub spec fn PublisherCell.listing(self) -> [(Int, Int)] {
+  @parts.map(part => (Int(part.reader_cell), Int(part.size)))
 }
 
-// The same for a reader's cell, whose parts may have positions in `sources`.
-pub spec fn Cell.listing_among(self, sources: [Size]?) -> [(Int, Int)] {
-  cells = sources else return @listing()
-  @parts.map(
-    part => (if part.other < cells.size { Int(cells[part.other]) } else { -1 }, Int(part.size))
-  )
+pub spec fn ReaderCell.listing(self, sources: Selection) -> [(Int, Int)] {
+  @terms.map(term => (sources.cells().get(term.source) else -1, Int(term.size)))
 }
 
 fn check(publisher_cells: Size, reader_cells: Size, overlaps: [Overlap]) fails MapError {
+  claim succeeds == are_sound(publisher_cells, reader_cells, overlaps, overlaps.size)
+  claim if fails :no_such_cell(at) | :size_below_one(at) | :cell_too_large(at) {
+    are_sound(publisher_cells, reader_cells, overlaps, at)
+      and is_fault(publisher_cells, reader_cells, overlaps, at)
+  }
+
   var publisher_sizes = List.filled(publisher_cells, 0), reader_sizes = List.filled(reader_cells, 0)
   for at, overlap in overlaps {
     invariant every cell, sum in publisher_sizes { sum == publisher_size(overlaps[..at], cell) }
@@ -152,82 +154,81 @@ fn check(publisher_cells: Size, reader_cells: Size, overlaps: [Overlap]) fails M
   }
 }
 
-fn cells_of(side: Side, count: Size, overlaps: [Overlap]) -> List<Cell> {
-  claim result.size == count
-  claim every at, cell in result { cell.listing() == listing(overlaps, side, at) }
+// Returns how many overlaps each of one grid's cells has.
+fn count_overlaps(side: Side, cells: Size, overlaps: [Overlap]) -> List<Int> {
+  claim result.size == cells
+  claim every cell, count in result { count == listing(overlaps, side, cell).size }
+  claim every overlap in overlaps {
+    result.get(overlap.cell_on(side)) is some(count) and count > 0
+  }
 
-  // Making just enough room, a cell at a time, keeps the parts close together and in the order that
-  // a read visits them.
-  var part_counts = List.filled(count, 0)
-  for overlap in overlaps { part_counts[overlap.cell_on(side)] += 1 }
-  var cells = part_counts.map(Cell.with_room)
-
+  var counts = List.filled(cells, 0)
   for done, overlap in overlaps {
-    invariant cells.size == count
-    invariant every at, cell in cells { cell.listing() == listing(overlaps[..done], side, at) }
+    invariant counts.size == cells
+    invariant every cell, count in counts { count == listing(overlaps[..done], side, cell).size }
 
-    cells[overlap.cell_on(side)].add(overlap.seen_from(side))
+    counts[overlap.cell_on(side)] += 1
+  }
+
+  counts
+}
+
+fn publisher_cells_of(overlaps: [Overlap], counts: [Int]) -> List<PublisherCell> {
+  claim result.size == counts.size
+  claim every at, cell in result { cell.listing() == listing(overlaps, :publisher, at) }
+
+  var cells = counts.map(count => PublisherCell { parts: room_for<Part>(count), size: 0 })
+  for done, overlap in overlaps {
+    invariant cells.size == counts.size
+    invariant every at, cell in cells {
+      cell.listing() == listing(overlaps[..done], :publisher, at)
+    }
+
+    cells[overlap.publisher_cell].add(Part { reader_cell: overlap.reader_cell, size: overlap.size })
   }
 
   cells
 }
 
-// Once a third of a grid's cells have an overlap, it's as quick to go straight through them all.
-fn named_if_few(cells: [Cell]) -> List<Size>? {
-  claim if result is some(positions) { are_named(cells, positions) }
+fn reader_cells_of(overlaps: [Overlap], counts: [Int], sources: Selection) -> List<ReaderCell> {
+  proved require every overlap in overlaps { sources.cells().has(overlap.publisher_cell) }
 
-  var positions = List<Size>()
-  for at, cell in cells {
-    if not cell.parts.is_empty() { positions.push(at) }
-    if positions.size * 3 >= cells.size { return none }
-  }
+  claim result.size == counts.size
+  claim every at, cell in result { cell.listing(sources) == listing(overlaps, :reader, at) }
 
-  positions
-}
-
-// Has each of the reader's parts know its publisher's cell by its position in `sources`.
-fn renumber(edit reader: [Cell], sources: [Size], publisher_cells: Size) {
-  proved require every cell in reader {
-    every part in cell.parts { sources.has(part.other) }
-  }
-
-  claim every at, cell in reader { cell.listing_among(sources) == (old reader)[at].listing() }
-
-  var positions = List.filled(publisher_cells, Size(0))
-  for at, source in sources {
-    invariant every earlier in sources[..at] {
-      earlier < positions.size and sources.get(positions[earlier]) == earlier
+  positions = sources.positions()
+  var cells = counts.map(count => ReaderCell { terms: room_for<Term>(count), size: 0 })
+  for done, overlap in overlaps {
+    invariant cells.size == counts.size
+    invariant every at, cell in cells {
+      cell.listing(sources) == listing(overlaps[..done], :reader, at)
     }
 
-    positions[source] = at
+    source = positions.of(overlap.publisher_cell)
+    cells[overlap.reader_cell].add(Term { source, size: overlap.size })
   }
 
-  for edit cell in reader { cell.renumber(positions) }
+  cells
 }
 
-fn Cell.renumber(edit self, positions: [Size]) {
-  claim @parts.size == (old @parts).size and every at, part in old @parts {
-    positions.get(part.other) == @parts[at].other and @parts[at].size == part.size
-  }
-
-  for edit part in @parts { part.other = positions[part.other] }
+// Making just enough room, a cell at a time, keeps the overlaps close together and in the order
+// that a read visits them.
+fn room_for<T: Owned>(count: Int) -> List<T> {
+  var items = List<T>()
+  items.reserve_exact(count)
+  items
 }
 
 fn Overlap.cell_on(self, side: Side) -> Int {
   if side == :publisher { @publisher_cell } else { @reader_cell }
 }
 
-fn Overlap.seen_from(self, side: Side) -> Part {
-  Part { other: if side == :publisher { @reader_cell } else { @publisher_cell }, size: @size }
-}
-
-fn Cell.with_room(part_count: Int) -> Cell {
-  var parts = List<Part>()
-  parts.reserve_exact(part_count)
-  Cell { parts, size: 0 }
-}
-
-fn Cell.add(edit self, part: Part) {
+fn PublisherCell.add(edit self, part: Part) {
   @parts.push(part)
   @size += part.size
+}
+
+fn ReaderCell.add(edit self, term: Term) {
+  @terms.push(term)
+  @size += term.size
 }
