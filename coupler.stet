@@ -6,4 +6,4 @@
 
 pub module
 
-part setup, running
+part setup, running, run_errors

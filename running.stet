@@ -15,9 +15,6 @@ import ./grids { Grid, CellValue }
 pub locked port Exchange = Hub
 
 pub type Hub = hub.Hub
-pub type RunError = hub.RunError
-pub type Side = hub.Side
-pub type Stoppage = hub.Stoppage
 
 // One step of one model's clock. Steps are numbered from 0.
 pub type Step {
