@@ -6,6 +6,8 @@
 
 pub module
 
+part hub/feeds, hub/roles, hub/terms
+
 import tasks { Notify }
 import ./core/history { History, is_wanted }
 import ./core/limiting { Waiting }
@@ -26,16 +28,6 @@ internal data Leftovers { carries: Carries? = none, waiting: Waiting? = none }
 // Where a publisher should put its next grid.
 internal type Room = not_needed | new | spare(Grid)
 
-// One published grid's history. Each model is known by the key that its thread waits on, and
-// `readers` is in the same order as the history's.
-internal data Feed { name: Text, publisher: Notify, readers: List<Notify>, history: History<Grid> }
-
-// One reader of one feed, by their positions.
-internal data Tap { feed: Size, reader: Size }
-
-// Something that a model does in each of its steps.
-type Role = publishes(Size) | reads(Tap)
-
 internal type Phase = not_begun | running | ended
 
 // How far a model has got. `turn` is the step that it's in, or that it stopped in. Once one of its
@@ -48,8 +40,6 @@ internal data Progress {
   cause: Notify? = none,
 }
 
-// `roles` has each model's own part in the feeds, in their order, so that it needn't look at
-// others.
 pub port type Hub {
   models: Map<Notify, Progress>,
   feeds: List<Feed>,
@@ -106,50 +96,6 @@ pub port type Hub {
   // Only a read that succeeds changes any leftovers.
   claim every method except [finish_read] { identical(@leftovers, old @leftovers) }
 
-// Whether each model has just the roles that the first `count` feeds give it.
-spec fn are_roles_in(feeds: [Feed], roles: Map<Notify, List<Role>>, count: Int) -> Bool {
-  every model, own in roles {
-    every role in own { player_of(feeds, role) == model }
-  }
-    and every position, feed in feeds {
-      position >= count
-        or (has_role(roles, feed.publisher, :publishes(position))
-          and every at, key in feed.readers {
-            has_role(roles, key, :reads(Tap { feed: position, reader: at }))
-          })
-    }
-}
-
-spec fn has_role(roles: Map<Notify, List<Role>>, model: Notify, role: Role) -> Bool {
-  roles.get(model) is some(own) and own.has(role)
-}
-
-spec fn player_of(feeds: [Feed], role: Role) -> Notify? {
-  match role {
-    :publishes(feed) => feeds.get(feed)?.publisher
-    :reads(tap) => feeds.get(tap.feed)?.readers.get(tap.reader)
-  }
-}
-
-spec fn Progress.follows(self, before: Progress) -> Bool {
-  @name == before.name and @step == before.step and (before.phase != :ended or self == before)
-}
-
-// Whether a feed expects no more grids from a model, and no more reads in its steps.
-spec fn Feed.is_free_of(self, model: Notify) -> Bool {
-  (@publisher != model or @history.is_closed) and every at, reader in @history.readers {
-    @readers.get(at) != model or not reader.has_steps_left()
-  }
-}
-
-// Whether nothing has been taken from any other model, and nor has this one's remainder.
-spec fn Feed.has_only_lost(self, model: Notify, before: Feed) -> Bool {
-  @history.is_closed == (before.history.is_closed or @publisher == model)
-    and every at, reader in before.history.readers {
-      (@readers.get(at) == model and reader.has_steps_left()) or @history.readers.get(at) == reader
-    }
-}
-
 internal fn Hub.new(take models: Map<Notify, Progress>, take feeds: List<Feed>) -> Hub {
   require models.all(
     (_, progress) => progress.phase == :not_begun and progress.turn == 0 and progress.cause is none
@@ -157,22 +103,7 @@ internal fn Hub.new(take models: Map<Notify, Progress>, take feeds: List<Feed>) 
   require feeds.all(feed => not feed.history.is_closed)
   require feeds.all(feed => feed.readers.size == feed.history.readers.size)
 
-  var roles = Map.of(models.keys(), model => (model, List<Role>()))
-  for position, feed in feeds {
-    invariant are_roles_in(feeds, roles, position)
-
-    roles[feed.publisher].push(:publishes(position))
-    for at, key in feed.readers {
-      invariant are_roles_in(feeds, roles, position)
-      invariant has_role(roles, feed.publisher, :publishes(position))
-      invariant every done, other in feed.readers[..at] {
-        has_role(roles, other, :reads(Tap { feed: position, reader: done }))
-      }
-
-      roles[key].push(:reads(Tap { feed: position, reader: at }))
-    }
-  }
-
+  roles = roles_of(models.keys(), feeds)
   Hub { models, feeds, roles }
 }
 
@@ -220,46 +151,6 @@ internal fn Hub.end_run(edit self, model: Notify) uses tasks {
   wake(model)
 }
 
-// Whether just these roles have been given up, in the feed at `position`.
-spec fn Feed.is_after(self, ended: [Role], position: Size, before: Feed) -> Bool {
-  @publisher == before.publisher
-    and @readers == before.readers
-    and @history.readers.size == before.history.readers.size
-    and @history.is_closed == (before.history.is_closed or ended.has(:publishes(position)))
-    and every at, reader in before.history.readers {
-      if ended.has(:reads(Tap { feed: position, reader: at })) and reader.has_steps_left() {
-        not @history.readers[at].has_steps_left()
-      } else {
-        @history.readers[at] == reader
-      }
-    }
-}
-
-fn Feed.close(edit self) uses tasks {
-  claim @history.is_closed and @history.readers == old @history.readers
-  claim every key in @readers { wake(key) called }
-
-  @history.close()
-  for key in @readers { wake(key) }
-}
-
-fn Feed.release(edit self, reader: Size) uses tasks {
-  claim @history.is_closed == old @history.is_closed and wake(@publisher) called
-  claim @history.readers.size == (old @history).readers.size
-  claim every at, before in (old @history).readers {
-    after = @history.readers[at]
-    if at == reader and before.has_steps_left() {
-      not after.has_steps_left()
-    } else {
-      after == before
-    }
-  }
-
-  // A reader that has read in every step may still come for its remainder.
-  if @history.readers[reader].has_steps_left() { @history.retire(reader) }
-  wake(@publisher)
-}
-
 // A model that waited for a remainder while it still had something to read or publish could hold up
 // the very grids that it wants.
 internal fn Hub.check_remainder_due(self, model: Notify, tap: Tap, last_turn: Int) fails RunError {
@@ -297,18 +188,6 @@ internal fn Hub.check_remainders(self, model: Notify) fails RunError {
   }
 }
 
-spec fn Hub.has_read_in_every_step(self, model: Notify) -> Bool {
-  every feed in @feeds {
-    every at, reader in feed.history.readers {
-      feed.readers.get(at) != model or reader.is_past_its_steps()
-    }
-  }
-}
-
-spec fn Feed.owes(self, model: Notify) -> Bool {
-  any at, reader in @history.readers { @readers.get(at) == model and reader.is_owed() }
-}
-
 // Moves a model on to its next step, unless it has left something out of this one.
 internal fn Hub.finish_step(edit self, model: Notify) fails RunError {
   require @models.get(model)?.phase == :running
@@ -333,14 +212,6 @@ fn Hub.check_step(self, model: Notify, turn: Int) fails RunError {
     }
 
     if calls <= turn { fail :skipped(@feeds[feed].name) }
-  }
-}
-
-spec fn Hub.has_made_calls(self, model: Notify, turn: Int) -> Bool {
-  every feed in @feeds {
-    (feed.publisher != model or feed.history.newest > turn) and every at, key in feed.readers {
-      key != model or (feed.history.readers.get(at) is some(reader) and reader.turn > turn)
-    }
   }
 }
 
