@@ -27,10 +27,6 @@ spec fn player_of(feeds: [Feed], role: Role) -> Notify? {
   }
 }
 
-spec fn Progress.follows(self, before: Progress) -> Bool {
-  @name == before.name and @step == before.step and (before.phase != :ended or self == before)
-}
-
 // Whether a feed expects no more grids from a model, and no more reads in its steps.
 spec fn Feed.is_free_of(self, model: Notify) -> Bool {
   (@publisher != model or @history.is_closed) and every at, reader in @history.readers {
