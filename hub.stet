@@ -60,7 +60,10 @@ pub port type Hub {
   // Where a model stopped, and why, never changes afterward.
   claim every method {
     every model, before in old @models {
-      @models.get(model) is some(after) and after.follows(before)
+      @models.get(model) is some(after)
+        and after.name == before.name
+        and after.step == before.step
+        and (before.phase != :ended or after == before)
     }
   }
 
@@ -86,10 +89,6 @@ pub port type Hub {
 
   // Only a read that succeeds changes any leftovers.
   claim every method except [finish_read] { identical(@leftovers, old @leftovers) }
-
-spec fn Progress.follows(self, before: Progress) -> Bool {
-  @name == before.name and @step == before.step and (before.phase != :ended or self == before)
-}
 
 internal fn Hub.new(take models: Map<Notify, Progress>, take feeds: List<Feed>) -> Hub {
   require models.all(
