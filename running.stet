@@ -134,16 +134,22 @@ type ReadKind = in_step | remainder
 fn AmountInput.read_turn(self, turn: Int, kind: ReadKind, edit cells: [Int]) fails RunError {
   @input.check_size(cells.size)
   @input.read(turn, grids => {
-    before = @leftovers_for(turn)
+    var left = @leftovers_for(turn)
 
     // With no map, the publisher's cells are the reader's, so they're added up in place.
-    var delivered = List.filled(if @input.map is none { 0 } else { @input.source.cells }, 0)
+    var delivered = if @input.map is none { [] } else { List.filled(@input.source.cells, 0) }
     edit sums = if @input.map is none { cells } else { delivered[..] }
 
     @add_up(turn, grids, edit sums)
-    carries = @divide(delivered, before.carries, edit cells)
-    waiting = @hold_to_limit(kind, before.waiting, edit cells)
-    if @has_leftovers() { Leftovers { carries, waiting } } else { none }
+    if @input.map is some(map) {
+      left.carries = @divide(map, delivered, left.carries, edit cells)
+    }
+
+    if @input.limit is some(limit) {
+      left.waiting = @hold_to(limit, kind, left.waiting, edit cells)
+    }
+
+    if @has_leftovers() { left } else { none }
   })
 }
 
@@ -157,20 +163,20 @@ fn AmountInput.leftovers_for(self, turn: Int) -> Leftovers fails RunError {
 
 // Sets `sums` to what each of the publisher's cells delivers to a read.
 fn AmountInput.add_up(self, turn: Int, grids: [Grid], edit sums: [Int]) fails RunError {
-  totals.accumulate(
-    @input.timing,
-    turn,
-    grids.map(grid => Int.cells_of(grid)),
-    edit sums,
-  ) catch overflow {
+  amounts = grids.map(grid => Int.cells_of(grid))
+  totals.accumulate(@input.timing, turn, amounts, edit sums) catch overflow {
     fail @overflow_in(:publisher, overflow.cell)
   }
 }
 
-// If there's a map, sets `cells` to a read's shares, and returns the carries for the next one.
-fn AmountInput.divide(self, delivered: [Int], carries: Carries?, edit cells: [Int]) -> Carries?
-    fails RunError {
-  map = try @input.map
+// Sets `cells` to a read's shares, and returns the carries for the next one.
+fn AmountInput.divide(
+  self,
+  map: GridMap,
+  delivered: [Int],
+  carries: Carries?,
+  edit cells: [Int],
+) -> Carries fails RunError {
   before = carries else Frozen.of(List.filled(delivered.size, 0))
   next = dividing.divide(map.layout, before, delivered, edit cells) catch overflow {
     fail @overflow_in(:reader, overflow.cell)
@@ -180,11 +186,16 @@ fn AmountInput.divide(self, delivered: [Int], carries: Carries?, edit cells: [In
 }
 
 // Adds what was waiting to `cells`, and returns what has to wait for the next read.
-fn AmountInput.hold_to_limit(self, kind: ReadKind, waiting: Waiting?, edit cells: [Int]) -> Waiting?
-    fails RunError {
-  // No read comes after the remainder, so the input's limit doesn't apply to it.
-  limit = if kind == :remainder { none } else { @input.limit }
-  limiting.apply(limit, waiting, edit cells) catch overflow {
+fn AmountInput.hold_to(
+  self,
+  limit: Limit,
+  kind: ReadKind,
+  waiting: Waiting?,
+  edit cells: [Int],
+) -> Waiting? fails RunError {
+  // No read comes after the remainder, so it gets all that's waiting, even past the limit.
+  most = if kind == :remainder { none } else { some(limit) }
+  limiting.apply(most, waiting, edit cells) catch overflow {
     fail @overflow_in(:reader, overflow.cell)
   }
 }
