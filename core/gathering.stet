@@ -37,7 +37,8 @@ pub fn gather(layout: Layout, delivered: [F64], edit out: [F64]) {
     }
   }
 
-  layout.targets.each((position, target) => {
+  targets = layout.targets
+  for position in 0..targets.size() {
     invariant every at, cell in layout.reader {
       is_done = layout.targets.cells()[..position].has(at)
       if cell.terms.is_empty() {
@@ -47,9 +48,10 @@ pub fn gather(layout: Layout, delivered: [F64], edit out: [F64]) {
       }
     }
 
+    target = targets.cell_at(position)
     cell = layout.reader[target]
     if not cell.terms.is_empty() { out[target] = mean(cell, delivered) }
-  })
+  }
 }
 
 // The terms are added in the order that they were listed, so every run gets the same bits.

@@ -46,11 +46,12 @@ pub fn Selection.size(self) -> Size {
   }
 }
 
-// Calls `visit` with each cell's position, and then its number in the grid.
-pub inline fn Selection.each(self, visit: fn(Int, Size)) {
+pub inline fn Selection.cell_at(self, position: Size) -> Size {
+  claim if position < @cells().size { result == @cells()[position] }
+
   match self {
-    :all(count) => for cell in 0..count { visit(cell, cell) }
-    :few(cells) => for position, cell in cells { visit(position, cell) }
+    :all(_) => position
+    :few(cells) => cells[position]
   }
 }
 
