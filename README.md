@@ -1,15 +1,19 @@
 # coupler
 
-A Stet package that lets models with different time steps, each on its own thread, exchange
-averaged, interpolated or accumulated grids. Each may read on a grid of its own. It refuses a setup
-that would deadlock, blocks a reader only until the steps that it needs exist, and recycles each
-grid as soon as nobody can need it.
+This Stet package couples weather models, such as the air, the sea and the soil, that take different
+time steps on their own threads. Each model publishes grids of numbers, and reads the others' grids
+averaged, interpolated or accumulated to its own steps and cells. The coupler refuses a setup that
+would deadlock, blocks a reader only until the steps that it needs exist, and recycles each grid as
+soon as nobody can need it.
 
 ## Start here
 
+Add the package to your project:
+
     stet add PATH/TO/coupler weather/coupler
 
-In your package.stet, put `may use tasks` under the package's new line. Then:
+In your package.stet, put `may use tasks` under the package's new line. Then declare your models
+and what they exchange, start the exchange, and run each model on a thread:
 
 ```stet
 import cores
@@ -58,6 +62,9 @@ It begins with a setup that's refused:
     With a lag of 30 minutes, the models would wait for each other forever:
       air at 0s waits for sea's temperature up to 3600s
       sea at 0s waits for air's temperature up to 1800s
+
+If `main` fails with a long circle, the message is cut at about 1,000 bytes. A program that catches
+the `Deadlock` and prints it, as the demo does, gets the whole circle.
 
 ## The rules
 
