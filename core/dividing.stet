@@ -46,6 +46,7 @@ pub fn divide(layout: Layout, carries: [Int], delivered: [Int], edit out: [Int])
       sum == received(layout.publisher, carries, delivered, other, at)
     }
 
+    // The cells that are done have their new carries, and the rest still have their old ones.
     invariant next.size == carries.size and every other, carry in next {
       carry
         == if other < at {

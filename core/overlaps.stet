@@ -163,13 +163,7 @@ fn count_overlaps(side: Side, cells: Size, overlaps: [Overlap]) -> List<Int> {
   }
 
   var counts = List.filled(cells, 0)
-  for done, overlap in overlaps {
-    invariant counts.size == cells
-    invariant every cell, count in counts { count == listing(overlaps[..done], side, cell).size }
-
-    counts[overlap.cell_on(side)] += 1
-  }
-
+  for overlap in overlaps { counts[overlap.cell_on(side)] += 1 }
   counts
 }
 

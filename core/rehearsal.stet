@@ -231,6 +231,7 @@ fn Stage.new(steps: [Period], links: [Link], length: Period) -> Stage {
 
   var actors = List.filled(steps.size, Actor {})
   for at, link in links {
+    // Each model lists just its own links, of those that have been seen.
     invariant actors.size == steps.size and are_wired(actors, links, at)
 
     actors[link.reader].inputs.push(at)

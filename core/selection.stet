@@ -63,14 +63,7 @@ pub fn Selection.positions(self) -> Positions {
 
   :few(cells) = self else return Positions { table: none }
   var table = List.filled((cells.max() else 0) + 1, Size(0))
-  for position, cell in cells {
-    invariant every earlier in cells[..position] {
-      earlier < table.size and cells.get(table[earlier]) == earlier
-    }
-
-    table[cell] = position
-  }
-
+  for position, cell in cells { table[cell] = position }
   Positions { table }
 }
 
