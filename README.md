@@ -12,8 +12,8 @@ Add the package to your project:
 
     stet add PATH/TO/coupler weather/coupler
 
-In your package.stet, put `may use tasks` under the package's new line. Then declare your models
-and what they exchange, start the exchange, and run each model on a thread:
+In your package.stet, put `may use tasks` under the package's new line. Then declare your models and
+what they exchange, start the exchange, and run each model on a thread:
 
 ```stet
 import cores
@@ -274,8 +274,8 @@ threads, and most don't rule out a panic. The numbers are those of the rules in 
 11. **A step's read that succeeds gives no cell more than the limit.** Given a read and what was
     waiting, a cell gets their sum or the limit, whichever is less, and all the rest waits there.
 12. **The check for an unread remainder doesn't depend on the rain.** Once a model has read in every
-    step, it fails just when the remainder of a lag or a limit is unread. `run` only succeeds if it
-    passes, though that's proved for the models in this package, and isn't repeated for yours.
+    step, the check fails just when the remainder of a lag or a limit is unread. `run` only succeeds
+    if the check passes. That's proved for the models in this package, and isn't repeated for yours.
 
 It's also proved that a map is refused just when an overlap is at fault, that no input is accepted
 with an unsuitable map or a limit below 1, and that a read that fails doesn't use up its turn or
